@@ -1,0 +1,3 @@
+# From Paper Clip to House
+
+A barter race through a town of peculiar wants, played in the terminal.
