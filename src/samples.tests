@@ -1,0 +1,33 @@
+// A small town for the tests of several modules.
+import ./board { Move }
+import ./catalog { Item, Resident, resident_count }
+import ./market { Market, Tastes }
+import ./taste { Taste }
+
+pub fn village_tastes() -> Tastes {
+  var tastes = [Taste { adores: :noisy, likes: :speedy, hates: :shiny }; resident_count]
+  tastes[Int(Resident.agatha)] = Taste { adores: :shiny, likes: :spooky, hates: :tasty }
+  tastes[Int(Resident.barnaby)] = Taste { adores: :tasty, likes: :antique, hates: :noisy }
+  tastes[Int(Resident.cordelia)] = Taste { adores: :tasty, likes: :cozy, hates: :spooky }
+  tastes[Int(Resident.dmitri)] = Taste { adores: :spooky, likes: :noisy, hates: :cozy }
+  tastes
+}
+
+// One chain leads from the paper clip or the candy skull to the house: Agatha's fruitcake,
+// Barnaby's beehive, Cordelia's pipe organ. Esme's tuba is out of everyone's reach at first.
+pub fn village(hands: [Item] = [:paper_clip, :candy_skull]) -> Market {
+  shelves = Map<Item, Resident>.of_pairs([
+    (:fruitcake, :agatha),
+    (:honey_jar, :agatha),
+    (:beehive, :barnaby),
+    (:pipe_organ, :cordelia),
+    (:house, :dmitri),
+    (:tuba, :esme),
+  ])
+  Market.new(hands, shelves, village_tastes())
+}
+
+pub fn after(take market: Market, moves: [Move]) -> Market {
+  for move in moves { _ = market.play(move) }
+  market
+}
