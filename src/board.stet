@@ -6,15 +6,18 @@ import ./taste { Remark }
 pub const rounds_per_day = 2
 pub const round_count = 7 * rounds_per_day
 
-pub type Move = ask(Resident) | trade(Item) | wait
+pub type Move = ask(Resident) | trade(Item) | reserve(wanted: Item, promised: Item) | wait
 
 // From the trader's side: they give one object to the resident, and get the other.
 pub data Deal { resident: Resident, gives: Item, gets: Item }
 
 // An answer to a question is private, so `asked` doesn't hold it.
-pub type Deed = asked(Resident) | swapped(Deal, Remark) | declined(Deal) | waited
+pub type Deed = asked(Resident) | swapped(Deal, Remark) | reserved(Deal) | declined(Deal) | waited
 
 pub data Event { round: Int, trader: Trader, deed: Deed }
+
+// A deal that a resident has agreed to, and keeps open until `last_day` has ended.
+pub data Reservation { trader: Trader, promised: Item, last_day: Int }
 
 // Why a move can't even be tried. It depends only on public facts, and costs no turn.
 pub type Objection =
@@ -23,12 +26,17 @@ pub type Objection =
   | not_in_town(Item)
   | held_by_trader(Item, Trader)
   | trading_down(gives: Item, gets: Item)
+  | is_reserved(Item, Reservation)
+  | reserved_before(Item)
+  | same_owner(Item, Resident)
 
 pub data Board {
   // What each trader holds, in the order of `Trader.all`.
   hands: List<Item>,
   // The owner of each object that a resident has.
   shelves: Map<Item, Resident>,
+  // The latest reservation of each object that hasn't been collected. It may have expired.
+  reservations: Map<Item, Reservation> = Map(),
   round: Int = 0,
   mover: Trader = :you,
   history: List<Event> = [],
@@ -40,10 +48,29 @@ pub fn Board.held_by(self, trader: Trader) -> Item { @hands[Int(trader)] }
 
 pub fn Board.holder(self, item: Item) -> Trader? { Trader.all[try @hands.find(item)] }
 
+// Returns the resident who owns an object that's on a shelf.
+pub fn Board.keeper(self, item: Item) -> Resident {
+  @shelves.get(item) else panic("the object is on a shelf")
+}
+
+pub fn Board.day(self) -> Int { @round / rounds_per_day }
+
+// Returns the reservation that's in force for this object.
+pub fn Board.reservation(self, item: Item) -> Reservation? {
+  reservation = try @reservations.get(item)
+  if @day() <= reservation.last_day { reservation } else { none }
+}
+
 pub fn Board.is_over(self) -> Bool { @round >= round_count or @hands.has(:house) }
 
 pub fn Board.has_asked(self, trader: Trader, resident: Resident) -> Bool {
   @history.any(event => event.trader == trader and event.deed == :asked(resident))
+}
+
+fn Board.has_reserved(self, trader: Trader, item: Item) -> Bool {
+  @history.any(
+    event => event.trader == trader and event.deed is :reserved(deal) and deal.gets == item
+  )
 }
 
 // Returns why the trader whose turn it is can't make this move, or none if they can.
@@ -53,6 +80,7 @@ pub fn Board.objection(self, move: Move) -> Objection? {
   match move {
     :ask(resident) => if @has_asked(@mover, resident) { :already_asked(resident) } else { none }
     :trade(wanted) => @objection_to_offer(@held_by(@mover), wanted)
+    :reserve(wanted, promised) => @objection_to_reserving(promised, wanted)
     :wait => none
   }
 }
@@ -60,6 +88,22 @@ pub fn Board.objection(self, move: Move) -> Objection? {
 fn Board.objection_to_offer(self, gives: Item, gets: Item) -> Objection? {
   if @holder(gets) is some(trader) { return :held_by_trader(gets, trader) }
   if not @shelves.has(gets) { return :not_in_town(gets) }
+  if @reservation(gets) is some(held) and held.trader != @mover { return :is_reserved(gets, held) }
   if gets.worth < gives.worth { return :trading_down(gives, gets) }
   none
+}
+
+fn Board.objection_to_reserving(self, gives: Item, gets: Item) -> Objection? {
+  if @objection_to_offer(gives, gets) is some(objection) { return objection }
+  if @reservation(gets) is some(held) { return :is_reserved(gets, held) }
+
+  // Otherwise one trader could keep an object from the others all week.
+  if @has_reserved(@mover, gets) { return :reserved_before(gets) }
+  if gives == @held_by(@mover) { return none }
+
+  // A trader may promise what they have yet to get, so long as it's still to be had.
+  if @holder(gives) is some(trader) { return :held_by_trader(gives, trader) }
+  owner = @shelves.get(gives) else return :not_in_town(gives)
+  if @shelves.get(gets) == owner { return :same_owner(gives, owner) }
+  @objection_to_offer(@held_by(@mover), gives)
 }

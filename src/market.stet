@@ -1,5 +1,5 @@
 // The referee. It alone knows the residents' tastes, and it alone changes the board.
-import ./board { Board, Deal, Deed, Event, Move }
+import ./board { Board, Deal, Deed, Event, Move, Reservation, round_count, rounds_per_day }
 import ./catalog { Item, Resident, Trader, resident_count }
 import ./taste { Taste }
 
@@ -7,9 +7,16 @@ import ./taste { Taste }
 pub type Tastes = [Taste; resident_count]
 
 pub type Market { pub readonly board: Board, tastes: Tastes }
+  claim @board.round >= 0
   claim Int(@board.mover) < @board.hands.size <= Trader.all.size
   // No object has two owners. The shelves give each object one resident at most.
   claim are_apart(@board.hands, @board.shelves)
+  // A reserved object is with a resident who will take what was promised for it.
+  claim every item, reservation in @board.reservations {
+    @board.shelves.get(item) is some(owner)
+      and @tastes[Int(owner)].accepts(reservation.promised, item)
+      and reservation.promised.worth <= item.worth
+  }
 
   claim every method {
     // Tastes stay fixed.
@@ -36,15 +43,40 @@ pub type Market { pub readonly board: Board, tastes: Tastes }
     }
   }
 
+  claim every method {
+    // Until it expires, a reservation stands and its object stays put, unless its holder collects.
+    every item, reservation in old @board.reservations {
+      if old @board.round < (reservation.last_day + 1) * rounds_per_day {
+        (@board.reservations.get(item) == reservation
+            and @board.shelves.get(item) == (old @board.shelves).get(item))
+          or @board.hands.get(Int(reservation.trader)) == item
+      }
+    }
+  }
+
+  claim every method {
+    // Nothing can hurry the clock, and so bring a reservation's end forward.
+    old @board.round <= @board.round <= old @board.round + 1
+  }
+
 spec fn is_owned(board: Board, item: Item) -> Bool {
   board.hands.has(item) or board.shelves.has(item)
 }
 
 spec fn is_repaid(before: Market, after: Market, resident: Resident, lost: Item) -> Bool {
   taste = before.tastes[Int(resident)]
-  any gained in before.board.hands {
-    after.board.shelves.get(gained) == resident and taste.value(gained) > taste.value(lost)
-  }
+  before.board.hands.get(Int(before.board.mover)) is some(gained)
+    and after.board.shelves.get(gained) == resident
+    and taste.value(gained) > taste.value(lost)
+}
+
+spec fn may_collect(board: Board, item: Item) -> Bool {
+  board.reservations.get(item) is some(reservation)
+    and reservation.trader == board.mover
+    and board.hands.get(Int(board.mover)) == reservation.promised
+    and board.round < (reservation.last_day + 1) * rounds_per_day
+    and board.round < round_count
+    and not board.hands.has(:house)
 }
 
 fn are_apart(hands: [Item], shelves: Map<Item, Resident>) -> Bool {
@@ -73,11 +105,25 @@ pub fn Market.play(edit self, move: Move) -> Event {
       == @tastes[Int(owner)].accepts((old @board).held_by(old @board.mover), wanted)
   }
 
+  // A reservation that the resident agrees to is for today and tomorrow.
+  claim if succeeds and move is :reserve(wanted, promised) and result.deed is :reserved(_) {
+    @board.reservations.get(wanted) is some(made)
+      and made.trader == old @board.mover
+      and made.promised == promised
+      and made.last_day == old @board.round / rounds_per_day + 1
+  }
+
+  // Whoever comes back in time with what they promised gets what they reserved.
+  claim if move is :trade(wanted) and may_collect(old @board, wanted) {
+    succeeds and @board.held_by(old @board.mover) == wanted
+  }
+
   if @board.objection(move) is some(objection) { fail objection }
 
   deed: Deed = match move {
     :ask(resident) => :asked(resident)
     :trade(wanted) => @offer(wanted)
+    :reserve(wanted, promised) => @reserve(wanted, promised)
     :wait => :waited
   }
 
@@ -89,17 +135,35 @@ pub fn Market.play(edit self, move: Move) -> Event {
 
 fn Market.offer(edit self, wanted: Item) -> Deed {
   proved require wanted.worth >= @board.held_by(@board.mover).worth
+  proved require if @board.reservation(wanted) is some(held) { held.trader == @board.mover }
 
-  resident = @board.shelves.get(wanted) else panic("an offer is for a resident's object")
+  resident = @board.keeper(wanted)
   deal = Deal { resident, gives: @board.held_by(@board.mover), gets: wanted }
   taste = @tastes[Int(resident)]
   if not taste.accepts(deal.gives, deal.gets) { return :declined(deal) }
 
   remark = taste.remark(deal.gives, deal.gets) else panic("a resident who gains has a reason")
+  _ = @board.reservations.swap_remove(deal.gets)
   _ = @board.shelves.swap_remove(deal.gets)
   @board.shelves[deal.gives] = resident
   @board.hands[Int(@board.mover)] = deal.gets
   :swapped(deal, remark)
+}
+
+fn Market.reserve(edit self, wanted: Item, promised: Item) -> Deed {
+  proved require wanted.worth >= promised.worth
+  proved require @board.reservation(wanted) is none
+
+  deal = Deal { resident: @board.keeper(wanted), gives: promised, gets: wanted }
+  if not @tastes[Int(deal.resident)].accepts(promised, wanted) { return :declined(deal) }
+
+  @board.reservations[wanted] = Reservation {
+    trader: @board.mover,
+    promised,
+    last_day: @board.day() + 1,
+  }
+
+  :reserved(deal)
 }
 
 fn Market.pass_turn(edit self) {

@@ -45,3 +45,53 @@ test "otherwise everyone has the same number of turns" {
     expect market.board.history.count(event => event.trader == trader) == round_count
   }
 }
+
+test "a reservation holds an object while its holder fetches the payment" {
+  var market = after(village(), [:reserve(:beehive, :fruitcake)])
+  expect market.play(:trade(:beehive)) fails :is_reserved(:beehive, _)
+  expect market.play(:reserve(:beehive, :fruitcake)) fails :is_reserved(:beehive, _)
+
+  market = after(market, [:wait, :trade(:fruitcake), :wait, :trade(:beehive)])
+  expect market.board.held_by(:you) == :beehive
+  expect market.board.reservation(:beehive) is none
+}
+
+test "a reservation lasts to the end of tomorrow, and no longer" {
+  var market = village()
+  if each(false, true) { market = after(market, [:wait, :wait]) }  // It's then Monday afternoon.
+  market = after(market, [:reserve(:honey_jar, :paper_clip)])
+  while market.board.round < 4 {
+    if market.board.mover == :magpie {
+      expect market.play(:trade(:honey_jar)) fails :is_reserved(:honey_jar, _)
+    }
+
+    _ = market.play(:wait)
+  }
+
+  expect market.play(:reserve(:honey_jar, :paper_clip)) fails :reserved_before(:honey_jar)
+  market = after(market, [:wait, :trade(:honey_jar)])
+  expect market.board.held_by(:magpie) == :honey_jar
+}
+
+test "a rival can still snatch what was promised" {
+  market = after(village(), [:reserve(:beehive, :fruitcake), :trade(:fruitcake)])
+  expect market.board.held_by(:magpie) == :fruitcake
+}
+
+test "a resident reserves nothing for a deal that they wouldn't make" {
+  var market = village()
+  expect market.play(:reserve(:tuba, :paper_clip)).deed is :declined(_)
+  expect market.board.reservation(:tuba) is none
+}
+
+test "a promise has to be one that could be kept" {
+  var market = village()
+  expect market.play(:reserve(:tuba, :candy_skull)) fails :held_by_trader(:candy_skull, :magpie)
+  expect market.play(:reserve(:house, :zeppelin)) fails :not_in_town(:zeppelin)
+  expect market.play(:reserve(:tuba, :beehive)) fails :trading_down(:beehive, :tuba)
+  expect market.play(:reserve(:fruitcake, :honey_jar)) fails :same_owner(:honey_jar, :agatha)
+  expect market.play(:reserve(:tuba, :tuba)) fails :same_owner(:tuba, :esme)
+
+  market = after(market, [:trade(:fruitcake), :reserve(:beehive, :candy_skull)])
+  expect market.play(:reserve(:tuba, :honey_jar)) fails :trading_down(:fruitcake, :honey_jar)
+}

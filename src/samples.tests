@@ -6,7 +6,7 @@ import ./taste { Taste }
 
 pub fn village_tastes() -> Tastes {
   var tastes = [Taste { adores: :noisy, likes: :speedy, hates: :shiny }; resident_count]
-  tastes[Int(Resident.agatha)] = Taste { adores: :shiny, likes: :spooky, hates: :tasty }
+  tastes[Int(Resident.agatha)] = Taste { adores: :shiny, likes: :spooky, hates: :antique }
   tastes[Int(Resident.barnaby)] = Taste { adores: :tasty, likes: :antique, hates: :noisy }
   tastes[Int(Resident.cordelia)] = Taste { adores: :tasty, likes: :cozy, hates: :spooky }
   tastes[Int(Resident.dmitri)] = Taste { adores: :spooky, likes: :noisy, hates: :cozy }
