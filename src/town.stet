@@ -1,0 +1,107 @@
+// Makes a town from a seed, drawing again until the race is fair and worth running.
+import random { Rng }
+import ./board { Deal }
+import ./catalog { Item, Resident, resident_count }
+import ./market { Market, Tastes }
+import ./taste { Taste, all_tastes }
+
+pub type RivalCount = Int where 1 <= it <= 3
+
+pub data Town {
+  market: Market,
+  // A shortest chain from the paper clip to the house, for the ending to give away.
+  shortcut: List<Deal>,
+}
+
+// Every trinket starts exactly this many swaps from the house.
+pub const swaps_to_house = 5
+
+// The worths of the objects that the residents start with, two each. The low rungs are wider,
+// since every trader needs one at the same time.
+const rungs = [2, 2, 2, 3, 3, 3, 4, 4, 4, 5, 5, 6, 6, 7, 7, 8, 8, 9, 9, 10, 10, 11, 11, 13]
+
+// A few dead ends make it pay to ask ahead, and more would make the game a lottery.
+const max_dead_ends = 4
+
+type Layout { shelves: Map<Item, Resident>, tastes: Tastes }
+
+pub fn generate(seed: Int, rivals: RivalCount) -> Town {
+  var rng = random.new(seed)
+  var others = Item.all.filter(item => item.worth == 1 and item != :paper_clip)
+  rng.shuffle(edit others)
+  var trinkets: List<Item> = [:paper_clip]
+  trinkets.extend(others[..rivals])
+
+  loop {
+    layout = draw_layout(edit rng)
+    routes = layout.routes(trinkets)
+    if layout.is_fair(routes, trinkets) {
+      return Town {
+        market: Market.new(trinkets, layout.shelves, layout.tastes),
+        shortcut: routes.get(:paper_clip) else panic("a fair town has a way to the house"),
+      }
+    }
+  }
+}
+
+fn draw_layout(edit rng: Rng) -> Layout {
+  var stock = List<Item>()
+  for same_worth in rungs.chunks_by(worth => worth) {
+    stock.append(rng.sample(Item.all.filter(item => item.worth == same_worth[0]), same_worth.size))
+  }
+
+  rng.shuffle(edit stock)
+  var layout = Layout { shelves: Map(), tastes: [all_tastes[0]; resident_count] }
+  for index, resident in Resident.all {
+    owned = stock[2 * index..2 * index + 2]
+    for item in owned { layout.shelves[item] = resident }
+    layout.tastes[index] = draw_taste(edit rng, owned)
+  }
+
+  layout
+}
+
+// Nobody starts with what they adore, since they would hardly ever part with it.
+fn draw_taste(edit rng: Rng, owned: [Item]) -> Taste {
+  loop {
+    taste = all_tastes[rng.below(all_tastes.size)]
+    if not owned.any(item => item.has(taste.adores)) { return taste }
+  }
+}
+
+fn Layout.deal(self, gives: Item, gets: Item) -> Deal? {
+  resident = try @shelves.get(gets)
+  if gets.worth < gives.worth or not @tastes[Int(resident)].accepts(gives, gets) { return none }
+  Deal { resident, gives, gets }
+}
+
+// Returns a shortest chain to the house from each object that has one, searching back from the
+// house.
+fn Layout.routes(self, trinkets: [Item]) -> Map<Item, List<Deal>> {
+  objects = @shelves.keys() + trinkets
+  var routes = Map<Item, List<Deal>>(), frontier = Deque<Item>()
+  routes[:house] = []
+  frontier.push_back(:house)
+  while frontier.pop_front() is some(gets) {
+    rest = routes.get(gets) else panic("the frontier has only objects with routes")
+    for gives in objects {
+      if not routes.has(gives) and @deal(gives, gets) is some(deal) {
+        routes[gives] = [deal] + rest
+        frontier.push_back(gives)
+      }
+    }
+  }
+
+  routes
+}
+
+// No trader starts ahead, and there is more than one first step and more than one last.
+// end.
+fn Layout.is_fair(self, routes: Map<Item, List<Deal>>, trinkets: [Item]) -> Bool {
+  @shelves.count((item, _) => not routes.has(item)) <= max_dead_ends
+    and routes.count((_, route) => route.size == 1) >= 2
+    and trinkets.all(trinket => {
+      routes.get(trinket)?.size == swaps_to_house
+        and routes.count((next, _) => @deal(trinket, next) is not none) >= 2
+    })
+}
