@@ -1,6 +1,6 @@
 // What the whole town can see: who owns what, whose turn it is, and what has happened.
 import ./catalog { Item, Resident, Trader }
-import ./taste { Remark }
+import ./taste { Remark, Taste }
 
 // In each round every trader has one turn.
 pub const rounds_per_day = 2
@@ -40,6 +40,14 @@ pub data Board {
   round: Int = 0,
   mover: Trader = :you,
   history: List<Event> = [],
+}
+
+// All that one trader knows.
+pub data View {
+  trader: Trader,
+  board: Board,
+  // The tastes of the residents whom they have asked, in the order of `Resident.all`.
+  answers: List<Taste?>,
 }
 
 pub fn Board.traders(self) -> List<Trader> { copy Trader.all[..@hands.size] }

@@ -1,5 +1,5 @@
 // The referee. It alone knows the residents' tastes, and it alone changes the board.
-import ./board { Board, Deal, Deed, Event, Move, Reservation, round_count, rounds_per_day }
+import ./board { Board, Deal, Deed, Event, Move, Reservation, View, round_count, rounds_per_day }
 import ./catalog { Item, Resident, Trader, resident_count }
 import ./taste { Taste }
 
@@ -92,12 +92,39 @@ pub fn Market.new(hands: [Item], shelves: Map<Item, Resident>, tastes: Tastes) -
   Market { board: Board { hands, shelves }, tastes }
 }
 
+// This is the only way for a whole taste to leave the market.
+pub fn Market.view(self, trader: Trader) -> View {
+  claim result.trader == trader and identical(result.board, @board)
+  claim result.answers.size == resident_count
+  claim every resident: Resident {
+    result.answers[Int(resident)]
+      == if did_ask(@board, trader, resident) { some(@tastes[Int(resident)]) } else { none }
+  }
+
+  answers: List<Taste?> = Resident.all.map(resident => {
+    if @board.has_asked(trader, resident) { some(@tastes[Int(resident)]) } else { none }
+  })
+
+  View { trader, board: @board, answers }
+}
+
+spec fn did_ask(board: Board, trader: Trader, resident: Resident) -> Bool {
+  any event in board.history { event.trader == trader and event.deed == :asked(resident) }
+}
+
 // Takes the mover's turn, and returns what the town saw. Fails with an Objection.
 pub fn Market.play(edit self, move: Move) -> Event {
   // A move that can't be tried costs nothing.
   claim fails == ((old @board).objection(move) is not none)
   claim if fails { identical(self, old self) }
   claim if succeeds { @board.history == old @board.history + [result] }
+
+  // A trader is on record as having asked only if they spent their turn on it.
+  claim if succeeds {
+    result.trader == old @board.mover and every resident: Resident {
+      (result.deed == :asked(resident)) == (move == :ask(resident))
+    }
+  }
 
   // An offer that may be made is accepted exactly when the resident gains by it.
   claim if succeeds and move is :trade(wanted) and (old @board.shelves).get(wanted) is some(owner) {

@@ -1,5 +1,6 @@
 // A small town for the tests of several modules.
-import ./board { Move }
+import random { Rng }
+import ./board { Board, Move }
 import ./catalog { Item, Resident, resident_count }
 import ./market { Market, Tastes }
 import ./taste { Taste }
@@ -30,4 +31,22 @@ pub fn village(hands: [Item] = [:paper_clip, :candy_skull]) -> Market {
 pub fn after(take market: Market, moves: [Move]) -> Market {
   for move in moves { _ = market.play(move) }
   market
+}
+
+// Picks a move that may be tried, favoring objects close enough in worth to be had.
+pub fn random_move(board: Board, edit rng: Rng) -> Move {
+  held = board.held_by(board.mover)
+  nearby = board.shelves.keys().filter(item => item.worth <= held.worth + 3)
+  loop {
+    wanted = rng.choice(nearby) else return :wait
+    promised = rng.choice(nearby + [held]) else return :wait
+    move: Move = match rng.below(12) {
+      0 => :wait
+      1 => :ask(Resident.all[rng.below(resident_count)])
+      2..=6 => :reserve(wanted, promised)
+      else => :trade(wanted)
+    }
+
+    if board.objection(move) is none { return move }
+  }
 }

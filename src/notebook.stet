@@ -1,0 +1,53 @@
+// What a trader can work out from what they have asked and seen. You and your rivals reason alike.
+import ./board { Deed, View }
+import ./catalog { Item, Quality, Resident }
+import ./taste { Feeling, Taste, all_tastes }
+
+// For each resident, in the order of `Resident.all`, the tastes that fit all the evidence.
+pub type Notebook { suspects: List<List<Taste>> }
+
+// Of the tastes that a resident might have, how many would accept an offer.
+pub data Odds { accepting: Int, total: Int }
+
+pub fn Odds.is_certain(self) -> Bool { @accepting == @total }
+
+pub fn Odds.is_hopeless(self) -> Bool { @accepting == 0 }
+
+pub fn Odds.chance(self) -> F64 { F64(@accepting) / F64(@total) }
+
+pub fn Notebook.new(view: View) -> Notebook {
+  var suspects: List<List<Taste>> = view.answers.map(answer => {
+    if answer is some(taste) { [taste] } else { copy all_tastes }
+  })
+
+  for event in view.board.history {
+    if event.deed is :swapped(deal, _) | :reserved(deal) | :declined(deal) {
+      suspects[Int(deal.resident)].retain(taste => explains(taste, event.deed))
+    }
+  }
+
+  Notebook { suspects }
+}
+
+// Returns whether a resident with this taste would have behaved as the town saw.
+fn explains(taste: Taste, deed: Deed) -> Bool {
+  match deed {
+    :swapped(deal, remark) =>
+      taste.accepts(deal.gives, deal.gets) and taste.remark(deal.gives, deal.gets) == remark
+    :reserved(deal) => taste.accepts(deal.gives, deal.gets)
+    :declined(deal) => not taste.accepts(deal.gives, deal.gets)
+    :asked(_) | :waited => true
+  }
+}
+
+pub fn Notebook.odds(self, resident: Resident, gives: Item, gets: Item) -> Odds {
+  tastes = @suspects[Int(resident)]
+  Odds { accepting: tastes.count(taste => taste.accepts(gives, gets)), total: tastes.size }
+}
+
+// Returns the quality that stirs this feeling in the resident, if the evidence leaves just one.
+pub fn Notebook.known(self, resident: Resident, feeling: Feeling) -> Quality? {
+  tastes = @suspects[Int(resident)]
+  quality = tastes[0].quality(feeling)
+  if tastes.all(taste => taste.quality(feeling) == quality) { quality } else { none }
+}
