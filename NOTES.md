@@ -13,4 +13,4 @@
 4. What I have reserved stays mine to collect until the reservation expires.
 5. My rivals know only the tastes that they have asked about or seen.
 6. The game never misleads me: what my notes call certain is true, and the ending lists the swaps that really happened.
-7. Every town can be won from every trinket, and a slip of the keyboard never costs me a turn.
+7. Every town can be won from every trinket, and a line that the game can't understand or allow never costs me a turn.

@@ -54,6 +54,11 @@ pub fn Board.traders(self) -> List<Trader> { copy Trader.all[..@hands.size] }
 
 pub fn Board.held_by(self, trader: Trader) -> Item { @hands[Int(trader)] }
 
+// Returns every object in town, from the least worth to the most.
+pub fn Board.items(self) -> List<Item> {
+  Item.all.filter(item => @shelves.has(item) or @hands.has(item))
+}
+
 pub fn Board.holder(self, item: Item) -> Trader? { Trader.all[try @hands.find(item)] }
 
 // Returns the resident who owns an object that's on a shelf.

@@ -78,4 +78,5 @@ pub table Trader | title: Str {
 }
 
 expect Resident.all.size == resident_count
+expect Item.all.map(item => item.worth).is_sorted()
 expect Item.all.all(item => item.first != item.second)

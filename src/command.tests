@@ -1,0 +1,42 @@
+import ./samples { village }
+
+fn typed(line: Str) -> Command { parse(line, village().board) }
+
+test "moves, however they're spelled" {
+  expect typed(each("ask Agatha", "  ASK  aga ", "a a")) == :play(:ask(:agatha))
+  expect typed(each("trade pipe organ", "t organ", "trade for the pipe", "swap my clip for org"))
+    == :play(:trade(:pipe_organ))
+  expect typed(each("reserve beehive with fruitcake", "r bee for fruit"))
+    == :play(:reserve(:beehive, :fruitcake))
+  expect typed("reserve fruitcake") == :play(:reserve(:fruitcake, :paper_clip))
+  expect typed("wait") == :play(:wait)
+}
+
+test "commands that take no turn" {
+  expect typed(each("town", "look")) == :town
+  expect typed("look at tuba") == :look_at_item(:tuba)
+  expect typed("l esme") == :look_at_resident(:esme)
+  expect typed("?") == :help
+}
+
+test "lines that aren't understood" {
+  expect typed(each("", "dance", "wait for me", "the")) fails :unknown_command
+  expect typed(each("ask", "trade", "trade for", "reserve", "reserve tuba with")) fails :usage(_)
+  expect typed("ask zed") fails :no_such_resident
+  expect typed("trade zeppelin") fails :no_such_item
+  expect typed("look é") fails :no_such_name
+  expect typed("trade ho") fails Confusion.ambiguous(["honey jar", "house"])
+  expect typed("trade tuba for house") fails :not_held(:tuba)
+}
+
+test "any object or resident can be named in full, whatever else is in town" {
+  var board = village().board
+  for item in Item.all { board.shelves[item] = :agatha }
+  for item in Item.all {
+    expect parse("look {item.title}", board) == :look_at_item(item)
+  }
+
+  for resident in Resident.all {
+    expect parse("look {resident.title}", board) == :look_at_resident(resident)
+  }
+}
