@@ -1,0 +1,175 @@
+// What the player can look up. It's all made from their own view, so it can give nothing away.
+import unicode
+import ./board { View, round_count }
+import ./catalog { Item, Resident }
+import ./notebook { Notebook, Odds }
+import ./prose { day_name, does, item_list, mention, paragraph, qualities, round_name, with_worth }
+import ./taste { Feeling }
+
+// The briefing lists every certain swap, and fills up to this many rows with the best gambles.
+const briefing_rows = 6
+
+pub type Reporter { view: View, notebook: Notebook }
+
+pub fn Reporter.new(take view: View) -> Reporter { Reporter { notebook: Notebook.new(view), view } }
+
+fn Reporter.held(self) -> Item { @view.board.held_by(@view.trader) }
+
+// Returns the odds that an object on a shelf can be had for another.
+pub fn Reporter.odds(self, gives: Item, gets: Item) -> Odds {
+  @notebook.odds(@view.board.keeper(gets), gives, gets)
+}
+
+// Returns the objects on the shelves that a trader could offer this one for.
+fn Reporter.targets(self, gives: Item) -> List<Item> {
+  board = @view.board
+  board.items()
+    .filter(gets => board.shelves.has(gets) and gets != gives and gets.worth >= gives.worth)
+}
+
+// Returns the objects that are certain to buy this one, among those the player has or could get.
+// Its owner's other object is left out, since whatever buys that would buy this one directly.
+fn Reporter.payments(self, gets: Item) -> List<Item> {
+  shelves = @view.board.shelves
+  ([@held()] + @targets(@held())).filter(gives => {
+    shelves.get(gives) != shelves.get(gets)
+      and gives.worth <= gets.worth
+      and @odds(gives, gets).is_certain()
+  })
+}
+
+table Verdict | word: Str {
+  certain     | "YES"
+  likely      | "likely"
+  possible    | "maybe"
+  unlikely    | "long shot"
+  hopeless    | "no"
+}
+
+fn verdict(odds: Odds) -> Verdict {
+  if odds.is_certain() { return :certain }
+  if odds.is_hopeless() { return :hopeless }
+  if odds.chance() >= 0.5 { :likely } else if odds.chance() >= 0.2 { :possible } else { :unlikely }
+}
+
+fn Reporter.reservation_note(self, item: Item) -> Text? {
+  reservation = try @view.board.reservation(item)
+  "held for {mention(reservation.trader)} through {day_name(reservation.last_day)}"
+}
+
+// Says where a chain could go from this object.
+fn Reporter.prospects(self, item: Item) -> Text {
+  if item == :house { return "wins the race" }
+  onward = @targets(item)
+  if onward.last_where(gets => @odds(item, gets).is_certain()) is some(best) {
+    return "buys {with_worth(best)}"
+  }
+
+  if onward.all(gets => @odds(item, gets).is_hopeless()) { "dead end" } else { "" }
+}
+
+// Opens the player's turn.
+pub fn Reporter.briefing(self) -> Text {
+  board = @view.board
+  held = @held()
+  rivals = board.traders().filter(trader => trader != @view.trader)
+  standings = rivals.map(rival => "{does(rival, "hold")} the {with_worth(board.held_by(rival))}.")
+  var text = "== {round_name(board.round)}, turn {board.round + 1} of {round_count} ==\n"
+  text += paragraph(standings.join(" "))
+  text += "You hold the {with_worth(held)}: {qualities(held)}."
+
+  options = @targets(held)
+    .filter(gets => not @odds(held, gets).is_hopeless())
+    .sorted_by(gets => (-@odds(held, gets).chance(), -gets.worth))
+  if options.is_empty() {
+    return "{text}\nNobody will swap for it now. You can wait, or retire.\n"
+  }
+
+  shown = max(options.count(gets => @odds(held, gets).is_certain()), briefing_rows)
+  rows: List<List<Text>> = options.first_items(shown).map(gets => {
+    note = @reservation_note(gets) else @prospects(gets)
+    ["", verdict(@odds(held, gets)).word, with_worth(gets), board.keeper(gets).title, note]
+  })
+
+  "{text} What it might buy:\n{unicode.format_table(rows, [])}"
+}
+
+pub fn Reporter.town(self) -> Text {
+  board = @view.board
+  open = @targets(@held())
+  var rows: List<List<Text>> = [
+    ["Worth", "Object", "Qualities", "Owner", "For your {@held().title}?"],
+  ]
+  for item in reverse board.items() {
+    owner = if board.holder(item) is some(trader) { trader.title } else { board.keeper(item).title }
+    answer = if open.has(item) { verdict(@odds(@held(), item)).word } else { "" }
+    rows.push([
+      "{item.worth}",
+      item.title,
+      qualities(item),
+      owner,
+      @reservation_note(item) else answer,
+    ])
+  }
+
+  unicode.format_table(rows, [:right])
+}
+
+pub fn Reporter.notes(self) -> Text {
+  informative = Resident.all.filter(resident => {
+    Feeling.all.any(feeling => @notebook.known(resident, feeling) is not none)
+  })
+
+  if informative.is_empty() { return "You know nobody's tastes yet. Try: ask Agatha\n" }
+  informative.map(resident => @resident(resident)).join("")
+}
+
+pub fn Reporter.resident(self, resident: Resident) -> Text {
+  feelings = Feeling.all.map(feeling => {
+    "{feeling} {@notebook.known(resident, feeling)?.name else "?"}"
+  })
+
+  var text = "{resident.title} {feelings.join(", ")}.\n"
+  for item in reverse @view.board.items() {
+    if @view.board.shelves.get(item) == resident and item.worth >= @held().worth {
+      text += paragraph("The {with_worth(item)} {@price(item)}.", 2)
+    }
+  }
+
+  text
+}
+
+fn Reporter.price(self, item: Item) -> Text {
+  payments = @payments(item).map(gives => {
+    if gives == @held() { "YOUR {gives.title}" } else { with_worth(gives) }
+  })
+
+  if not payments.is_empty() { return "goes for: {payments.join(", ")}" }
+
+  has_asked = @view.board.has_asked(@view.trader, @view.board.keeper(item))
+  if has_asked { "goes for nothing that you can get" } else { "has no price that you're sure of" }
+}
+
+pub fn Reporter.item(self, item: Item) -> Text {
+  board = @view.board
+  var text = "The {with_worth(item)}: {qualities(item)}. "
+  if board.holder(item) is some(trader) {
+    text += "{does(trader, "hold")} it.\n"
+  } else {
+    text += "{board.keeper(item).title} owns it.\n"
+    if item.worth >= @held().worth { text += paragraph("It {@price(item)}.", 2) }
+  }
+
+  if board.reservation(item) is some(reservation) and @reservation_note(item) is some(note) {
+    text += paragraph("It's {note}, against the {with_worth(reservation.promised)}.", 2)
+  }
+
+  for answer in Verdict.all {
+    matching = @targets(item).filter(gets => verdict(@odds(item, gets)) == answer)
+    if answer != :hopeless and not matching.is_empty() {
+      text += paragraph("It buys ({answer.word}): {item_list(matching)}.", 2)
+    }
+  }
+
+  text
+}
