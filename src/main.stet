@@ -1,3 +1,35 @@
 // From Paper Clip to House: a barter race, played a line at a time.
+import cli
+import io
+import ./game { Game }
+import ./story
+import ./town
 
-fn main() { Console.print("FROM PAPER CLIP TO HOUSE") }
+// Swap your way from a paper clip to a house, before your rivals do.
+data Options {
+  town: Int?,                   // play town number N, in place of a random one
+  rivals: town.RivalCount = 2,  // race against N computer traders, from 1 to 3
+}
+
+Options is cli.Cli { town as "--town N", rivals as "--rivals N" }
+
+// A random town's number is short enough to remember.
+const random_towns = 1_000_000
+
+fn play(seed: Int, rivals: town.RivalCount) {
+  var game = Game.new(town.generate(seed, rivals).market)
+  io.write_stdout(story.introduction(seed) + game.opening())
+
+  var input = io.stdin()
+  while not game.is_finished() {
+    line = input.read_line() else copy "quit".bytes
+    io.write_stdout(game.respond(line.utf8_lossy()))
+  }
+}
+
+fn main() -> u8 {
+  options = cli.read<Options>("paperclip") catch e { return cli.report(e) }
+  seed = options.town else Random.below(random_towns)
+  play(seed, options.rivals) catch e { return io.report(1, "paperclip: {e}") }
+  0
+}

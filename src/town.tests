@@ -1,4 +1,3 @@
-import ./board { Move }
 import ./catalog { Trader }
 
 // Plays every possible chain for one trader, through the market itself, while the others wait.

@@ -1,0 +1,99 @@
+// One game, as a conversation: a line comes in, and whole lines go out.
+import ./board { Move }
+import ./command
+import ./market { Market }
+import ./prose { paragraph }
+import ./report { Reporter }
+import ./story
+
+pub type Game { market: Market, has_quit: Bool = false }
+
+pub fn Game.new(take market: Market) -> Game { Game { market } }
+
+pub fn Game.is_finished(self) -> Bool { @has_quit or @market.board.is_over() }
+
+fn Game.reporter(self) -> Reporter { Reporter.new(@market.view(:you)) }
+
+const prompt = "Your move?\n"
+
+pub fn Game.opening(self) -> Text {
+  reporter = @reporter()
+  "\n{reporter.town()}\n{reporter.briefing()}{prompt}"
+}
+
+pub fn Game.respond(edit self, line: Str) -> Text {
+  require not @is_finished()
+
+  if line.is_blank() { return prompt }
+  order = command.parse(line, @market.board) catch confusion {
+    return paragraph(story.explain_confusion(confusion)) + prompt
+  }
+
+  match order {
+    :play(move) => @take_turn(move)
+    :look_at_item(item) => @reporter().item(item) + prompt
+    :look_at_resident(resident) => @reporter().resident(resident) + prompt
+    :town => @reporter().town() + prompt
+    :notes => @reporter().notes() + prompt
+    :help => story.help + prompt
+    :retire => @retire()
+    :quit => {
+      @has_quit = true
+      "You leave town.\n"
+    }
+  }
+}
+
+fn Game.take_turn(edit self, move: Move) -> Text {
+  if @reason_to_stay_home(move) is some(reason) { return paragraph(reason) + prompt }
+
+  var text = "\n{@play(move)}"
+  if move is :ask(resident) { text += @reporter().resident(resident) }
+  text += @play_rivals()
+  if @market.board.is_over() {
+    text + @ending()
+  } else {
+    "{text}\n{@reporter().briefing()}{prompt}"
+  }
+}
+
+// Spares the player a turn on a move that's forbidden, or that their own notes show would fail.
+fn Game.reason_to_stay_home(self, move: Move) -> Text? {
+  board = @market.board
+  if board.objection(move) is some(objection) { return story.explain_objection(objection) }
+
+  (gives, gets) = match move {
+    :trade(wanted) => (board.held_by(:you), wanted)
+    :reserve(wanted, promised) => (promised, wanted)
+    :ask(_) | :wait => return none
+  }
+
+  if not @reporter().odds(gives, gets).is_hopeless() { return none }
+  "You know that {board.keeper(gets).title} won't give the {gets.title} for the {gives.title}."
+}
+
+fn Game.play(edit self, move: Move) -> Text {
+  event = @market.play(move) catch _ { panic("only a move with no objection is played") }
+  story.tell(event)
+}
+
+// Plays on until it's the player's turn again, or the race is over.
+fn Game.play_rivals(edit self) -> Text {
+  var text = ""
+  while @market.board.mover != :you and not @market.board.is_over() { text += @play(:wait) }
+  text
+}
+
+fn Game.retire(edit self) -> Text {
+  var text = "\nYou settle down by the fountain to watch.\n"
+  while not @market.board.is_over() {
+    _ = @play(:wait)
+    text += @play_rivals()
+  }
+
+  text + @ending()
+}
+
+fn Game.ending(self) -> Text {
+  "\nThe race is over. You hold the {@market.board.held_by(:you).title}.\n"
+}

@@ -1,0 +1,43 @@
+import ./samples { village }
+
+test "a line that isn't understood or allowed costs no turn" {
+  var game = Game.new(village([:paper_clip]))
+  _ = game.respond("trade fruitcake")
+  _ = game.respond("ask esme")
+  before = game.market.board
+  (line, reply) = each(
+    ("dance", "That isn't a command."),
+    ("ask esme", "You've asked Esme already"),
+    ("trade honey", "You won't give the fruitcake [3] for the honey jar [2]"),
+    ("trade fruitcake", "You hold the fruitcake already."),
+    ("trade ho", "Which one: honey jar, house?"),
+    ("trade tuba", "You know that Esme won't give the tuba for the fruitcake."),
+    ("reserve house with tuba", "You know that Dmitri won't give the house for the tuba."),
+    ("notes", "Agatha adores shiny"),
+    ("", "Your move?"),
+  )
+  expect game.respond(line).starts_with(reply)
+  expect game.market.board == before
+}
+
+test "a turn is told, with the answer to a question" {
+  var game = Game.new(village([:paper_clip]))
+  expect game.respond("ask barnaby").starts_with("""
+
+    You find Barnaby teaching a goose to sit.
+    Barnaby adores tasty, likes antique, hates noisy.
+      The beehive [6] goes for: fruitcake [3].
+
+    """)
+  expect game.respond("reserve bee with fruit")
+    .contains("You reserve Barnaby's beehive [6] through Tuesday, promising the")
+  expect game.respond("trade fruit")
+    .contains("You swap the paper clip [1] for Agatha's fruitcake [3].")
+}
+
+test "any line gets whole lines in reply" (lines: List<Text>) {
+  var game = Game.new(village())
+  for line in lines {
+    if not game.is_finished() { expect game.respond(line).ends_with("\n") }
+  }
+}

@@ -1,0 +1,105 @@
+// Tells what has just happened, or why it can't.
+import ./board { Deal, Event, Objection, rounds_per_day }
+import ./catalog { Quality }
+import ./command { Confusion }
+import ./prose { day_name, does, mention, paragraph, with_worth }
+import ./taste { Remark }
+
+pub const help = """
+  These take a turn, and you have two turns a day:
+    ask NAME                     learn a resident's tastes, in private
+    trade OBJECT                 offer what you hold; a refusal uses the turn too
+    reserve OBJECT with PAYMENT  have it held through tomorrow, while you fetch
+                                 the payment
+    wait                         let the turn go
+  These are free:
+    town                         every object and its owner
+    notes                        the tastes that you know
+    look OBJECT, look NAME       what you know of one
+    retire                       wait out the week, and see the ending
+    help, quit
+  The start of a name is enough, and so are a, t, r, w, n and l for commands.
+
+  A resident values an object at its [worth], +3 for the quality they adore, +2
+  for the one they like and -2 for the one they hate, and swaps only for a gain.
+  You can never swap down in worth, so beware of dead ends. Your rivals see whom
+  you visit and what you offer, but don't hear the answers to your questions.
+
+  """
+
+pub fn introduction(seed: Int) -> Text {
+  """
+    FROM PAPER CLIP TO HOUSE (town {seed})
+
+    You have a paper clip and one week. So, more or less, does the competition.
+    The first to swap their way up to the house wins. If nobody has it by Sunday
+    night, the best possession does.
+
+    {help}
+    """
+}
+
+table delight(quality: Quality) -> Str {
+  :shiny   => "I can see my face in it!"
+  :noisy   => "The neighbors will be furious!"
+  :antique => "It's older than my grudges!"
+  :cozy    => "Wake me in the spring!"
+  :spooky  => "I shall never sleep again!"
+  :tasty   => "I'll fetch a spoon!"
+  :speedy  => "Try and catch me now!"
+  :handy   => "Think of the chores I could do!"
+}
+
+fn exclamation(remark: Remark) -> Text {
+  match remark.feeling {
+    :adores => "I adore {remark.quality} things. {delight(remark.quality)}"
+    :likes => "I do like {remark.quality} things."
+    :hates => "Good riddance. I hate {remark.quality} things."
+  }
+}
+
+pub fn tell(event: Event) -> Text {
+  trader = event.trader
+  paragraph(match event.deed {
+    :asked(resident) => if trader == :you {
+      "You find {resident.title} {resident.whereabouts}."
+    } else {
+      "{trader.title} calls on {resident.title} for a private word."
+    }
+    :swapped(deal, remark) => "{does(trader, "swap")} the {with_worth(deal.gives)} for {owned(deal)}. \"{exclamation(remark)}\""
+    :reserved(deal) => "{does(trader, "reserve")} {owned(deal)} through {day_name(event.round / rounds_per_day + 1)}, promising the {with_worth(deal.gives)}."
+    :declined(deal) => "{does(trader, "offer")} the {with_worth(deal.gives)} for {owned(deal)}, and {if trader == :you { "are" } else { "is" }} shown the door."
+    :waited => "{does(trader, "sit")} by the fountain."
+  })
+}
+
+fn owned(deal: Deal) -> Text { "{deal.resident.title}'s {with_worth(deal.gets)}" }
+
+pub fn explain_objection(objection: Objection) -> Text {
+  match objection {
+    :game_over => "The race is over."
+    :already_asked(resident) => "You've asked {resident.title} already, and tastes don't change."
+    :not_in_town(item) => "There's no {item.title} in this town."
+    :held_by_trader(item, :you) => "You hold the {item.title} already."
+    :held_by_trader(item, trader) =>
+      "{trader.title} holds the {item.title}, and won't deal with you."
+    :trading_down(gives, gets) =>
+      "You won't give the {with_worth(gives)} for the {with_worth(gets)}, which is worth less."
+    :is_reserved(item, held) =>
+      "The {item.title} is held for {mention(held.trader)} through {day_name(held.last_day)}."
+    :reserved_before(item) => "You've had the {item.title} held once, and once is the custom."
+    :same_owner(item, resident) => "{resident.title} owns the {item.title} already."
+  }
+}
+
+pub fn explain_confusion(confusion: Confusion) -> Text {
+  match confusion {
+    :unknown_command => "That isn't a command. Type help to list them."
+    :usage(form) => "Say it like this: {form}"
+    :no_such_resident => "No resident has that name. Type town to list them."
+    :no_such_item => "Nothing in town has that name. Type town to list what there is."
+    :no_such_name => "Nothing and nobody in town has that name."
+    :ambiguous(titles) => "Which one: {titles.join(", ")}?"
+    :not_held(item) => "You don't hold the {item.title}."
+  }
+}
