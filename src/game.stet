@@ -4,6 +4,7 @@ import ./command
 import ./market { Market }
 import ./prose { paragraph }
 import ./report { Reporter }
+import ./rival
 import ./story
 
 pub type Game { market: Market, has_quit: Bool = false }
@@ -80,7 +81,10 @@ fn Game.play(edit self, move: Move) -> Text {
 // Plays on until it's the player's turn again, or the race is over.
 fn Game.play_rivals(edit self) -> Text {
   var text = ""
-  while @market.board.mover != :you and not @market.board.is_over() { text += @play(:wait) }
+  while @market.board.mover != :you and not @market.board.is_over() {
+    text += @play(rival.choose(@market.view(@market.board.mover)))
+  }
+
   text
 }
 
