@@ -95,13 +95,13 @@ fn Layout.routes(self, trinkets: [Item]) -> Map<Item, List<Deal>> {
   routes
 }
 
-// No trader starts ahead, and there is more than one first step and more than one last.
+// No trader starts ahead, and each has a choice of first steps, since rivals will take some.
 // end.
 fn Layout.is_fair(self, routes: Map<Item, List<Deal>>, trinkets: [Item]) -> Bool {
   @shelves.count((item, _) => not routes.has(item)) <= max_dead_ends
     and routes.count((_, route) => route.size == 1) >= 2
     and trinkets.all(trinket => {
       routes.get(trinket)?.size == swaps_to_house
-        and routes.count((next, _) => @deal(trinket, next) is not none) >= 2
+        and routes.count((next, _) => @deal(trinket, next) is not none) >= 3
     })
 }
