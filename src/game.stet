@@ -81,11 +81,16 @@ fn Game.play(edit self, move: Move) -> Text {
 // Plays on until it's the player's turn again, or the race is over.
 fn Game.play_rivals(edit self) -> Text {
   var text = ""
-  while @market.board.mover != :you and not @market.board.is_over() {
-    text += @play(rival.choose(@market.view(@market.board.mover)))
-  }
+  while @market.board.mover != :you and not @market.board.is_over() { text += @play_rival() }
 
   text
+}
+
+fn Game.play_rival(edit self) -> Text {
+  trader = @market.board.mover
+  decision = rival.decide(@market.view(trader))
+  warning = if decision.thwarts.has(:you) { story.pounce(trader) } else { "" }
+  warning + @play(decision.move)
 }
 
 fn Game.retire(edit self) -> Text {

@@ -1,5 +1,5 @@
 // What a trader can work out from what they have asked and seen. You and your rivals reason alike.
-import ./board { Deed, View }
+import ./board { Board, Deal, Deed, View }
 import ./catalog { Item, Quality, Resident }
 import ./taste { Feeling, Taste, all_tastes }
 
@@ -8,6 +8,9 @@ pub type Notebook { suspects: List<List<Taste>> }
 
 // Of the tastes that a resident might have, how many would accept an offer.
 pub data Odds { accepting: Int, total: Int }
+
+// A swap that the evidence doesn't rule out.
+pub data Prospect { deal: Deal, odds: Odds }
 
 pub fn Odds.is_certain(self) -> Bool { @accepting == @total }
 
@@ -43,6 +46,22 @@ fn explains(taste: Taste, deed: Deed) -> Bool {
 pub fn Notebook.odds(self, resident: Resident, gives: Item, gets: Item) -> Odds {
   tastes = @suspects[Int(resident)]
   Odds { accepting: tastes.count(taste => taste.accepts(gives, gets)), total: tastes.size }
+}
+
+// Returns every swap that a trader could hope for, whoever holds the payment now.
+pub fn Notebook.prospects(self, board: Board) -> List<Prospect> {
+  var prospects = List<Prospect>()
+  for gives in board.items() {
+    for gets, resident in board.shelves {
+      if gets.worth < gives.worth { continue }
+      odds = @odds(resident, gives, gets)
+      if not odds.is_hopeless() {
+        prospects.push(Prospect { deal: Deal { resident, gives, gets }, odds })
+      }
+    }
+  }
+
+  prospects
 }
 
 // Returns the quality that stirs this feeling in the resident, if the evidence leaves just one.

@@ -2,51 +2,78 @@
 import ./board { Deal, Move, View, round_count, rounds_per_day }
 import ./catalog { Item, Trader }
 import ./chains { Link, best_chain }
-import ./notebook { Notebook, Odds }
+import ./notebook { Notebook, Odds, Prospect }
+import ./snooping
 
-pub data Temperament {
+type Temperament {
   // It makes an offer without asking first, if the chance is at least this.
   nerve: F64,
+  // The extra reward that it finds in taking an object that another trader seems to want.
+  spite: F64 = 0.0,
   // It asks about the second link of a chain before it takes the first.
-  looks_ahead: Bool,
+  looks_ahead: Bool = false,
+  // It reserves the house just to keep it from someone else.
+  obstructs: Bool = false,
 }
 
+// Only tests have the computer play for you.
 table temperament(trader: Trader) -> Temperament {
-  :magpie      => Temperament { nerve: 0.3, looks_ahead: false }
-  :fox or :you => Temperament { nerve: 0.6, looks_ahead: false }
-  :tortoise    => Temperament { nerve: 1.0, looks_ahead: true }
+  :you      => Temperament { nerve: 0.6 }
+  :magpie   => Temperament { nerve: 0.3, spite: 0.5 }
+  :fox      => Temperament { nerve: 0.6, spite: 2.0, obstructs: true }
+  :tortoise => Temperament { nerve: 1.0, looks_ahead: true }
 }
 
 // What winning outright is worth, beyond the house itself.
 const victory_reward = 5.0
 
-// A swap that the notebook doesn't rule out.
-type Prospect { deal: Deal, odds: Odds }
+pub data Decision {
+  move: Move,
+  // Those who seem to want the object that the move is for.
+  thwarts: List<Trader>,
+}
 
-type Mind { view: View, temperament: Temperament, notebook: Notebook, prospects: List<Prospect> }
+// Another trader's chain, as far as it can be guessed.
+type Suspicion { trader: Trader, chain: List<Link> }
 
-pub fn choose(take view: View) -> Move {
+type Mind {
+  view: View,
+  temperament: Temperament,
+  notebook: Notebook,
+  prospects: List<Prospect>,
+  suspicions: List<Suspicion>,
+}
+
+pub fn decide(take view: View) -> Decision {
   require view.trader == view.board.mover and not view.board.is_over()
 
   mind = Mind.new(view)
-  mind.pursue(mind.plan())
+  chain = mind.plan()
+  move = mind.protect(chain) else mind.obstruct(chain) else mind.pursue(chain)
+  match move {
+    :trade(item) | :reserve(item, _) => Decision { move, thwarts: mind.contenders(item) }
+    :ask(_) | :wait => Decision { move, thwarts: [] }
+  }
 }
 
 fn Mind.new(take view: View) -> Mind {
   notebook = Notebook.new(view)
-  var prospects = List<Prospect>()
-  for gives in view.board.items() {
-    for gets, resident in view.board.shelves {
-      if gets.worth < gives.worth { continue }
-      odds = notebook.odds(resident, gives, gets)
-      if not odds.is_hopeless() {
-        prospects.push(Prospect { deal: Deal { resident, gives, gets }, odds })
-      }
-    }
-  }
+  prospects = notebook.prospects(view.board)
+  suspicions = view.board.traders().filter(trader => trader != view.trader).map(trader => {
+    Suspicion { trader, chain: snooping.guess_chain(view.board, prospects, trader) }
+  })
 
-  Mind { temperament: temperament(view.trader), notebook, prospects, view }
+  Mind { temperament: temperament(view.trader), notebook, prospects, suspicions, view }
 }
+
+// Returns the other traders who seem to want this object.
+fn Mind.contenders(self, item: Item) -> List<Trader> {
+  @suspicions
+    .filter(each => each.chain.any(link => link.deal.gets == item))
+    .map(each => each.trader)
+}
+
+fn Mind.is_contested(self, item: Item) -> Bool { not @contenders(item).is_empty() }
 
 fn Mind.turns_left(self) -> Size { round_count - @view.board.round }
 
@@ -56,20 +83,27 @@ fn Mind.dares(self, odds: Odds) -> Bool {
   odds.chance() >= @temperament.nerve or @turns_left() == 1
 }
 
+// Returns the first round of the day after this one.
+fn round_after(day: Int) -> Int { (day + 1) * rounds_per_day }
+
 // Returns how many rounds must pass before someone else's reservation frees this object.
-fn Mind.delay(self, trader: Trader, item: Item) -> Int {
+fn Mind.delay(self, item: Item) -> Int {
   board = @view.board
   held = board.reservation(item) else return 0
-  if held.trader == trader { 0 } else { (held.last_day + 1) * rounds_per_day - board.round }
+  if held.trader == @view.trader { 0 } else { round_after(held.last_day) - board.round }
 }
 
-fn gain(deal: Deal) -> F64 {
-  F64(deal.gets.worth - deal.gives.worth) + if deal.gets == :house { victory_reward } else { 0.0 }
+fn Mind.reward(self, deal: Deal) -> F64 {
+  gain = F64(deal.gets.worth - deal.gives.worth)
+  if deal.gets == :house { return gain + victory_reward }
+
+  // Spite isn't counted on a sideways swap, or a chain could go round in circles for it.
+  if gain > 0.0 and @is_contested(deal.gets) { gain + @temperament.spite } else { gain }
 }
 
 fn Mind.plan(self) -> List<Link> {
   links = @prospects.map(prospect => {
-    delay = @delay(@view.trader, prospect.deal.gets)
+    delay = @delay(prospect.deal.gets)
 
     // The root allows for the other doors that can be tried if this one stays shut.
     hope = prospect.odds.chance().sqrt()
@@ -77,11 +111,45 @@ fn Mind.plan(self) -> List<Link> {
       deal: prospect.deal,
       hope: if delay > 0 { hope / 4.0 } else { hope },
       turns: delay + if @dares(prospect.odds) { 1 } else { 2 },
-      reward: gain(prospect.deal),
+      reward: @reward(prospect.deal),
     }
   })
 
   best_chain(@view.board.held_by(@view.trader), @turns_left(), links)
+}
+
+fn Mind.reservation_for(self, deal: Deal) -> Move? {
+  move = Move.reserve(deal.gets, deal.gives)
+  if @view.board.objection(move) is none { move } else { none }
+}
+
+// Reserves a later link that someone else seems to want, if it can be collected in time. A first
+// link that's wanted is better taken at once.
+fn Mind.protect(self, chain: [Link]) -> Move? {
+  if chain.is_empty() or @is_contested(chain[0].deal.gets) { return none }
+
+  board = @view.board
+  turns_to_collect = min(round_after(board.day() + 1), round_count) - board.round - 1
+  for index, link in chain.first_items(turns_to_collect) {
+    if not @odds(link.deal).is_certain() or @delay(link.deal.gets) > 0 { break }
+    if index > 0 and @is_contested(link.deal.gets) and @reservation_for(link.deal) is some(move) {
+      return move
+    }
+  }
+
+  none
+}
+
+// Reserves the house if someone else seems about to get it.
+fn Mind.obstruct(self, chain: [Link]) -> Move? {
+  if not @temperament.obstructs or chain.first()?.deal.gets == :house { return none }
+  if not @suspicions.any(each => each.chain.first()?.deal.gets == :house) { return none }
+
+  offers = @prospects.filter(each => {
+    each.deal.gets == :house and @dares(each.odds) and @reservation_for(each.deal) is not none
+  })
+
+  @reservation_for(try offers.max_by(each => each.odds.chance())?.deal)
 }
 
 // Returns the move that takes the chain forward.
@@ -90,12 +158,15 @@ fn Mind.pursue(self, chain: [Link]) -> Move {
 
   // A link can only be in doubt if its resident hasn't been asked.
   doubt = chain.first_where(link => not @odds(link.deal).is_certain())?.deal
-  if @delay(@view.trader, first.gets) > 0 {
+  if @delay(first.gets) > 0 {
     return if doubt is some(deal) { :ask(deal.resident) } else { :wait }
   }
 
   if not @dares(@odds(first)) { return :ask(first.resident) }
-  if @temperament.looks_ahead and doubt is some(deal) and chain.get(1)?.deal == deal {
+  if @temperament.looks_ahead
+      and not @is_contested(first.gets)
+      and doubt is some(deal)
+      and chain.get(1)?.deal == deal {
     return :ask(deal.resident)
   }
 

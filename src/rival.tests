@@ -1,10 +1,11 @@
 import random
-import ./catalog { Resident }
+import ./catalog { Resident, resident_count }
 import ./market { Market }
-import ./samples { after, random_move, village }
+import ./samples { after, random_move, village, village_tastes }
+import ./taste { Taste, all_tastes }
 import ./town
 
-fn next_move(market: Market) -> Move { choose(market.view(market.board.mover)) }
+fn next_move(market: Market) -> Move { decide(market.view(market.board.mover)).move }
 
 test "a rival follows a chain that it has learned" {
   var market = village()
@@ -46,4 +47,39 @@ test "rivals keep the rules, whatever the player does" {
     is_player = market.board.mover == :you
     _ = market.play(if is_player { random_move(market.board, edit rng) } else { next_move(market) })
   }
+
+  expect market.board.hands[1..].any(item => item.worth > 1)
+}
+
+test "Fox takes whichever of two equal objects you seem to want" {
+  (resident, item) = each((Resident.agatha, Item.doorknob), (Resident.barnaby, Item.honey_jar))
+  shelves = Map<Item, Resident>.of_pairs([(:doorknob, :agatha), (:honey_jar, :barnaby)])
+  tastes = [Taste { adores: :spooky, likes: :handy, hates: :noisy }; resident_count]
+  start = Market.new([:paper_clip, :darned_sock, :candy_skull], shelves, tastes)
+  scouted = after(start, [:wait, :wait, :ask(:agatha), :wait, :wait, :ask(:barnaby)])
+  market = after(scouted, [:ask(resident), :wait])
+  expect decide(market.view(:fox)) == Decision { move: :trade(item), thwarts: [:you] }
+}
+
+test "a rival reserves a later link, but only if you seem to want it" {
+  scouted =
+    after(village([:cheese_wheel, :candy_skull]), [:wait, :ask(:agatha), :wait, :ask(:barnaby)])
+  expect next_move(after(scouted, [:wait])) == :trade(:fruitcake)
+  expect next_move(after(scouted, [:ask(:barnaby)])) == :reserve(:beehive, :fruitcake)
+}
+
+test "Fox reserves the house when you seem about to win" {
+  scouted = after(village([:ghost_ship, :darned_sock, :candy_skull]), [:wait, :wait, :ask(:dmitri)])
+  expect next_move(after(scouted, [:ask(:dmitri), :wait])) == :reserve(:house, :pipe_organ)
+  expect next_move(after(scouted, [:wait, :wait])) is not :reserve(_, _)
+}
+
+test "a rival's move doesn't depend on tastes that it hasn't asked about" (seed: Int) {
+  var rng = random.new(seed), tastes = village_tastes()
+  for edit taste in tastes[1..] { taste = all_tastes[rng.below(all_tastes.size)] }
+  board = village().board
+  other_town = Market.new(board.hands, board.shelves, tastes)
+  moves: List<Move> = [:ask(:barnaby), :ask(:agatha), :ask(:cordelia)]
+  expect decide(after(other_town, moves).view(:magpie))
+    == decide(after(village(), moves).view(:magpie))
 }

@@ -1,6 +1,6 @@
 // Tells what has just happened, or why it can't.
 import ./board { Deal, Event, Objection, rounds_per_day }
-import ./catalog { Quality }
+import ./catalog { Quality, Trader }
 import ./command { Confusion }
 import ./prose { day_name, does, mention, paragraph, with_worth }
 import ./taste { Remark }
@@ -71,6 +71,11 @@ pub fn tell(event: Event) -> Text {
     :declined(deal) => "{does(trader, "offer")} the {with_worth(deal.gives)} for {owned(deal)}, and {if trader == :you { "are" } else { "is" }} shown the door."
     :waited => "{does(trader, "sit")} by the fountain."
   })
+}
+
+// Introduces a rival's move for an object that it believes the player wants.
+pub fn pounce(rival: Trader) -> Text {
+  "{rival.title} has been watching your visits, and hurries ahead of you...\n"
 }
 
 fn owned(deal: Deal) -> Text { "{deal.resident.title}'s {with_worth(deal.gets)}" }
