@@ -1,15 +1,17 @@
 // One game, as a conversation: a line comes in, and whole lines go out.
-import ./board { Move }
+import ./board { Deal, Move }
 import ./command
+import ./ending
 import ./market { Market }
 import ./prose { paragraph }
 import ./report { Reporter }
 import ./rival
 import ./story
+import ./town { Town }
 
-pub type Game { market: Market, has_quit: Bool = false }
+pub type Game { market: Market, shortcut: List<Deal>, has_quit: Bool = false }
 
-pub fn Game.new(take market: Market) -> Game { Game { market } }
+pub fn Game.new(take town: Town) -> Game { Game { market: town.market, shortcut: town.shortcut } }
 
 pub fn Game.is_finished(self) -> Bool { @has_quit or @market.board.is_over() }
 
@@ -103,6 +105,4 @@ fn Game.retire(edit self) -> Text {
   text + @ending()
 }
 
-fn Game.ending(self) -> Text {
-  "\nThe race is over. You hold the {@market.board.held_by(:you).title}.\n"
-}
+fn Game.ending(self) -> Text { ending.tell(@market.board, @shortcut) }

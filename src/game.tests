@@ -1,7 +1,11 @@
 import ./samples { village }
 
+fn alone() -> Game {
+  Game.new(Town { market: village([:paper_clip]), shortcut: [] })
+}
+
 test "a line that isn't understood or allowed costs no turn" {
-  var game = Game.new(village([:paper_clip]))
+  var game = alone()
   _ = game.respond("trade fruitcake")
   _ = game.respond("ask esme")
   before = game.market.board
@@ -21,7 +25,7 @@ test "a line that isn't understood or allowed costs no turn" {
 }
 
 test "a turn is told, with the answer to a question" {
-  var game = Game.new(village([:paper_clip]))
+  var game = alone()
   expect game.respond("ask barnaby").starts_with("""
 
     You find Barnaby teaching a goose to sit.
@@ -36,8 +40,16 @@ test "a turn is told, with the answer to a question" {
 }
 
 test "any line gets whole lines in reply" (lines: List<Text>) {
-  var game = Game.new(village())
+  var game = Game.new(Town { market: village(), shortcut: [] })
   for line in lines {
     if not game.is_finished() { expect game.respond(line).ends_with("\n") }
   }
+}
+
+test "winning the house ends the game" {
+  var game = alone()
+  for line in ["trade fruitcake", "trade beehive", "trade organ"] { _ = game.respond(line) }
+  expect not game.is_finished()
+  expect game.respond("trade house").contains("You win, with the keys to the house!")
+  expect game.is_finished()
 }

@@ -17,7 +17,7 @@ Options is cli.Cli { town as "--town N", rivals as "--rivals N" }
 const random_towns = 1_000_000
 
 fn play(seed: Int, rivals: town.RivalCount) {
-  var game = Game.new(town.generate(seed, rivals).market)
+  var game = Game.new(town.generate(seed, rivals))
   io.write_stdout(story.introduction(seed) + game.opening())
 
   var input = io.stdin()

@@ -1,0 +1,78 @@
+// Who won, and how everyone climbed.
+import unicode
+import ./board { Board, Deal }
+import ./catalog { Trader }
+import ./prose { does, paragraph, round_name, with_worth }
+
+// One swap of a climb. `turn` is its place in the whole history.
+data Step { turn: Int, round: Int, deal: Deal }
+
+fn climb(board: Board, trader: Trader) -> List<Step> {
+  var steps = List<Step>()
+  for turn, event in board.history {
+    if event.trader == trader and event.deed is :swapped(deal, _) {
+      steps.push(Step { turn, round: event.round, deal })
+    }
+  }
+
+  steps
+}
+
+// Lower is better: more worth comes first, and then whoever reached it sooner.
+fn score(board: Board, trader: Trader) -> (Int, Int) {
+  worth = board.held_by(trader).worth
+  last_rise =
+    climb(board, trader).last_where(step => step.deal.gets.worth > step.deal.gives.worth)?.turn
+  (-worth, last_rise else -1)
+}
+
+// Counts from 1. Only traders who never rose can share a place.
+fn place(board: Board, trader: Trader) -> Int {
+  1 + board.traders().count(other => score(board, other) < score(board, trader))
+}
+
+fn headline(board: Board) -> Text {
+  [winner] = board.traders().filter(trader => place(board, trader) == 1)
+    else return "Sunday night falls on a town where nobody got anywhere. It's a draw."
+
+  prize = board.held_by(winner)
+  if prize == :house { return "{does(winner, "win")}, with the keys to the house!" }
+
+  is_close = board.hands.count(item => item.worth == prize.worth) > 1
+  reason = if is_close { ", having climbed that high first" } else { "" }
+  "Sunday night falls. {does(winner, "win")} with the {prize.title}{reason}."
+}
+
+fn tell_climb(board: Board, trader: Trader) -> Text {
+  held = board.held_by(trader)
+  steps = climb(board, trader)
+  heading = "{place(board, trader)}. {trader.title}"
+  if steps.is_empty() { return "{heading}: still the {with_worth(held)}\n" }
+
+  rows: List<List<Text>> = steps.map(step => {
+    deal = step.deal
+    [
+      "",
+      round_name(step.round),
+      with_worth(deal.gives),
+      "->",
+      with_worth(deal.gets),
+      deal.resident.title,
+    ]
+  })
+
+  swaps = steps.size.with_noun("swap", "swaps")
+  "{heading}: from {steps[0].deal.gives.title} to {held.title} in {swaps}\n{unicode.format_table(rows, [])}"
+}
+
+// `shortcut` is a chain that led from the paper clip to the house when the week began.
+pub fn tell(board: Board, shortcut: [Deal]) -> Text {
+  var text = "\n== The end ==\n{paragraph(headline(board))}"
+  for trader in board.traders().sorted_by(each => place(board, each)) {
+    text += "\n{tell_climb(board, trader)}"
+  }
+
+  if board.held_by(:you) == :house { return text }
+  links = shortcut.map(deal => "{deal.resident.title}'s {deal.gets.title}").join(", then ")
+  "{text}\n{paragraph("On Monday, your paper clip had a way to the top: {links}.")}"
+}

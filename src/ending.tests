@@ -1,0 +1,83 @@
+import random
+import ./board { Move }
+import ./samples { after, random_move, village }
+import ./town
+
+fn final_board(moves: [Move]) -> Board {
+  var market = after(village([:paper_clip, :candy_skull, :fish_pen]), moves)
+  while not market.board.is_over() { _ = market.play(:wait) }
+  market.board
+}
+
+test "the ending lists every climb, best first" {
+  board = final_board([
+    :trade(:honey_jar),
+    :trade(:fruitcake),
+    :wait,
+    :wait,
+    :trade(:beehive),
+    :wait,
+    :wait,
+    :trade(:pipe_organ),
+    :wait,
+    :wait,
+    :trade(:house),
+  ])
+  shortcut = [
+    Deal { resident: :agatha, gives: :paper_clip, gets: :fruitcake },
+    Deal { resident: :dmitri, gives: :fruitcake, gets: :house },
+  ]
+  expect tell(board, shortcut) == """
+
+    == The end ==
+    Magpie wins, with the keys to the house!
+
+    1. Magpie: from candy skull to house in 4 swaps
+      Monday morning     candy skull [1]  ->  fruitcake [3]   Agatha
+      Monday afternoon   fruitcake [3]    ->  beehive [6]     Barnaby
+      Tuesday morning    beehive [6]      ->  pipe organ [9]  Cordelia
+      Tuesday afternoon  pipe organ [9]   ->  house [13]      Dmitri
+
+    2. Fox: still the fish pen [2]
+
+    3. You: from paper clip to honey jar in 1 swap
+      Monday morning  paper clip [1]  ->  honey jar [2]  Agatha
+
+    On Monday, your paper clip had a way to the top: Agatha's fruitcake, then
+      Dmitri's house.
+
+    """
+}
+
+test "without the house, the best possession wins, and a tie goes to the first there" {
+  expect headline(final_board([:trade(:fruitcake)]))
+    == "Sunday night falls. You win with the fruitcake."
+  expect headline(final_board([:trade(:honey_jar)]))
+    == "Sunday night falls. Fox wins with the fish pen, having climbed that high first."
+  expect headline(village().board).ends_with("It's a draw.")
+}
+
+test "each climb leads from the trinket to the last possession" (
+  seed: Int,
+  rivals: town.RivalCount,
+) {
+  var market = town.generate(seed, rivals).market, rng = random.new(seed)
+  trinkets = market.board.hands
+  while not market.board.is_over() { _ = market.play(random_move(market.board, edit rng)) }
+
+  board = market.board
+  for trader in board.traders() {
+    var held = trinkets[Int(trader)]
+    for step in climb(board, trader) {
+      expect step.deal.gives == held
+      held = step.deal.gets
+    }
+
+    expect held == board.held_by(trader)
+    for other in board.traders() {
+      if held.worth > board.held_by(other).worth {
+        expect place(board, trader) < place(board, other)
+      }
+    }
+  }
+}
