@@ -12,7 +12,7 @@ pub table Item     | title: Str         | worth: Int | first: Quality | second: 
   honey_jar        | "honey jar"        | 2          | :cozy          | :tasty
   doorknob         | "doorknob"         | 2          | :shiny         | :antique
   rubber_bat       | "rubber bat"       | 2          | :noisy         | :spooky
-  roller_skates    | "roller skates"    | 3          | :noisy         | :speedy
+  roller_skate     | "roller skate"     | 3          | :noisy         | :speedy
   teapot           | "teapot"           | 3          | :shiny         | :cozy
   fruitcake        | "fruitcake"        | 3          | :antique       | :tasty
   lantern          | "lantern"          | 3          | :spooky        | :handy

@@ -3,7 +3,7 @@ import ./board { Deal, Move }
 import ./command
 import ./ending
 import ./market { Market }
-import ./prose { paragraph }
+import ./prose { paragraph, round_name }
 import ./report { Reporter }
 import ./rival
 import ./story
@@ -98,6 +98,7 @@ fn Game.play_rival(edit self) -> Text {
 fn Game.retire(edit self) -> Text {
   var text = "\nYou settle down by the fountain to watch.\n"
   while not @market.board.is_over() {
+    text += "\n== {round_name(@market.board.round)} ==\n"
     _ = @play(:wait)
     text += @play_rivals()
   }

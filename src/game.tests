@@ -36,7 +36,7 @@ test "a turn is told, with the answer to a question" {
   expect game.respond("reserve bee with fruit")
     .contains("You reserve Barnaby's beehive [6] through Tuesday, promising the")
   expect game.respond("trade fruit")
-    .contains("You swap the paper clip [1] for Agatha's fruitcake [3].")
+    .contains("You swap the paper clip [1] for Agatha's fruitcake [3].\n  Agatha: \"I adore shiny")
 }
 
 test "any line gets whole lines in reply" (lines: List<Text>) {

@@ -60,17 +60,20 @@ fn exclamation(remark: Remark) -> Text {
 
 pub fn tell(event: Event) -> Text {
   trader = event.trader
-  paragraph(match event.deed {
+  news = paragraph(match event.deed {
     :asked(resident) => if trader == :you {
       "You find {resident.title} {resident.whereabouts}."
     } else {
       "{trader.title} calls on {resident.title} for a private word."
     }
-    :swapped(deal, remark) => "{does(trader, "swap")} the {with_worth(deal.gives)} for {owned(deal)}. \"{exclamation(remark)}\""
+    :swapped(deal, _) => "{does(trader, "swap")} the {with_worth(deal.gives)} for {owned(deal)}."
     :reserved(deal) => "{does(trader, "reserve")} {owned(deal)} through {day_name(event.round / rounds_per_day + 1)}, promising the {with_worth(deal.gives)}."
     :declined(deal) => "{does(trader, "offer")} the {with_worth(deal.gives)} for {owned(deal)}, and {if trader == :you { "are" } else { "is" }} shown the door."
     :waited => "{does(trader, "sit")} by the fountain."
   })
+
+  :swapped(deal, remark) = event.deed else return news
+  news + paragraph("{deal.resident.title}: \"{exclamation(remark)}\"", 2)
 }
 
 // Introduces a rival's move for an object that it believes the player wants.
