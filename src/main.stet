@@ -8,7 +8,7 @@ import ./town
 // Swap your way from a paper clip to a house, before your rivals do.
 data Options {
   town: Int?,                   // play town number N, in place of a random one
-  rivals: town.RivalCount = 2,  // race against N computer traders, from 1 to 3
+  rivals: town.RivalCount = 2,  // race against N computer traders
 }
 
 Options is cli.Cli { town as "--town N", rivals as "--rivals N" }

@@ -1,0 +1,95 @@
+#!/usr/bin/env python3
+"""Plays whole games through a pipe, a line at a time, using only what the screen shows.
+
+It keeps its own record of who owns what and what's reserved, and checks the story against it.
+"""
+import os
+import re
+import subprocess
+
+DAYS = ["Monday", "Tuesday", "Wednesday", "Thursday", "Friday", "Saturday", "Sunday"]
+TOWN_ROW = r"^ +(\d+)  (\S.*?)  +\w+, \w+ +(\w+)"
+OPTION = r"^  (YES|likely|maybe|long shot) +(.+?) \[(\d+)\] +(\w+) *(.*)$"
+DEED = (
+    r"== (?P<day>\w+) (?:morning|afternoon)"
+    r"|(?P<trader>\w+) swaps? the (?P<gives>[\w -]+) \[\d+\] for (?P<resident>\w+)'s (?P<gets>[\w -]+) \["
+    r"|(?P<holder>\w+) reserves? \w+'s (?P<reserved>[\w -]+) \["
+)
+
+
+def read_reply(game):
+    text = ""
+    for line in game.stdout:
+        assert line.endswith("\n") and len(line) <= 81, line
+        text += line
+        if line == "Your move?\n":
+            break
+    return text
+
+
+def choose(screen, asked):
+    """Returns a command, and whether the screen promised that it's a swap."""
+    options = [
+        row for row in re.findall(OPTION, screen, re.M)
+        if not row[4].startswith(("held for", "dead end"))
+    ]
+    certain = [row for row in options if row[0] == "YES"]
+    if certain:
+        return "trade " + max(certain, key=lambda row: int(row[2]))[1], True
+    for row in options:
+        if row[3] not in asked:
+            asked.add(row[3])
+            return "ask " + row[3], False
+    return "wait", False
+
+
+def audit(transcript):
+    story, ending = transcript.split("== The end ==")
+    rows = re.findall(TOWN_ROW, story, re.M)
+    owners = {item: owner for _, item, owner in rows}
+    worths = {item: int(worth) for worth, item, _ in rows}
+    reservations, swaps, today = {}, [], 0
+    for deed in re.finditer(DEED, " ".join(story.split())):
+        if deed["day"]:
+            today = DAYS.index(deed["day"])
+            continue
+        trader, item = deed["trader"] or deed["holder"], deed["gets"] or deed["reserved"]
+        holder, last_day = reservations.pop(item, (trader, today))
+        assert holder == trader or today > last_day, deed
+        if deed["reserved"]:
+            reservations[item] = (trader, today + 1)
+            continue
+        gives, resident = deed["gives"], deed["resident"]
+        assert owners[gives] == trader and owners[item] == resident, deed
+        assert worths[item] >= worths[gives], deed
+        owners[gives], owners[item] = resident, trader
+        swaps.append((gives, item, resident))
+    listed = re.findall(r"(?:morning|afternoon) +(.+?) \[\d+\] +-> +(.+?) \[\d+\] +(\w+)", ending)
+    assert sorted(listed) == sorted(swaps), ending
+
+
+def play(town, rivals):
+    """Returns whether the player won."""
+    arguments = [os.environ["PROGRAM"], "--town", str(town), "--rivals", str(rivals)]
+    with subprocess.Popen(arguments, stdin=subprocess.PIPE, stdout=subprocess.PIPE, text=True) as game:
+        transcript = screen = read_reply(game)
+        asked = set()
+        for _ in range(14):
+            command, is_certain = choose(screen, asked)
+            print(command, file=game.stdin, flush=True)
+            screen = read_reply(game)
+            transcript += screen
+            assert not is_certain or screen.startswith("\nYou swap"), screen
+            if "== The end ==" in screen:
+                break
+        else:
+            raise AssertionError("the week didn't end: " + screen)
+    assert game.returncode == 0
+    audit(transcript)
+    return "You win" in screen
+
+
+for rivals in (1, 2, 3):
+    wins = sum(play(town, rivals) for town in range(40))
+    print(f"a greedy player won {wins} of 40 games against {rivals}")
+    assert 0 < wins < 40, "the race should be neither hopeless nor a walkover"
