@@ -132,6 +132,13 @@ pub fn Market.play(edit self, move: Move) -> Event {
       == @tastes[Int(owner)].accepts((old @board).held_by(old @board.mover), wanted)
   }
 
+  // So is a request for a reservation.
+  claim if succeeds
+      and move is :reserve(wanted, promised)
+      and @board.shelves.get(wanted) is some(owner) {
+    (result.deed is :reserved(_)) == @tastes[Int(owner)].accepts(promised, wanted)
+  }
+
   // A reservation that the resident agrees to is for today and tomorrow.
   claim if succeeds and move is :reserve(wanted, promised) and result.deed is :reserved(_) {
     @board.reservations.get(wanted) is some(made)
