@@ -62,7 +62,8 @@ fn tell_climb(board: Board, trader: Trader) -> Text {
   })
 
   swaps = steps.size.with_noun("swap", "swaps")
-  "{heading}: from {steps[0].deal.gives.title} to {held.title} in {swaps}\n{unicode.format_table(rows, [])}"
+  summary = "from {steps[0].deal.gives.title} to {held.title} in {swaps}"
+  "{heading}: {summary}\n{unicode.format_table(rows, [])}"
 }
 
 // `shortcut` is a chain that led from the paper clip to the house when the week began.

@@ -10,7 +10,8 @@ const weekdays = ["Monday", "Tuesday", "Wednesday", "Thursday", "Friday", "Satur
 pub fn day_name(day: Int) -> Text { weekdays[day % weekdays.size] }
 
 pub fn round_name(round: Int) -> Text {
-  "{day_name(round / rounds_per_day)} {if round % rounds_per_day == 0 { "morning" } else { "afternoon" }}"
+  half = if round % rounds_per_day == 0 { "morning" } else { "afternoon" }
+  "{day_name(round / rounds_per_day)} {half}"
 }
 
 pub fn with_worth(item: Item) -> Text { "{item.title} [{item.worth}]" }

@@ -67,8 +67,15 @@ pub fn tell(event: Event) -> Text {
       "{trader.title} calls on {resident.title} for a private word."
     }
     :swapped(deal, _) => "{does(trader, "swap")} the {with_worth(deal.gives)} for {owned(deal)}."
-    :reserved(deal) => "{does(trader, "reserve")} {owned(deal)} through {day_name(event.round / rounds_per_day + 1)}, promising the {with_worth(deal.gives)}."
-    :declined(deal) => "{does(trader, "offer")} the {with_worth(deal.gives)} for {owned(deal)}, and {if trader == :you { "are" } else { "is" }} shown the door."
+    :reserved(deal) => {
+      last_day = day_name(event.round / rounds_per_day + 1)
+      payment = with_worth(deal.gives)
+      "{does(trader, "reserve")} {owned(deal)} through {last_day}, promising the {payment}."
+    }
+    :declined(deal) => {
+      offer = "{does(trader, "offer")} the {with_worth(deal.gives)} for {owned(deal)}"
+      "{offer}, and {if trader == :you { "are" } else { "is" }} shown the door."
+    }
     :waited => "{does(trader, "sit")} by the fountain."
   })
 
