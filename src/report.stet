@@ -54,7 +54,7 @@ fn verdict(odds: Odds) -> Verdict {
 
 fn Reporter.reservation_note(self, item: Item) -> Text? {
   reservation = try @view.board.reservation(item)
-  "held for {mention(reservation.trader)} through {day_name(reservation.last_day)}"
+  "held for {mention(reservation.trader)} through {day_name(reservation.last_day).first_bytes(3)}"
 }
 
 // Says where a chain could go from this object.
@@ -103,13 +103,8 @@ pub fn Reporter.town(self) -> Text {
   for item in reverse board.items() {
     owner = if board.holder(item) is some(trader) { trader.title } else { board.keeper(item).title }
     answer = if open.has(item) { verdict(@odds(@held(), item)).word } else { "" }
-    rows.push([
-      "{item.worth}",
-      item.title,
-      qualities(item),
-      owner,
-      @reservation_note(item) else answer,
-    ])
+    note = board.reservation(item).map(held => "held for {mention(held.trader)}")
+    rows.push(["{item.worth}", item.title, qualities(item), owner, note else answer])
   }
 
   unicode.format_table(rows, [:right])

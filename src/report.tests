@@ -1,5 +1,8 @@
 import ./board { Move }
+import ./catalog { resident_count }
+import ./market { Market }
 import ./samples { after, village }
+import ./taste { Taste }
 
 fn reporter(moves: [Move]) -> Reporter { Reporter.new(after(village(), moves).view(:you)) }
 
@@ -13,7 +16,7 @@ test "the briefing shows the next links of a chain" {
     Magpie holds the candy skull [1].
     You hold the paper clip [1]: shiny, handy. What it might buy:
       YES        fruitcake [3]  Agatha  buys beehive [6]
-      YES        honey jar [2]  Agatha  held for Magpie through Tuesday
+      YES        honey jar [2]  Agatha  held for Magpie through Tue
       long shot  tuba [5]       Esme
 
     """
@@ -38,7 +41,7 @@ test "the town lists every object with its owner" {
         6  beehive      noisy, tasty    Barnaby   no
         5  tuba         shiny, noisy    Esme      long shot
         3  fruitcake    antique, tasty  Agatha    YES
-        2  honey jar    cozy, tasty     Agatha    held for Magpie through Tuesday
+        2  honey jar    cozy, tasty     Agatha    held for Magpie
         1  candy skull  spooky, tasty   Magpie
         1  paper clip   shiny, handy    You
 
@@ -67,7 +70,20 @@ test "an object is shown with the links on both sides of it" {
       It buys (long shot): pipe organ [9].
 
     """
-  expect on_tuesday()
-    .item(:honey_jar)
-    .contains("held for Magpie through Tuesday, against the candy")
+  expect on_tuesday().item(:honey_jar).contains("held for Magpie through Tue, against the candy")
+}
+
+test "the longest names still fit in 80 columns" {
+  shelves = Map<Item, Resident>.of_pairs([(:espresso_machine, :cordelia), (:mummy, :gertrude)])
+  start = Market.new(
+    [:hammock, :doorknob, :teapot, :stuffed_raven],
+    shelves,
+    [Taste { adores: :antique, likes: :spooky, hates: :shiny }; resident_count],
+  )
+  market =
+    after(start, List.filled(11, Move.wait) + [Move.reserve(:espresso_machine, :stuffed_raven)])
+  screens = Reporter.new(market.view(:you))
+  text = screens.town() + screens.briefing()
+  expect text.count("held for Tortoise") == 2
+  for line in text.lines() { expect line.size <= 80 }
 }

@@ -20,7 +20,7 @@ DEED = (
 def read_reply(game):
     text = ""
     for line in game.stdout:
-        assert line.endswith("\n") and len(line) <= 81, line
+        assert line.endswith("\n") and len(line.rstrip()) <= 80, line
         text += line
         if line == "Your move?\n":
             break
