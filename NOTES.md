@@ -13,4 +13,18 @@
 4. What I have reserved stays mine to collect until the reservation expires.
 5. My rivals know only the tastes that they have asked about or seen.
 6. The game never misleads me: what my notes call certain is true, and the ending lists the swaps that really happened.
-7. Every town can be won from every trinket, and a line that the game can't understand or allow never costs me a turn.
+7. Every trinket starts with a chain to the house, and a line that the game can't understand or allow never costs me a turn.
+
+## Other rules
+- You move first in every round, and then Magpie, Fox and Tortoise. The race ends the moment that someone has the house.
+- Of two last possessions of equal worth, the one whose owner reached that worth first ranks higher. Traders who never rose share a place.
+- A trader holds one object at a time. Traders don't deal with each other.
+- A trader may reserve each object only once, so that nobody can hold one all week.
+- A promised payment must be in the trader's hand, or on another resident's shelf, worth no less than what they hold and not held for someone else. It isn't itself reserved, so a rival can snatch it.
+- A reservation binds only the resident. Its holder may let it lapse, or pay with anything else that the resident prefers.
+- Asking a resident twice, or making an offer that your notes show would fail, is turned back and costs no turn.
+- `likely` is a chance of at least a half and `maybe` at least a fifth, counting alike all the tastes that fit the evidence. `dead end` and `no` speak of what's on the shelves now.
+- No resident starts out owning something that they adore. Neither your notes nor your rivals count on that.
+- Each trinket starts with at least three swaps that lead toward the house. Rivals can still cut every chain, and then all that's left is to wait or retire.
+- A town's number gives the same town only with the same number of rivals. The same moves then give the same game.
+- The end of the input is the same as `quit`. Nothing is saved.
