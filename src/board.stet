@@ -1,5 +1,6 @@
 // What the whole town can see: who owns what, whose turn it is, and what has happened.
 import ./catalog { Item, Resident, Trader }
+import ./rules
 import ./taste { Remark, Taste }
 
 // In each round every trader has one turn.
@@ -74,7 +75,11 @@ pub fn Board.reservation(self, item: Item) -> Reservation? {
   if @day() <= reservation.last_day { reservation } else { none }
 }
 
-pub fn Board.is_over(self) -> Bool { @round >= round_count or @hands.has(:house) }
+pub fn Board.is_over(self) -> Bool {
+  claim result == not rules.is_running(self)
+
+  @round >= round_count or @hands.has(:house)
+}
 
 pub fn Board.has_asked(self, trader: Trader, resident: Resident) -> Bool {
   @history.any(event => event.trader == trader and event.deed == :asked(resident))
@@ -88,6 +93,12 @@ fn Board.has_reserved(self, trader: Trader, item: Item) -> Bool {
 
 // Returns why the trader whose turn it is can't make this move, or none if they can.
 pub fn Board.objection(self, move: Move) -> Objection? {
+  // Every move that the rules allow is let through, and no other. The reason given is a true one.
+  claim if @round >= 0 and Int(@mover) < @hands.size {
+    (result is none) == rules.is_allowed(self, move)
+      and if result is some(objection) { rules.is_true_of(objection, self) }
+  }
+
   if @is_over() { return :game_over }
 
   match move {

@@ -1,6 +1,7 @@
 // The referee. It alone knows the residents' tastes, and it alone changes the board.
 import ./board { Board, Deal, Deed, Event, Move, Reservation, View, round_count, rounds_per_day }
 import ./catalog { Item, Resident, Trader, resident_count }
+import ./rules { did_ask, is_allowed }
 import ./taste { Taste }
 
 // In the order of `Resident.all`.
@@ -88,6 +89,11 @@ fn are_apart(hands: [Item], shelves: Map<Item, Resident>) -> Bool {
 pub fn Market.new(hands: [Item], shelves: Map<Item, Resident>, tastes: Tastes) -> Market {
   require 1 <= hands.size <= Trader.all.size
   require are_apart(hands, shelves)
+  claim result.board.hands == hands and identical(result.board.shelves, shelves)
+
+  // You move first, on Monday morning.
+  claim result.board.mover == :you and result.board.round == 0
+  claim result.board.history.is_empty() and result.board.reservations.is_empty()
 
   Market { board: Board { hands, shelves }, tastes }
 }
@@ -108,16 +114,22 @@ pub fn Market.view(self, trader: Trader) -> View {
   View { trader, board: @board, answers }
 }
 
-spec fn did_ask(board: Board, trader: Trader, resident: Resident) -> Bool {
-  any event in board.history { event.trader == trader and event.deed == :asked(resident) }
-}
-
 // Takes the mover's turn, and returns what the town saw. Fails with an Objection.
 pub fn Market.play(edit self, move: Move) -> Event {
   // A move that can't be tried costs nothing.
   claim fails == ((old @board).objection(move) is not none)
+  claim succeeds == is_allowed(old @board, move)
   claim if fails { identical(self, old self) }
   claim if succeeds { @board.history == old @board.history + [result] }
+
+  // The traders take turns in the order of their seats, and then the next round begins.
+  claim if succeeds {
+    if Int(old @board.mover) + 1 < @board.hands.size {
+      Int(@board.mover) == Int(old @board.mover) + 1 and @board.round == old @board.round
+    } else {
+      @board.mover == :you and @board.round == old @board.round + 1
+    }
+  }
 
   // A trader is on record as having asked only if they spent their turn on it.
   claim if succeeds {

@@ -1,0 +1,68 @@
+// The rules of NOTES.md, stated for the claims to use. None of this runs.
+// It's written apart from the code that it judges, so that one slip can't change both.
+import ./board { Board, Move, Objection, Reservation }
+import ./catalog { Item, Resident, Trader }
+
+// The race lasts for fourteen rounds, or until someone has the house.
+pub spec fn is_running(board: Board) -> Bool { board.round < 14 and not board.hands.has(:house) }
+
+pub spec fn hand(board: Board, trader: Trader) -> Item? { board.hands.get(Int(trader)) }
+
+pub spec fn did_ask(board: Board, trader: Trader, resident: Resident) -> Bool {
+  any event in board.history { event.trader == trader and event.deed == :asked(resident) }
+}
+
+spec fn did_reserve(board: Board, trader: Trader, item: Item) -> Bool {
+  any event in board.history {
+    event.trader == trader and event.deed is :reserved(deal) and deal.gets == item
+  }
+}
+
+// A day has two rounds, and a reservation holds through both rounds of its last day.
+spec fn in_force(board: Board, item: Item) -> Reservation? {
+  reservation = board.reservations.get(item) else return none
+  if board.round < (reservation.last_day + 1) * 2 { reservation } else { none }
+}
+
+// The object is with a resident, who isn't holding it for anyone but the mover.
+spec fn is_available(board: Board, item: Item) -> Bool {
+  board.shelves.has(item)
+    and not board.hands.has(item)
+    and if in_force(board, item) is some(reservation) { reservation.trader == board.mover }
+}
+
+spec fn may_promise(board: Board, held: Item, promised: Item, wanted: Item) -> Bool {
+  promised == held
+    or (is_available(board, promised)
+      and promised.worth >= held.worth
+      and board.shelves.get(promised) != board.shelves.get(wanted))
+}
+
+// These are all the moves that the mover may spend a turn on.
+pub spec fn is_allowed(board: Board, move: Move) -> Bool {
+  held = hand(board, board.mover) else return false
+  is_running(board) and match move {
+    :wait => true
+    :ask(resident) => not did_ask(board, board.mover, resident)
+    :trade(wanted) => is_available(board, wanted) and wanted.worth >= held.worth
+    :reserve(wanted, promised) => is_available(board, wanted)
+      and in_force(board, wanted) is none
+      and not did_reserve(board, board.mover, wanted)
+      and wanted.worth >= promised.worth
+      and may_promise(board, held, promised, wanted)
+  }
+}
+
+// What the objection says of the board is so.
+pub spec fn is_true_of(objection: Objection, board: Board) -> Bool {
+  match objection {
+    :game_over => not is_running(board)
+    :already_asked(resident) => did_ask(board, board.mover, resident)
+    :not_in_town(item) => not board.shelves.has(item) and not board.hands.has(item)
+    :held_by_trader(item, trader) => hand(board, trader) == item
+    :trading_down(gives, gets) => gets.worth < gives.worth
+    :is_reserved(item, reservation) => in_force(board, item) == reservation
+    :reserved_before(item) => did_reserve(board, board.mover, item)
+    :same_owner(item, resident) => board.shelves.get(item) == resident
+  }
+}
