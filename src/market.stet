@@ -1,7 +1,7 @@
 // The referee. It alone knows the residents' tastes, and it alone changes the board.
 import ./board { Board, Deal, Deed, Event, Move, Reservation, View, round_count, rounds_per_day }
 import ./catalog { Item, Resident, Trader, resident_count }
-import ./rules { did_ask, is_allowed }
+import ./rules { accounts_for, did_ask, is_about, is_allowed }
 import ./taste { Taste }
 
 // In the order of `Resident.all`.
@@ -58,6 +58,15 @@ pub type Market { pub readonly board: Board, tastes: Tastes }
   claim every method {
     // Nothing can hurry the clock, and so bring a reservation's end forward.
     old @board.round <= @board.round <= old @board.round + 1
+  }
+
+  // Those that are left out are the private steps of `play`.
+  claim every method except [offer, reserve, pass_turn] {
+    // Nothing happens off the record, and the record is never rewritten.
+    identical(@board, old @board)
+      or (@board.history.last() is some(event)
+        and @board.history == old @board.history + [event]
+        and accounts_for(event, old @board, @board))
   }
 
 spec fn is_owned(board: Board, item: Item) -> Bool {
@@ -121,6 +130,10 @@ pub fn Market.play(edit self, move: Move) -> Event {
   claim succeeds == is_allowed(old @board, move)
   claim if fails { identical(self, old self) }
   claim if succeeds { @board.history == old @board.history + [result] }
+
+  // The event is the move that was made, and is exactly what happened to the board.
+  claim if succeeds { is_about(result, move, old @board) }
+  claim if succeeds { accounts_for(result, old @board, @board) }
 
   // The traders take turns in the order of their seats, and then the next round begins.
   claim if succeeds {

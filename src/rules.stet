@@ -1,6 +1,6 @@
 // The rules of NOTES.md, stated for the claims to use. None of this runs.
 // It's written apart from the code that it judges, so that one slip can't change both.
-import ./board { Board, Move, Objection, Reservation }
+import ./board { Board, Deal, Event, Move, Objection, Reservation }
 import ./catalog { Item, Resident, Trader }
 
 // The race lasts for fourteen rounds, or until someone has the house.
@@ -64,5 +64,60 @@ pub spec fn is_true_of(objection: Objection, board: Board) -> Bool {
     :is_reserved(item, reservation) => in_force(board, item) == reservation
     :reserved_before(item) => did_reserve(board, board.mover, item)
     :same_owner(item, resident) => board.shelves.get(item) == resident
+  }
+}
+
+// The event is about the move that the mover made, with the resident who owned what they wanted.
+pub spec fn is_about(event: Event, move: Move, board: Board) -> Bool {
+  event.trader == board.mover and event.round == board.round and match move {
+    :wait => event.deed == :waited
+    :ask(resident) => event.deed == :asked(resident)
+    :trade(wanted) => event.deed is :swapped(deal, _) | :declined(deal)
+      and deal.gets == wanted
+      and hand(board, board.mover) == deal.gives
+      and board.shelves.get(wanted) == deal.resident
+    :reserve(wanted, promised) => event.deed is :reserved(deal) | :declined(deal)
+      and deal.gets == wanted
+      and deal.gives == promised
+      and board.shelves.get(wanted) == deal.resident
+  }
+}
+
+// The event is all that happened to the objects and the reservations between these two boards.
+pub spec fn accounts_for(event: Event, before: Board, after: Board) -> Bool {
+  match event.deed {
+    :swapped(deal, _) => is_swap(event.trader, deal, before, after)
+      and not after.reservations.has(deal.gets)
+      and keeps_other_reservations(deal.gets, before, after)
+    :reserved(deal) => moves_nothing(before, after)
+      and after.reservations.get(deal.gets) is some(made)
+      and made.trader == event.trader
+      and made.promised == deal.gives
+      and made.last_day == event.round / 2 + 1
+      and keeps_other_reservations(deal.gets, before, after)
+    :asked(_) | :declined(_) | :waited =>
+      moves_nothing(before, after) and identical(after.reservations, before.reservations)
+  }
+}
+
+// The deal's two objects have changed places, and every other is where it was.
+spec fn is_swap(trader: Trader, deal: Deal, before: Board, after: Board) -> Bool {
+  hand(before, trader) == deal.gives
+    and before.shelves.get(deal.gets) == deal.resident
+    and after.hands == before.hands.with_item_at(Int(trader), deal.gets)
+    and after.shelves.get(deal.gives) == deal.resident
+    and not after.shelves.has(deal.gets)
+    and every item: Item {
+      item == deal.gives or item == deal.gets or after.shelves.get(item) == before.shelves.get(item)
+    }
+}
+
+spec fn moves_nothing(before: Board, after: Board) -> Bool {
+  after.hands == before.hands and identical(after.shelves, before.shelves)
+}
+
+spec fn keeps_other_reservations(changed: Item, before: Board, after: Board) -> Bool {
+  every item: Item {
+    item == changed or after.reservations.get(item) == before.reservations.get(item)
   }
 }
