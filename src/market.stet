@@ -1,8 +1,8 @@
 // The referee. It alone knows the residents' tastes, and it alone changes the board.
 import ./board { Board, Deal, Deed, Event, Move, Reservation, View, round_count, rounds_per_day }
 import ./catalog { Item, Resident, Trader, resident_count }
-import ./rules { accounts_for, did_ask, is_about, is_allowed }
-import ./taste { Taste }
+import ./rules { accounts_for, did_ask, fits_evidence, is_about, is_allowed, is_in_character }
+import ./taste { Taste, all_tastes }
 
 // In the order of `Resident.all`.
 pub type Tastes = [Taste; resident_count]
@@ -17,6 +17,14 @@ pub type Market { pub readonly board: Board, tastes: Tastes }
     @board.shelves.get(item) is some(owner)
       and @tastes[Int(owner)].accepts(reservation.promised, item)
       and reservation.promised.worth <= item.worth
+  }
+
+  // Every taste is one that the notes allow for, and the residents have always acted on theirs.
+  claim every taste in @tastes { all_tastes.has(taste) }
+  claim every event in @board.history {
+    every resident: Resident {
+      is_in_character(event.deed, resident, @tastes[Int(resident)])
+    }
   }
 
   claim every method {
@@ -69,6 +77,9 @@ pub type Market { pub readonly board: Board, tastes: Tastes }
         and accounts_for(event, old @board, @board))
   }
 
+// Other modules can name a resident's real taste in a claim, but not in their code.
+pub spec fn Market.taste(self, resident: Resident) -> Taste { @tastes[Int(resident)] }
+
 spec fn is_owned(board: Board, item: Item) -> Bool {
   board.hands.has(item) or board.shelves.has(item)
 }
@@ -98,6 +109,8 @@ fn are_apart(hands: [Item], shelves: Map<Item, Resident>) -> Bool {
 pub fn Market.new(hands: [Item], shelves: Map<Item, Resident>, tastes: Tastes) -> Market {
   require 1 <= hands.size <= Trader.all.size
   require are_apart(hands, shelves)
+  require every taste in tastes { all_tastes.has(taste) }
+  claim every resident: Resident { result.taste(resident) == tastes[Int(resident)] }
   claim result.board.hands == hands and identical(result.board.shelves, shelves)
 
   // You move first, on Monday morning.
@@ -115,6 +128,9 @@ pub fn Market.view(self, trader: Trader) -> View {
     result.answers[Int(resident)]
       == if did_ask(@board, trader, resident) { some(@tastes[Int(resident)]) } else { none }
   }
+
+  // No evidence ever points away from the truth.
+  claim every resident: Resident { fits_evidence(result, resident, @taste(resident)) }
 
   answers: List<Taste?> = Resident.all.map(resident => {
     if @board.has_asked(trader, resident) { some(@tastes[Int(resident)]) } else { none }

@@ -1,6 +1,7 @@
 // What a trader can work out from what they have asked and seen. You and your rivals reason alike.
 import ./board { Board, Deal, Deed, View }
 import ./catalog { Item, Quality, Resident }
+import ./rules { fits_answers, fits_evidence, is_in_character }
 import ./taste { Feeling, Taste, all_tastes }
 
 // For each resident, in the order of `Resident.all`, the tastes that fit all the evidence.
@@ -18,12 +19,33 @@ pub fn Odds.is_hopeless(self) -> Bool { @accepting == 0 }
 
 pub fn Odds.chance(self) -> F64 { F64(@accepting) / F64(@total) }
 
+pub spec fn Notebook.allows(self, resident: Resident, taste: Taste) -> Bool {
+  @suspects.get(Int(resident)) is some(tastes) and tastes.has(taste)
+}
+
 pub fn Notebook.new(view: View) -> Notebook {
+  // A taste is ruled out if it goes against something that was asked or seen, and only then.
+  claim every resident: Resident {
+    every taste: Taste {
+      result.allows(resident, taste) == fits_evidence(view, resident, taste)
+    }
+  }
+
   var suspects: List<List<Taste>> = view.answers.map(answer => {
     if answer is some(taste) { [taste] } else { copy all_tastes }
   })
 
-  for event in view.board.history {
+  for turn, event in view.board.history {
+    invariant suspects.size == view.answers.size
+    invariant every resident: Resident {
+      every taste: Taste {
+        (suspects.get(Int(resident)) is some(tastes) and tastes.has(taste))
+          == (fits_answers(view, resident, taste) and every seen in view.board.history[..turn] {
+            is_in_character(seen.deed, resident, taste)
+          })
+      }
+    }
+
     if event.deed is :swapped(deal, _) | :reserved(deal) | :declined(deal) {
       suspects[Int(deal.resident)].retain(taste => explains(taste, event.deed))
     }
@@ -44,6 +66,14 @@ fn explains(taste: Taste, deed: Deed) -> Bool {
 }
 
 pub fn Notebook.odds(self, resident: Resident, gives: Item, gets: Item) -> Odds {
+  claim result.is_certain() == every taste: Taste {
+    if @allows(resident, taste) { taste.accepts(gives, gets) }
+  }
+
+  claim result.is_hopeless() == every taste: Taste {
+    if @allows(resident, taste) { not taste.accepts(gives, gets) }
+  }
+
   tastes = @suspects[Int(resident)]
   Odds { accepting: tastes.count(taste => taste.accepts(gives, gets)), total: tastes.size }
 }
@@ -66,6 +96,12 @@ pub fn Notebook.prospects(self, board: Board) -> List<Prospect> {
 
 // Returns the quality that stirs this feeling in the resident, if the evidence leaves just one.
 pub fn Notebook.known(self, resident: Resident, feeling: Feeling) -> Quality? {
+  claim every quality: Quality {
+    (result == quality) == every taste: Taste {
+      if @allows(resident, taste) { taste.quality(feeling) == quality }
+    }
+  }
+
   tastes = @suspects[Int(resident)]
   quality = tastes[0].quality(feeling)
   if tastes.all(taste => taste.quality(feeling) == quality) { quality } else { none }

@@ -1,7 +1,8 @@
 // The rules of NOTES.md, stated for the claims to use. None of this runs.
 // It's written apart from the code that it judges, so that one slip can't change both.
-import ./board { Board, Deal, Event, Move, Objection, Reservation }
+import ./board { Board, Deal, Deed, Event, Move, Objection, Reservation, View }
 import ./catalog { Item, Resident, Trader }
+import ./taste { Taste, all_tastes }
 
 // The race lasts for fourteen rounds, or until someone has the house.
 pub spec fn is_running(board: Board) -> Bool { board.round < 14 and not board.hands.has(:house) }
@@ -120,4 +121,27 @@ spec fn keeps_other_reservations(changed: Item, before: Board, after: Board) -> 
   every item: Item {
     item == changed or after.reservations.get(item) == before.reservations.get(item)
   }
+}
+
+// If the deed involves this resident, it's what they would do with this taste.
+pub spec fn is_in_character(deed: Deed, resident: Resident, taste: Taste) -> Bool {
+  match deed {
+    :swapped(deal, remark) => deal.resident != resident
+      or (taste.accepts(deal.gives, deal.gets) and taste.remark(deal.gives, deal.gets) == remark)
+    :reserved(deal) => deal.resident != resident or taste.accepts(deal.gives, deal.gets)
+    :declined(deal) => deal.resident != resident or not taste.accepts(deal.gives, deal.gets)
+    :asked(_) | :waited => true
+  }
+}
+
+// For all that the trader has been told, the resident might have this taste.
+pub spec fn fits_answers(view: View, resident: Resident, taste: Taste) -> Bool {
+  answer = view.answers.get(Int(resident)) else return false
+  if answer is some(told) { taste == told } else { all_tastes.has(taste) }
+}
+
+// The same, for all that they have been told and seen.
+pub spec fn fits_evidence(view: View, resident: Resident, taste: Taste) -> Bool {
+  fits_answers(view, resident, taste)
+    and every event in view.board.history { is_in_character(event.deed, resident, taste) }
 }

@@ -32,6 +32,10 @@ fn list_tastes() -> List<Taste> {
 }
 
 pub fn Taste.quality(self, feeling: Feeling) -> Quality {
+  claim if feeling == :adores { result == @adores }
+  claim if feeling == :likes { result == @likes }
+  claim if feeling == :hates { result == @hates }
+
   match feeling {
     :adores => @adores
     :likes => @likes
@@ -54,7 +58,11 @@ pub fn Taste.value(self, item: Item) -> Int {
 }
 
 // A resident has to gain, so a tie is a refusal.
-pub fn Taste.accepts(self, offered: Item, owned: Item) -> Bool { @value(offered) > @value(owned) }
+pub fn Taste.accepts(self, offered: Item, owned: Item) -> Bool {
+  claim result == (@value(offered) - @value(owned) >= 1)
+
+  @value(offered) > @value(owned)
+}
 
 // Returns the strongest feeling that favors the offered object over the owned one.
 pub fn Taste.remark(self, offered: Item, owned: Item) -> Remark? {
