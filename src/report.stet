@@ -47,6 +47,10 @@ table Verdict | word: Str {
 }
 
 fn verdict(odds: Odds) -> Verdict {
+  // However good or bad the chance, a gamble is never called YES or no.
+  claim (result == :certain) == (odds.accepting == odds.total)
+  claim (result == :hopeless) == (odds.accepting == 0 and odds.total != 0)
+
   if odds.is_certain() { return :certain }
   if odds.is_hopeless() { return :hopeless }
   if odds.chance() >= 0.5 { :likely } else if odds.chance() >= 0.2 { :possible } else { :unlikely }

@@ -1,8 +1,10 @@
-import ./board { Move }
+import random
+import ./board { Board, Move }
 import ./catalog { resident_count }
-import ./market { Market }
-import ./samples { after, village }
+import ./market { Market, Tastes }
+import ./samples { after, random_move, random_town, village }
 import ./taste { Taste }
+import ./town
 
 fn reporter(moves: [Move]) -> Reporter { Reporter.new(after(village(), moves).view(:you)) }
 
@@ -86,4 +88,152 @@ test "the longest names still fit in 80 columns" {
   text = screens.town() + screens.briefing()
   expect text.count("held for Tortoise") == 2
   for line in text.lines() { expect line.size <= 80 }
+}
+
+test "likely is at least a half, and maybe at least a fifth" {
+  (accepting, word) = each(
+    (0, "no"),
+    (1, "long shot"),
+    (65, "long shot"),
+    (66, "maybe"),
+    (164, "maybe"),
+    (165, "likely"),
+    (329, "likely"),
+    (330, "YES"),
+  )
+  expect verdict(Odds { accepting, total: 330 }).word == word
+}
+
+// Reads the screens as a player would, and holds what they say against the real tastes.
+type Auditor { board: Board, tastes: Tastes }
+
+fn Auditor.would_swap(self, gives: Item, gets: Item) -> Bool {
+  owner = @board.shelves.get(gets) else return false
+  gives.worth <= gets.worth and @tastes[Int(owner)].accepts(gives, gets)
+}
+
+fn Auditor.is_dead_end(self, gives: Item) -> Bool {
+  not Item.all.any(gets => @would_swap(gives, gets))
+}
+
+// Reads "tuba", "tuba [5]" or "YOUR tuba".
+fn Auditor.item_named(self, name: Str) -> Item {
+  held = @board.held_by(:you)
+  if name == "YOUR {held.title}" { return held }
+  Item.all.first_where(item => name == item.title or name == "{item.title} [{item.worth}]")
+    else panic("no object is called {name}")
+}
+
+fn Auditor.items_named(self, names: Str) -> List<Item> {
+  names.split(',').map(name => @item_named(name.trim()))
+}
+
+fn cells(row: Str) -> List<Text> {
+  row.split_text("  ").filter(cell => not cell.is_blank()).map(cell => "{cell.trim()}")
+}
+
+fn sentences(screen: Str) -> List<Text> {
+  screen.words().list().join(" ").split('.').map(sentence => "{sentence.trim()}")
+}
+
+fn Auditor.check_verdict(self, word: Str, gets: Item) {
+  if word == "YES" { expect @would_swap(@board.held_by(:you), gets) }
+  if word == "no" { expect not @would_swap(@board.held_by(:you), gets) }
+}
+
+fn Auditor.check_town(self, screen: Str) {
+  rows = screen.lines()[1..].map(row => cells(row))
+  expect rows.size == @board.hands.size + @board.shelves.size
+  for row in rows {
+    item = @item_named(row[1])
+    holder = @board.traders().first_where(trader => @board.held_by(trader) == item)
+    expect row[3] == (@board.shelves.get(item)?.title else holder?.title else "nobody")
+    if row.get(4) is some(word) { @check_verdict(word, item) }
+  }
+}
+
+fn Auditor.check_briefing(self, screen: Str) {
+  if screen.contains("Nobody will swap") { expect @is_dead_end(@board.held_by(:you)) }
+
+  (_, options) = screen.cut_text("What it might buy:\n")
+  for row in (options else "").lines().map(line => cells(line)) {
+    item = @item_named(row[1])
+    @check_verdict(row[0], item)
+    expect row[2] == @board.keeper(item).title
+    note = row.get(3) else continue
+    if note == "dead end" { expect @is_dead_end(item) }
+    if note.strip_prefix("buys ") is some(name) { expect @would_swap(item, @item_named(name)) }
+  }
+}
+
+// `price` is what's said of the object, as in "goes for: tuba [5]".
+fn Auditor.check_price(self, item: Item, price: Str) {
+  if price.strip_prefix("goes for: ") is some(names) {
+    expect @items_named(names).all(gives => @would_swap(gives, item))
+  } else if price == "goes for nothing that you can get" {
+    expect not @within_reach().any(gives => @would_swap(gives, item))
+  } else {
+    expect price == "has no price that you're sure of"
+  }
+}
+
+// Returns what you hold, and all that a chain of swaps could bring you.
+fn Auditor.within_reach(self) -> List<Item> {
+  var reached: List<Item> = [@board.held_by(:you)]
+  while Item.all.first_where(gets => {
+    not reached.has(gets) and reached.any(gives => @would_swap(gives, gets))
+  }) is some(next) {
+    reached.push(next)
+  }
+
+  reached
+}
+
+fn Auditor.check_resident(self, resident: Resident, screen: Str) {
+  said = sentences(screen)
+  taste = @tastes[Int(resident)]
+  [name, "adores", adores, "likes", likes, "hates", hates] =
+    said[0].replace(",", "").words().list() else panic("the first sentence gives the tastes")
+  expect name == resident.title
+  for (word, truth) in [(adores, taste.adores), (likes, taste.likes), (hates, taste.hates)] {
+    expect word == truth.name or (word == "?" and not @board.has_asked(:you, resident))
+  }
+
+  for sentence in said {
+    (subject, some(price)) = sentence.cut_text("] ") else continue
+    item = @item_named("{subject.trim_prefix("The ")}]")
+    expect @board.shelves.get(item) == resident
+    @check_price(item, price)
+  }
+}
+
+fn Auditor.check_item(self, item: Item, screen: Str) {
+  for sentence in sentences(screen) {
+    if sentence.strip_prefix("It buys (YES): ") is some(names) {
+      expect @items_named(names).all(gets => @would_swap(item, gets))
+    } else if sentence.starts_with("It goes") {
+      @check_price(item, sentence.trim_prefix("It "))
+    }
+  }
+}
+
+test "whatever a screen calls certain is true" (seed: Int, rivals: town.RivalCount) {
+  var rng = random.new(seed)
+  (start, tastes) = random_town(edit rng, rivals)
+  var market = start
+  for _ in 0..rng.below(round_count * (rivals + 1)) {
+    if market.board.is_over() { break }
+
+    // Most certainties come from questions, so you ask far more often than the others.
+    question = Move.ask(Resident.all[rng.below(resident_count)])
+    is_asking = market.board.mover == :you and market.board.objection(question) is none
+    _ = market.play(if is_asking { question } else { random_move(market.board, edit rng) })
+  }
+
+  screens = Reporter.new(market.view(:you))
+  auditor = Auditor { board: market.board, tastes }
+  auditor.check_town(screens.town())
+  auditor.check_briefing(screens.briefing())
+  for resident in Resident.all { auditor.check_resident(resident, screens.resident(resident)) }
+  for item in market.board.items() { auditor.check_item(item, screens.item(item)) }
 }

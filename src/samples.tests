@@ -3,7 +3,8 @@ import random { Rng }
 import ./board { Board, Move }
 import ./catalog { Item, Resident, resident_count }
 import ./market { Market, Tastes }
-import ./taste { Taste }
+import ./taste { Taste, all_tastes }
+import ./town
 
 pub fn village_tastes() -> Tastes {
   var tastes = [Taste { adores: :noisy, likes: :speedy, hates: :shiny }; resident_count]
@@ -26,6 +27,14 @@ pub fn village(hands: [Item] = [:paper_clip, :candy_skull]) -> Market {
     (:tuba, :esme),
   ])
   Market.new(hands, shelves, village_tastes())
+}
+
+// Returns a generated town with new tastes, which the test then knows.
+pub fn random_town(edit rng: Rng, rivals: town.RivalCount) -> (Market, Tastes) {
+  var tastes = village_tastes()
+  for edit taste in tastes { taste = all_tastes[rng.below(all_tastes.size)] }
+  start = town.generate(rng.below(1_000_000), rivals).market.board
+  (Market.new(start.hands, start.shelves, tastes), tastes)
 }
 
 pub fn after(take market: Market, moves: [Move]) -> Market {
