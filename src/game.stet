@@ -6,16 +6,31 @@ import ./market { Market }
 import ./prose { paragraph, round_name }
 import ./report { Reporter }
 import ./rival
+import ./rules
 import ./story
 import ./town { Town }
 
 pub type Game { market: Market, shortcut: List<Deal>, has_quit: Bool = false }
 
-pub fn Game.new(take town: Town) -> Game { Game { market: town.market, shortcut: town.shortcut } }
+// Between lines, the rivals have all had their turns.
+pub spec fn Game.awaits_player(self) -> Bool {
+  @market.board.mover == :you or not rules.is_running(@market.board)
+}
+
+pub fn Game.new(take town: Town) -> Game {
+  claim if town.market.board.mover == :you { result.awaits_player() }
+
+  Game { market: town.market, shortcut: town.shortcut }
+}
 
 pub fn Game.is_finished(self) -> Bool { @has_quit or @market.board.is_over() }
 
-fn Game.reporter(self) -> Reporter { Reporter.new(@market.view(:you)) }
+fn Game.reporter(self) -> Reporter {
+  // Your screens are held to the same rule as your rivals' moves.
+  claim before Reporter.new(view) { @market.shows(:you, view) }
+
+  Reporter.new(@market.view(:you))
+}
 
 const prompt = "Your move?\n"
 
@@ -26,6 +41,8 @@ pub fn Game.opening(self) -> Text {
 
 pub fn Game.respond(edit self, line: Str) -> Text {
   require not @is_finished()
+  proved require @awaits_player()
+  claim @awaits_player()
 
   if line.is_blank() { return prompt }
   order = command.parse(line, @market.board) catch confusion {
@@ -48,6 +65,9 @@ pub fn Game.respond(edit self, line: Str) -> Text {
 }
 
 fn Game.take_turn(edit self, move: Move) -> Text {
+  proved require @market.board.mover == :you
+  claim @awaits_player()
+
   if @reason_to_stay_home(move) is some(reason) { return paragraph(reason) + prompt }
 
   var text = "\n{@play(move)}"
@@ -82,6 +102,8 @@ fn Game.play(edit self, move: Move) -> Text {
 
 // Plays on until it's the player's turn again, or the race is over.
 fn Game.play_rivals(edit self) -> Text {
+  claim @awaits_player()
+
   var text = ""
   while @market.board.mover != :you and not @market.board.is_over() { text += @play_rival() }
 
@@ -96,8 +118,13 @@ fn Game.play_rival(edit self) -> Text {
 }
 
 fn Game.retire(edit self) -> Text {
+  proved require @awaits_player()
+  claim not rules.is_running(@market.board)
+
   var text = "\nYou settle down by the fountain to watch.\n"
   while not @market.board.is_over() {
+    invariant @awaits_player()
+
     text += "\n== {round_name(@market.board.round)} ==\n"
     _ = @play(:wait)
     text += @play_rivals()

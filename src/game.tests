@@ -1,4 +1,9 @@
-import ./samples { village }
+import random
+import ./board { Event }
+import ./catalog { Resident }
+import ./samples { random_town, village }
+import ./taste { all_tastes }
+import ./town { RivalCount }
 
 fn alone() -> Game {
   Game.new(Town { market: village([:paper_clip]), shortcut: [] })
@@ -52,4 +57,42 @@ test "winning the house ends the game" {
   expect not game.is_finished()
   expect game.respond("trade house").contains("You win, with the keys to the house!")
   expect game.is_finished()
+}
+
+fn history_after(take market: Market, lines: [Text]) -> List<Event> {
+  var game = Game.new(Town { market, shortcut: [] })
+  for line in lines {
+    if not game.is_finished() { _ = game.respond(line) }
+  }
+
+  game.market.board.history
+}
+
+fn is_visit_by_rival(event: Event, resident: Resident) -> Bool {
+  event.trader != :you and match event.deed {
+    :asked(host) => host == resident
+    :swapped(deal, _) | :reserved(deal) | :declined(deal) => deal.resident == resident
+    :waited => false
+  }
+}
+
+test "the answers that only you have heard make no difference to your rivals" {
+  rivals: RivalCount = each(1..=3)
+  var rng = random.new(each(0..3))
+  (start, tastes) = random_town(edit rng, rivals)
+  var residents = copy Resident.all
+  rng.shuffle(edit residents)
+  lines = residents.first_items(5).map(resident => "ask {resident.title}")
+  history = history_after(copy start, lines)
+
+  // In the twin town, everyone whom no rival called on has other tastes.
+  var twin_tastes = copy tastes
+  for resident in Resident.all {
+    if not history.any(event => is_visit_by_rival(event, resident)) {
+      twin_tastes[Int(resident)] = all_tastes[rng.below(all_tastes.size)]
+    }
+  }
+
+  twin = Market.new(start.board.hands, start.board.shelves, twin_tastes)
+  expect history_after(twin, lines) == history
 }

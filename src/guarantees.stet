@@ -1,9 +1,10 @@
-// Rules that take several modules to keep. Nothing calls these lemmas, and they hold for every town
-// and every moment of a game.
+// Rules that take several modules to keep. Nothing calls these functions, and they hold for every
+// town and every moment of a game.
+import ./board { Event, Move }
 import ./catalog { Item, Resident, Trader }
 import ./market { Market }
 import ./notebook { Notebook }
-import ./rules { did_ask }
+import ./rules { did_ask, hand }
 import ./taste { Feeling }
 
 // A quality that the notes name is the one that the resident really feels that way about.
@@ -34,4 +35,46 @@ pub proof fn certainties_come_true(
       and (not is_accepted or not odds.is_hopeless())
       and if did_ask(market.board, trader, resident) { odds.is_certain() or odds.is_hopeless() }
   }
+}
+
+// A trader is shown just the same, whatever the tastes of those whom they haven't asked.
+pub proof fn unasked_tastes_are_hidden(one: Market, other: Market, trader: Trader) {
+  require identical(one.board, other.board)
+  require every resident: Resident {
+    if did_ask(one.board, trader, resident) { one.taste(resident) == other.taste(resident) }
+  }
+
+  claim identical(one.view(trader), other.view(trader))
+}
+
+// A turn tells the town nothing of anyone's tastes, beyond one resident's yes or no and their
+// remark at a swap: two towns that agree on that much see the same event. `Market.play` claims that
+// the event accounts for the new board.
+pub fn a_turn_shows_only_its_answer(
+  take one: Market,
+  take other: Market,
+  move: Move,
+) -> ProofOnly<Bool> fails nothing {
+  claim result
+
+  spec are_alike = identical(one.board, other.board) and answer_alike(one, other, move)
+  first: Event? = one.play(move) catch _ { none }
+  second: Event? = other.play(move) catch _ { none }
+  proof_only(not are_alike or first == second)
+}
+
+spec fn answer_alike(one: Market, other: Market, move: Move) -> Bool {
+  held = hand(one.board, one.board.mover) else return true
+  (gives, gets) = match move {
+    :trade(wanted) => (held, wanted)
+    :reserve(wanted, promised) => (promised, wanted)
+    :ask(_) | :wait => return true
+  }
+
+  owner = one.board.shelves.get(gets) else return true
+  (first, second) = (one.taste(owner), other.taste(owner))
+  first.accepts(gives, gets) == second.accepts(gives, gets)
+    and if move is :trade(_) and first.accepts(gives, gets) {
+      first.remark(gives, gets) == second.remark(gives, gets)
+    }
 }

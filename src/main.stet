@@ -2,8 +2,19 @@
 import cli
 import io
 import ./game { Game }
+import ./guarantees  // A release proves only the modules that are imported.
+import ./market { Market }
+import ./rival
 import ./story
 import ./town
+
+// Every move that a rival makes is the one that it chooses from its own view, and nothing else.
+claim before Market.play(market, move) {
+  market.board.mover == :you
+    or (last rival.decide(view) returned decision
+      and decision.move == move
+      and market.shows(market.board.mover, view))
+}
 
 // Swap your way from a paper clip to a house, before your rivals do.
 data Options {
@@ -22,6 +33,8 @@ fn play(seed: Int, rivals: town.RivalCount) {
 
   var input = io.stdin()
   while not game.is_finished() {
+    invariant game.awaits_player()
+
     line = input.read_line() else copy "quit".bytes
     io.write_stdout(game.respond(line.utf8_lossy()))
   }

@@ -120,14 +120,20 @@ pub fn Market.new(hands: [Item], shelves: Map<Item, Resident>, tastes: Tastes) -
   Market { board: Board { hands, shelves }, tastes }
 }
 
+// The view has the public board and the answers to this trader's questions, and nothing else.
+pub spec fn Market.shows(self, trader: Trader, view: View) -> Bool {
+  view.trader == trader
+    and identical(view.board, @board)
+    and view.answers.size == resident_count
+    and every resident: Resident {
+      view.answers[Int(resident)]
+        == if did_ask(@board, trader, resident) { some(@taste(resident)) } else { none }
+    }
+}
+
 // This is the only way for a whole taste to leave the market.
 pub fn Market.view(self, trader: Trader) -> View {
-  claim result.trader == trader and identical(result.board, @board)
-  claim result.answers.size == resident_count
-  claim every resident: Resident {
-    result.answers[Int(resident)]
-      == if did_ask(@board, trader, resident) { some(@tastes[Int(resident)]) } else { none }
-  }
+  claim @shows(trader, result)
 
   // No evidence ever points away from the truth.
   claim every resident: Resident { fits_evidence(result, resident, @taste(resident)) }

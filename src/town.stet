@@ -26,6 +26,8 @@ const max_dead_ends = 4
 type Layout { shelves: Map<Item, Resident>, tastes: Tastes }
 
 pub fn generate(seed: Int, rivals: RivalCount) -> Town {
+  claim result.market.board.mover == :you
+
   var rng = random.new(seed)
   var others = Item.all.filter(item => item.worth == 1 and item != :paper_clip)
   rng.shuffle(edit others)
