@@ -1,5 +1,6 @@
 // One game, as a conversation: a line comes in, and whole lines go out.
-import ./board { Deal, Move }
+import ./board { Board, Deal, Move }
+import ./catalog { Resident }
 import ./command
 import ./ending
 import ./market { Market }
@@ -11,6 +12,32 @@ import ./story
 import ./town { Town }
 
 pub type Game { market: Market, shortcut: List<Deal>, has_quit: Bool = false }
+  claim every method {
+    // It's the same town throughout: its tastes are fixed, and no turn is ever taken back.
+    (old @market.board.history).is_prefix_of(@market.board.history)
+      and every resident: Resident { @market.taste(resident) == (old @market).taste(resident) }
+  }
+
+// Between the two boards you made this move, and after that only your rivals moved.
+spec fn is_one_turn(move: Move, before: Board, after: Board) -> Bool {
+  turn = before.history.size
+  after.history.get(turn) is some(event)
+    and event.trader == :you
+    and rules.is_about(event, move, before)
+    and every later in turn + 1..after.history.size { after.history[later].trader != :you }
+}
+
+// The move is an offer that the resident would really refuse.
+spec fn is_futile(market: Market, move: Move) -> Bool {
+  held = rules.hand(market.board, :you) else return false
+  (gives, gets) = match move {
+    :trade(wanted) => (held, wanted)
+    :reserve(wanted, promised) => (promised, wanted)
+    :ask(_) | :wait => return false
+  }
+
+  market.board.shelves.get(gets) is some(owner) and not market.taste(owner).accepts(gives, gets)
+}
 
 // Between lines, the rivals have all had their turns.
 pub spec fn Game.awaits_player(self) -> Bool {
@@ -44,6 +71,20 @@ pub fn Game.respond(edit self, line: Str) -> Text {
   proved require @awaits_player()
   claim @awaits_player()
 
+  // Only retiring, or a move that the rules allow, ever costs a turn.
+  claim identical(@market, old @market)
+    or command.parse(line, old @market.board) returns :retire
+    or (command.parse(line, old @market.board) returns :play(move)
+      and rules.is_allowed(old @market.board, move)
+      and is_one_turn(move, old @market.board, @market.board))
+
+  // Such a move is always played, unless it would have been refused.
+  claim if not line.is_blank() and command.parse(line, old @market.board) returns :play(move) {
+    if rules.is_allowed(old @market.board, move) and not is_futile(old @market, move) {
+      is_one_turn(move, old @market.board, @market.board)
+    }
+  }
+
   if line.is_blank() { return prompt }
   order = command.parse(line, @market.board) catch confusion {
     return paragraph(story.explain_confusion(confusion)) + prompt
@@ -67,6 +108,12 @@ pub fn Game.respond(edit self, line: Str) -> Text {
 fn Game.take_turn(edit self, move: Move) -> Text {
   proved require @market.board.mover == :you
   claim @awaits_player()
+  claim if rules.is_allowed(old @market.board, move) {
+    is_one_turn(move, old @market.board, @market.board)
+      or (is_futile(old @market, move) and identical(@market, old @market))
+  } else {
+    identical(@market, old @market)
+  }
 
   if @reason_to_stay_home(move) is some(reason) { return paragraph(reason) + prompt }
 
@@ -103,6 +150,9 @@ fn Game.play(edit self, move: Move) -> Text {
 // Plays on until it's the player's turn again, or the race is over.
 fn Game.play_rivals(edit self) -> Text {
   claim @awaits_player()
+  claim every turn in (old @market.board.history).size..@market.board.history.size {
+    @market.board.history[turn].trader != :you
+  }
 
   var text = ""
   while @market.board.mover != :you and not @market.board.is_over() { text += @play_rival() }

@@ -1,7 +1,7 @@
 import random
 import ./board { Event }
 import ./catalog { Resident }
-import ./samples { random_town, village }
+import ./samples { after, random_town, village }
 import ./taste { all_tastes }
 import ./town { RivalCount }
 
@@ -27,6 +27,24 @@ test "a line that isn't understood or allowed costs no turn" {
   )
   expect game.respond(line).starts_with(reply)
   expect game.market.board == before
+}
+
+test "a move that the referee won't allow is explained, and costs no turn" {
+  // It's Wednesday morning, and your reservation has just lapsed.
+  waits = List.filled(6, Move.wait)
+  monday = after(village(), [:reserve(:honey_jar, :paper_clip)])
+  market = after(after(monday, waits), [:reserve(:beehive, :fruitcake)])
+  var game = Game.new(Town { market: copy market, shortcut: [] })
+  (line, reply) = each(
+    ("trade skull", "Magpie holds the candy skull, and won't deal with you."),
+    ("trade beehive", "The beehive is held for Magpie through Wednesday."),
+    ("reserve honey", "You've had the honey jar held once, and once is the custom."),
+    ("reserve fruit with honey", "Agatha owns the honey jar already."),
+    ("trade tuba for house", "You don't hold the tuba."),
+    ("look zed", "Nothing and nobody in town has that name."),
+  )
+  expect game.respond(line) == "{reply}\nYour move?\n"
+  expect game.market.board == market.board
 }
 
 test "a turn is told, with the answer to a question" {
