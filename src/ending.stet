@@ -8,6 +8,23 @@ import ./prose { does, paragraph, round_name, with_worth }
 data Step { turn: Int, round: Int, deal: Deal }
 
 fn climb(board: Board, trader: Trader) -> List<Step> {
+  // It has each of this trader's swaps, once and in order, and nothing else.
+  claim every step in result {
+    board.history.get(step.turn) is some(event)
+      and event.trader == trader
+      and event.round == step.round
+      and event.deed is :swapped(deal, _)
+      and deal == step.deal
+  }
+
+  claim every turn, event in board.history {
+    if event.trader == trader and event.deed is :swapped(_, _) {
+      any step in result { step.turn == turn }
+    }
+  }
+
+  claim every at in 1..result.size { result[at - 1].turn < result[at].turn }
+
   var steps = List<Step>()
   for turn, event in board.history {
     if event.trader == trader and event.deed is :swapped(deal, _) {
@@ -29,6 +46,17 @@ fn score(board: Board, trader: Trader) -> (Int, Int) {
 // Counts from 1. Only traders who never rose can share a place.
 fn place(board: Board, trader: Trader) -> Int {
   1 + board.traders().count(other => score(board, other) < score(board, trader))
+}
+
+// Whoever holds something of more worth is placed higher, so whoever has the house is first alone.
+pub proof fn more_worth_ranks_higher(board: Board, richer: Trader, poorer: Trader) {
+  require board.hands.size <= Trader.all.size
+  require Int(richer) < board.hands.size and Int(poorer) < board.hands.size
+  require board.hands[Int(richer)].worth > board.hands[Int(poorer)].worth
+
+  claim if place(board, richer) returns higher and place(board, poorer) returns lower {
+    higher < lower
+  }
 }
 
 fn headline(board: Board) -> Text {

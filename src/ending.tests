@@ -1,5 +1,6 @@
-import random
+import random { Rng }
 import ./board { Move }
+import ./market { Market }
 import ./samples { after, random_move, village }
 import ./town
 
@@ -79,5 +80,52 @@ test "each climb leads from the trinket to the last possession" (
         expect place(board, trader) < place(board, other)
       }
     }
+  }
+}
+
+// What was seen of one trader by watching their hand, without reading the history.
+data Sighting { swaps: List<Text> = [], worth: Int = 1, reached_at: Int = -1 }
+
+fn Sighting.beats(self, other: Sighting) -> Bool {
+  @worth > other.worth or (@worth == other.worth and @reached_at < other.reached_at)
+}
+
+fn watch_random_game(edit market: Market, edit rng: Rng) -> List<Sighting> {
+  var sightings = List.filled(market.board.hands.size, Sighting {}), turn = 0
+  while not market.board.is_over() {
+    before = market.board
+    _ = market.play(random_move(before, edit rng))
+    turn += 1
+    for seat, gets in market.board.hands {
+      gives = before.hands[seat]
+      if gets == gives { continue }
+      edit seen = sightings[seat]
+      swap = "{gives.title} [{gives.worth}] -> {gets.title} [{gets.worth}]"
+      seen.swaps.push("{round_name(before.round)} {swap} {before.keeper(gets).title}")
+      if gets.worth > seen.worth { seen.reached_at = turn }
+      seen.worth = gets.worth
+    }
+  }
+
+  sightings
+}
+
+test "the printed ending has the swaps that were seen, and the right places" (
+  seed: Int,
+  rivals: town.RivalCount,
+) {
+  var market = town.generate(seed, rivals).market, rng = random.new(seed)
+  sightings = watch_random_game(edit market, edit rng)
+  text = tell(market.board, [])
+  sections = text.split_text("\n\n").list()
+  places = sightings.map(seen => 1 + sightings.count(other => other.beats(seen)))
+  for seat, trader in market.board.traders() {
+    heading = "{places[seat]}. {trader.title}: "
+    section = sections.first_where(each => each.starts_with(heading)) else ""
+    expect section.contains(market.board.held_by(trader).title)
+    expect section.lines()[1..].map(row => row.words().list().join(" ")) == sightings[seat].swaps
+
+    is_winner = places[seat] == 1 and places.count(each => each == 1) == 1
+    expect sections[0].contains("{trader.title} win") == is_winner
   }
 }
