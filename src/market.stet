@@ -77,7 +77,9 @@ pub type Market { pub readonly board: Board, tastes: Tastes }
         and accounts_for(event, old @board, @board))
   }
 
-// Other modules can name a resident's real taste in a claim, but not in their code.
+// Other modules can name the real tastes in a claim, but not in their code.
+pub spec fn Market.real_tastes(self) -> Tastes { @tastes }
+
 pub spec fn Market.taste(self, resident: Resident) -> Taste { @tastes[Int(resident)] }
 
 spec fn is_owned(board: Board, item: Item) -> Bool {
@@ -110,7 +112,7 @@ pub fn Market.new(hands: [Item], shelves: Map<Item, Resident>, tastes: Tastes) -
   require 1 <= hands.size <= Trader.all.size
   require are_apart(hands, shelves)
   require every taste in tastes { all_tastes.has(taste) }
-  claim every resident: Resident { result.taste(resident) == tastes[Int(resident)] }
+  claim identical(result.real_tastes(), tastes)
   claim result.board.hands == hands and identical(result.board.shelves, shelves)
 
   // You move first, on Monday morning.

@@ -25,8 +25,32 @@ const max_dead_ends = 4
 
 type Layout { shelves: Map<Item, Resident>, tastes: Tastes }
 
+// If no rival interferes, these swaps lead from `start` to the house. Each is for an object that's
+// still on its shelf, is no trade down, and suits the resident.
+spec fn is_chain(shelves: Map<Item, Resident>, tastes: Tastes, start: Item, chain: [Deal]) -> Bool {
+  (chain.last()?.gets else start) == :house and every at, deal in chain {
+    deal.gives == (if at == 0 { start } else { chain[at - 1].gets })
+      and shelves.get(deal.gets) == deal.resident
+      and deal.gives.worth <= deal.gets.worth
+      and tastes[Int(deal.resident)].accepts(deal.gives, deal.gets)
+      and every earlier in 0..at { chain[earlier].gets != deal.gets }
+  }
+}
+
+spec fn is_five_swap_chain(market: Market, start: Item, chain: [Deal]) -> Bool {
+  chain.size == 5 and is_chain(market.board.shelves, market.real_tastes(), start, chain)
+}
+
 pub fn generate(seed: Int, rivals: RivalCount) -> Town {
   claim result.market.board.mover == :you
+  claim result.market.board.hands.size == rivals + 1 and result.market.board.hands[0] == :paper_clip
+
+  // Every trinket has a chain to the house, and the one that the ending gives away is real.
+  claim every trinket in result.market.board.hands {
+    any chain: List<Deal> { is_five_swap_chain(result.market, trinket, chain) }
+  }
+
+  claim is_five_swap_chain(result.market, :paper_clip, result.shortcut)
 
   var rng = random.new(seed)
   var others = Item.all.filter(item => item.worth == 1 and item != :paper_clip)
@@ -80,13 +104,19 @@ fn Layout.deal(self, gives: Item, gets: Item) -> Deal? {
 // Returns a shortest chain to the house from each object that has one, searching back from the
 // house.
 fn Layout.routes(self, trinkets: [Item]) -> Map<Item, List<Deal>> {
+  claim every start, route in result { is_chain(@shelves, @tastes, start, route) }
+
   objects = @shelves.keys() + trinkets
   var routes = Map<Item, List<Deal>>(), frontier = Deque<Item>()
   routes[:house] = []
   frontier.push_back(:house)
   while frontier.pop_front() is some(gets) {
+    invariant @are_sound(routes)
+
     rest = routes.get(gets) else panic("the frontier has only objects with routes")
     for gives in objects {
+      invariant @are_sound(routes) and routes.get(gets) == rest
+
       if not routes.has(gives) and @deal(gives, gets) is some(deal) {
         routes[gives] = [deal] + rest
         frontier.push_back(gives)
@@ -97,8 +127,16 @@ fn Layout.routes(self, trinkets: [Item]) -> Map<Item, List<Deal>> {
   routes
 }
 
+// A route passes only through objects whose own routes were found before it, so none comes up
+// twice.
+spec fn Layout.are_sound(self, routes: Map<Item, List<Deal>>) -> Bool {
+  every start, route in routes {
+    is_chain(@shelves, @tastes, start, route)
+      and every deal in route { deal.gets != start and routes.has(deal.gets) }
+  }
+}
+
 // No trader starts ahead, and each has a choice of first steps, since rivals will take some.
-// end.
 fn Layout.is_fair(self, routes: Map<Item, List<Deal>>, trinkets: [Item]) -> Bool {
   @shelves.count((item, _) => not routes.has(item)) <= max_dead_ends
     and routes.count((_, route) => route.size == 1) >= 2

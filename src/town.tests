@@ -1,3 +1,4 @@
+import ./board { round_count }
 import ./catalog { Trader }
 
 // Plays every possible chain for one trader, through the market itself, while the others wait.
@@ -5,13 +6,27 @@ fn can_win_within(market: Market, trader: Trader, swaps: Int) -> Bool {
   if market.board.held_by(trader) == :house { return true }
   if swaps == 0 { return false }
 
+  after_each_swap(market, trader).any(next => can_win_within(next, trader, swaps - 1))
+}
+
+// Returns the market after each swap that the trader could make next, while the others wait.
+fn after_each_swap(market: Market, trader: Trader) -> List<Market> {
   var ready = copy market
   while ready.board.mover != trader { _ = ready.play(:wait) }
-  ready.board.shelves.any((item, _) => {
-    if ready.board.objection(:trade(item)) is not none { return false }
+  ready.board.shelves.filter_map((item, _) => {
+    if ready.board.objection(:trade(item)) is not none { return none }
     var next = copy ready
-    next.play(:trade(item)).deed is :swapped(_, _) and can_win_within(next, trader, swaps - 1)
+    if next.play(:trade(item)).deed is :swapped(_, _) { next } else { none }
   })
+}
+
+// One swap has been made, and the week has turns for the rest.
+fn can_ever_win(market: Market, trader: Trader) -> Bool {
+  for swaps in 0..round_count - 1 {
+    if can_win_within(market, trader, swaps) { return true }
+  }
+
+  false
 }
 
 test "every trinket is five swaps from the house" (seed: Int, rivals: RivalCount) {
@@ -21,6 +36,25 @@ test "every trinket is five swaps from the house" (seed: Int, rivals: RivalCount
     expect market.board.held_by(trader).worth == 1
     expect can_win_within(market, trader, 5)
     expect not can_win_within(market, trader, 4)
+  }
+}
+
+test "every trinket has three first swaps that lead on to the house" (
+  seed: Int,
+  rivals: RivalCount,
+) {
+  market = generate(seed, rivals).market
+  for trader in market.board.traders() {
+    expect after_each_swap(market, trader).count(next => can_ever_win(next, trader)) >= 3
+  }
+}
+
+test "nobody starts with an object that they adore" (seed: Int) {
+  start = generate(seed, 1).market
+  for item, owner in start.board.shelves {
+    var market = copy start
+    _ = market.play(:ask(owner))
+    expect market.view(:you).answers[Int(owner)] is some(taste) and not item.has(taste.adores)
   }
 }
 
