@@ -40,3 +40,17 @@ test "any object or resident can be named in full, whatever else is in town" {
     expect parse("look {resident.title}", board) == :look_at_resident(resident)
   }
 }
+
+test "any move can be typed in full, whatever else is in town" {
+  var board = village().board
+  for item in Item.all { board.shelves[item] = :agatha }
+  for at, item in Item.all {
+    other = Item.all[(at + 1) % Item.all.size]
+    expect parse("trade {item.title}", board) == :play(:trade(item))
+    expect parse("reserve {item.title} with {other.title}", board) == :play(:reserve(item, other))
+  }
+
+  for resident in Resident.all {
+    expect parse("ask {resident.title}", board) == :play(:ask(resident))
+  }
+}

@@ -85,6 +85,12 @@ pub fn Game.respond(edit self, line: Str) -> Text {
     }
   }
 
+  // Nothing in the game comes between you and what you have reserved.
+  claim if not line.is_blank()
+      and command.parse(line, old @market.board) returns :play(:trade(wanted)) {
+    if rules.may_collect(old @market.board, wanted) { rules.hand(@market.board, :you) == wanted }
+  }
+
   if line.is_blank() { return prompt }
   order = command.parse(line, @market.board) catch confusion {
     return paragraph(story.explain_confusion(confusion)) + prompt
@@ -113,6 +119,10 @@ fn Game.take_turn(edit self, move: Move) -> Text {
       or (is_futile(old @market, move) and identical(@market, old @market))
   } else {
     identical(@market, old @market)
+  }
+
+  claim if move is :trade(wanted) and rules.may_collect(old @market.board, wanted) {
+    rules.hand(@market.board, :you) == wanted
   }
 
   if @reason_to_stay_home(move) is some(reason) { return paragraph(reason) + prompt }
@@ -150,6 +160,7 @@ fn Game.play(edit self, move: Move) -> Text {
 // Plays on until it's the player's turn again, or the race is over.
 fn Game.play_rivals(edit self) -> Text {
   claim @awaits_player()
+  claim rules.hand(@market.board, :you) == rules.hand(old @market.board, :you)
   claim every turn in (old @market.board.history).size..@market.board.history.size {
     @market.board.history[turn].trader != :you
   }

@@ -1,7 +1,9 @@
 // The referee. It alone knows the residents' tastes, and it alone changes the board.
-import ./board { Board, Deal, Deed, Event, Move, Reservation, View, round_count, rounds_per_day }
+import ./board { Board, Deal, Deed, Event, Move, Reservation, View, rounds_per_day }
 import ./catalog { Item, Resident, Trader, resident_count }
-import ./rules { accounts_for, did_ask, fits_evidence, is_about, is_allowed, is_in_character }
+import ./rules {
+  accounts_for, did_ask, fits_evidence, is_about, is_allowed, is_in_character, may_collect,
+}
 import ./taste { Taste, all_tastes }
 
 // In the order of `Resident.all`.
@@ -91,15 +93,6 @@ spec fn is_repaid(before: Market, after: Market, resident: Resident, lost: Item)
   before.board.hands.get(Int(before.board.mover)) is some(gained)
     and after.board.shelves.get(gained) == resident
     and taste.value(gained) > taste.value(lost)
-}
-
-spec fn may_collect(board: Board, item: Item) -> Bool {
-  board.reservations.get(item) is some(reservation)
-    and reservation.trader == board.mover
-    and board.hands.get(Int(board.mover)) == reservation.promised
-    and board.round < (reservation.last_day + 1) * rounds_per_day
-    and board.round < round_count
-    and not board.hands.has(:house)
 }
 
 fn are_apart(hands: [Item], shelves: Map<Item, Resident>) -> Bool {

@@ -54,6 +54,14 @@ pub spec fn is_allowed(board: Board, move: Move) -> Bool {
   }
 }
 
+// The mover is back in time, with what they promised for the object.
+pub spec fn may_collect(board: Board, item: Item) -> Bool {
+  is_running(board)
+    and in_force(board, item) is some(reservation)
+    and reservation.trader == board.mover
+    and hand(board, board.mover) == reservation.promised
+}
+
 // What the objection says of the board is so.
 pub spec fn is_true_of(objection: Objection, board: Board) -> Bool {
   match objection {
