@@ -1,7 +1,7 @@
 import random
 import ./catalog { Resident, resident_count }
 import ./market { Market }
-import ./samples { after, random_move, village, village_tastes }
+import ./samples { after, random_move, random_town, village, village_tastes }
 import ./taste { Taste, all_tastes }
 import ./town
 
@@ -49,6 +49,25 @@ test "rivals keep the rules, whatever the player does" {
   }
 
   expect market.board.hands[1..].any(item => item.worth > 1)
+}
+
+// The game would crash on a rival's move that isn't allowed. Random play makes many reservations,
+// and reaches corners that the rivals' own play seldom does.
+test "a rival's move is allowed, wherever it finds itself" (seed: Int, rivals: town.RivalCount) {
+  var rng = random.new(seed)
+  (start, _) = random_town(edit rng, rivals)
+  var market = start
+  while not market.board.is_over() {
+    if rng.below(10) == 0 { expect market.board.objection(next_move(market)) is none }
+    _ = market.play(random_move(market.board, edit rng))
+  }
+}
+
+test "a rival doesn't try for an object that's held for someone else" {
+  shelves = Map<Item, Resident>.of_pairs([(:fruitcake, :agatha)])
+  start = Market.new([:paper_clip, :candy_skull], shelves, village_tastes())
+  market = after(start, [:wait, :ask(:agatha), :reserve(:fruitcake, :paper_clip)])
+  expect next_move(market) == :wait
 }
 
 test "Fox takes whichever of two equal objects you seem to want" {

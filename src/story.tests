@@ -1,0 +1,34 @@
+import ./board { Move }
+import ./market { Market }
+import ./samples { after, village }
+
+fn told(take market: Market, move: Move) -> Text {
+  tell(market.play(move)).words().list().join(" ")
+}
+
+test "a refusal isn't told as a swap" {
+  expect told(village(), :trade(:tuba))
+    == "You offer the paper clip [1] for Esme's tuba [5], and are shown the door."
+  expect told(after(village(), [:wait]), :reserve(:tuba, :fruitcake))
+    == "Magpie offers the fruitcake [3] for Esme's tuba [5], and is shown the door."
+}
+
+test "a remark names the feeling that the resident has" {
+  expect told(village(), :trade(:honey_jar)).contains("Agatha: \"I adore shiny things.")
+  expect told(village([:rubber_bat]), :trade(:honey_jar))
+    .ends_with("Agatha: \"I do like spooky things.\"")
+  expect told(village([:roller_skate]), :trade(:fruitcake))
+    .ends_with("Agatha: \"Good riddance. I hate antique things.\"")
+}
+
+test "a reservation is told with the day that it really ends" {
+  (rounds, day) = each((0, "Tuesday"), (1, "Tuesday"), (2, "Wednesday"), (11, "Sunday"))
+  market = after(village([:paper_clip]), List.filled(rounds, Move.wait))
+  expect told(market, :reserve(:beehive, :fruitcake))
+    == "You reserve Barnaby's beehive [6] through {day}, promising the fruitcake [3]."
+}
+
+test "a rival's question is told without its answer" {
+  expect told(after(village(), [:wait]), :ask(:agatha))
+    == "Magpie calls on Agatha for a private word."
+}
