@@ -28,6 +28,13 @@ test "everyone learns from a refusal and from a reservation" {
   }
 }
 
+test "one taste that disagrees is enough to leave a quality unknown" {
+  usual = Taste { adores: :shiny, likes: :cozy, hates: :noisy }
+  notebook = Notebook { suspects: [List.filled(335, usual) + [Taste { ..usual, adores: :tasty }]] }
+  expect notebook.known(:agatha, :adores) is none
+  expect notebook.known(:agatha, :likes) == Quality.cozy
+}
+
 test "the truth is never ruled out" (seed: Int, rivals: town.RivalCount) {
   var rng = random.new(seed), tastes = village_tastes()
   for edit taste in tastes { taste = all_tastes[rng.below(all_tastes.size)] }
