@@ -5,6 +5,7 @@ import ./game { Game }
 import ./guarantees  // A release proves only the modules that are imported.
 import ./market { Market }
 import ./rival
+import ./rules
 import ./story
 import ./town
 
@@ -14,6 +15,11 @@ claim before Market.play(market, move) {
     or (last rival.decide(view) returned decision
       and decision.move == move
       and market.shows(market.board.mover, view))
+}
+
+// A forbidden move of yours is turned back before the referee sees it, which would crash the game.
+claim before Market.play(market, move) {
+  market.board.mover != :you or rules.is_allowed(market.board, move)
 }
 
 // Swap your way from a paper clip to a house, before your rivals do.
@@ -33,6 +39,7 @@ fn play(seed: Int, rivals: town.RivalCount) {
 
   var input = io.stdin()
   while not game.is_finished() {
+    // So a line that you type is never played as a rival's move.
     invariant game.awaits_player()
 
     line = input.read_line() else copy "quit".bytes
