@@ -26,21 +26,40 @@ Your rivals see whom you visit, and guess your chain from it. **Magpie** makes o
 
 ## What's proved
 
-These hold of the referee, src/market.stet, for every town and every move.
+These hold for every town and every move. The claims cover calls that return, so they don't rule out a crash or a hang. src/rules.stet states the rules apart from the code, and src/guarantees.stet has the lemmas that span modules.
 
+**The referee** (src/market.stet, src/board.stet)
 - Every object has exactly one owner, and none appears or vanishes.
 - Tastes never change.
 - No trader ever gets something of less worth. A resident parts with an object only for one that they value more, and agrees to any allowed offer or reservation that they gain by.
 - A reservation runs to the end of the next day. Until then nobody else can take or reserve the object. While the race is on, its holder gets it by offering what they promised.
-- What a trader is shown has the public board, and the tastes of just those residents whom that trader has spent a turn asking.
-- A move that the referee won't allow changes nothing.
+- It allows exactly the moves that the rules do. Any other changes nothing, and the fact that it gives as the reason is true.
+- Traders move in order, for fourteen rounds or until someone has the house.
+- Each turn adds one event to the record, which is the move that was made and all that it did. A swap moves its two objects and no other. Asking, waiting, reserving and a refusal move none.
+
+**Who knows what** (src/main.stet, src/guarantees.stet)
+- A trader's view has the public board, and the tastes of just those residents whom that trader has spent a turn asking.
+- In the game that you play, every rival's move is the one that it chose from its own view at that moment. Your notes are made from yours.
+- A turn's event shows nothing of anyone's tastes beyond one yes or no, and one remark at a swap. This doesn't cover what can be guessed from the moves that others choose, or from how towns are drawn.
+
+**The notes and the ending** (src/notebook.stet, src/ending.stet)
+- The notebook keeps exactly the tastes that fit what was asked and seen, and the true one is always among them.
+- A quality that it names is right. An offer that it calls certain suits the resident, and one that it calls hopeless doesn't. Once you have asked a resident, it's in no doubt about them. Putting all this on the screen is only tested.
+- A trader's climb has each of their recorded swaps, once and in order, and nothing else. More worth always gets a better place. Ties, and printing the ending, are only tested.
+
+**The town and your turns** (src/town.stet, src/game.stet)
+- Every trinket starts with a chain of five swaps to the house, if no rival interferes. The chain that's kept for the ending is one.
+- A line costs you a turn only if it's read as `retire` or as an allowed move. Such a move is played as it was read, for one turn, unless it's an offer that the resident would have refused, which may be turned back for free. Reading the line is only tested.
+- If you trade in time for what you reserved, holding what you promised, you get it.
 
 ## What's only tested
 
-- Which moves are allowed, the order of turns and the end of the race.
-- That the public board gives away no more than one remark a swap and each yes or no, and that a rival decides from what it's shown and nothing else.
-- That your notes never rule out the truth, and that the ending lists the real swaps and the right winner.
-- That every trinket starts five swaps from the house.
-- The rivals' plans and guesses, the reading of commands, and all the wording. test/player.py plays 120 games through the built program, and audits what it prints.
+- The screens. In generated games, a test holds each `YES`, `no`, `buys`, `goes for`, `dead end` and named taste against the real tastes. `likely` and `maybe` have examples.
+- The printed ending, with its places, ties and winner, against the swaps seen in generated games.
+- That a town is always found, that no chain is shorter than five swaps, that each trinket has three first steps, and that nobody starts with what they adore.
+- The rivals' plans and guesses, and that the move which a rival chooses is allowed.
+- The reading of commands, and all the wording. test/player.py plays 120 games through the built program, and audits what it prints.
 
-That a new town's objects start with one owner each is checked at run time.
+## What's checked at run time
+
+The game stops with a panic if a new town's objects don't have one owner each, if a resident has a taste that the notebook doesn't allow for, or if a rival chooses a move that isn't allowed.
