@@ -39,7 +39,7 @@ These hold for every town and every move. The claims cover calls that return, so
 
 **Who knows what** (src/main.stet, src/guarantees.stet)
 - A trader's view has the public board, and the tastes of just those residents whom that trader has spent a turn asking.
-- In the game that you play, every rival's move is the one that it chose from its own view at that moment. Your notes are made from yours.
+- In the game that you play, every rival's move is the one that it chose from its own view at that moment. Your screens are handed your view, and no other.
 - A turn's event shows nothing of anyone's tastes beyond one yes or no, and one remark at a swap. This doesn't cover what can be guessed from the moves that others choose, or from how towns are drawn.
 
 **The notes and the ending** (src/notebook.stet, src/ending.stet)

@@ -4,6 +4,7 @@ import io
 import ./game { Game }
 import ./guarantees  // A release proves only the modules that are imported.
 import ./market { Market }
+import ./report { Reporter }
 import ./rival
 import ./rules
 import ./story
@@ -16,6 +17,9 @@ claim before Market.play(market, move) {
       and decision.move == move
       and market.shows(market.board.mover, view))
 }
+
+// Your screens all come from the one function that's proved to give them your view.
+claim never uses Reporter.new except [Game.reporter]
 
 // A forbidden move of yours is turned back before the referee sees it, which would crash the game.
 claim before Market.play(market, move) {
