@@ -1,8 +1,8 @@
 import random
 import ./board { Event }
-import ./catalog { Resident }
+import ./catalog { Item, Resident, resident_count }
 import ./samples { after, random_town, village }
-import ./taste { all_tastes }
+import ./taste { Taste, all_tastes }
 import ./town { RivalCount }
 
 fn alone() -> Game {
@@ -113,4 +113,20 @@ test "the answers that only you have heard make no difference to your rivals" {
 
   twin = Market.new(start.board.hands, start.board.shelves, twin_tastes)
   expect history_after(twin, lines) == history
+}
+
+test "a rival's swap doesn't give away the answer that it was told" {
+  // Agatha refuses your clip for her tuba, Magpie asks her tastes, and then takes her fruitcake.
+  // Only Magpie knows whether your clip would have bought that.
+  shelves = Map<Item, Resident>.of_pairs([(:fruitcake, :agatha), (:tuba, :agatha)])
+  would_sell = Taste { adores: :spooky, likes: :handy, hates: :antique }
+  would_refuse = Taste { adores: :spooky, likes: :cozy, hates: :speedy }
+  replies = [would_sell, would_refuse].map(taste => {
+    start = Market.new([:paper_clip, :candy_skull], shelves, [taste; resident_count])
+    var game = Game.new(Town { market: after(start, [:trade(:tuba), :ask(:agatha)]), shortcut: [] })
+    game.respond("wait")
+  })
+
+  expect replies[0].contains("Magpie swaps the candy skull [1] for Agatha's fruitcake [3].")
+  expect replies[0] == replies[1]
 }
