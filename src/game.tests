@@ -1,7 +1,8 @@
-import random
+import random { Rng }
 import ./board { Event }
 import ./catalog { Item, Resident, resident_count }
-import ./samples { after, random_town, village }
+import ./samples { after, random_move, random_town, village }
+import ./market { Tastes }
 import ./taste { Taste, all_tastes }
 import ./town { RivalCount }
 
@@ -129,4 +130,67 @@ test "a rival's swap doesn't give away the answer that it was told" {
 
   expect replies[0].contains("Magpie swaps the candy skull [1] for Agatha's fruitcake [3].")
   expect replies[0] == replies[1]
+}
+
+// Two residents share six cheap objects, so the traders are always calling at the same doors.
+fn cramped_town(edit rng: Rng, rivals: RivalCount) -> Board {
+  var shelves = Map<Item, Resident>()
+  for at, item in rng.sample(Item.all.filter(item => 2 <= item.worth <= 5), 6) {
+    shelves[item] = Resident.all[at % 2]
+  }
+
+  Board { hands: copy Item.all[..rivals + 1], shelves }
+}
+
+fn random_tastes(edit rng: Rng) -> Tastes {
+  var tastes = [all_tastes[0]; resident_count]
+  for edit taste in tastes { taste = all_tastes[rng.below(all_tastes.size)] }
+  tastes
+}
+
+fn game_with(start: Board, tastes: Tastes) -> Game {
+  Game.new(Town { market: Market.new(start.hands, start.shelves, tastes), shortcut: [] })
+}
+
+fn as_typed(move: Move) -> Text {
+  match move {
+    :ask(resident) => "ask {resident.title}"
+    :trade(wanted) => "trade {wanted.title}"
+    :reserve(wanted, promised) => "reserve {wanted.title} with {promised.title}"
+    :wait => "wait"
+  }
+}
+
+// Types the same lines into both games, for as long as you have asked and seen the same in each.
+fn expect_same_replies(take one: Game, take twin: Game, edit rng: Rng) {
+  while not one.is_finished() {
+    board = copy one.market.board
+    look = "look {board.held_by(:you).title}"
+    for line in ["town", "notes", look, as_typed(random_move(board, edit rng))] {
+      (reply, twin_reply) = (one.respond(line), twin.respond(line))
+
+      // Being turned back for free would be an answer too.
+      expect (one.market.board == board) == (twin.market.board == board)
+      if one.market.view(:you) != twin.market.view(:you) { return }
+      expect reply == twin_reply
+    }
+  }
+}
+
+test "all that you're told comes from what you have asked and seen" (
+  seed: Int,
+  rivals: RivalCount,
+) {
+  var rng = random.new(seed)
+  for _ in 0..10 {
+    start = cramped_town(edit rng, rivals)
+    tastes = random_tastes(edit rng)
+
+    // With just one feeling changed, the two games stay alike for a while.
+    var twin_tastes = copy tastes
+    other_likes =
+      all_tastes.filter(each => each.adores == tastes[0].adores and each.hates == tastes[0].hates)
+    twin_tastes[0] = other_likes[rng.below(other_likes.size)]
+    expect_same_replies(game_with(start, tastes), game_with(start, twin_tastes), edit rng)
+  }
 }
