@@ -11,7 +11,7 @@
 2. A resident's tastes never change.
 3. Nobody trades for something they like less, and a resident swaps only for something they like more.
 4. What I have reserved stays mine to collect until the reservation expires.
-5. My rivals know only the tastes that they have asked about or seen.
+5. My rivals know only the tastes that they have asked about or seen, and I'm told only those that I have.
 6. The game never misleads me: what my notes call certain is true, and the ending lists the swaps that really happened.
 7. Every trinket starts with a chain to the house, and a line that the game can't understand or allow never costs me a turn.
 
@@ -25,6 +25,7 @@
 - Asking a resident twice, or making an offer that your notes show would fail, is turned back and costs no turn.
 - `likely` is a chance of at least a half and `maybe` at least a fifth, counting alike all the tastes that fit the evidence. `dead end` and `no` speak of what's on the shelves now.
 - `YES`, `buys` and `goes for` say that the owner would take that payment, even while the object is held for someone else. `town` and `look OBJECT` always show the reservation.
+- A rival is said to hurry ahead of you when it goes for an object that your visits point to, going by your own notes. What the rival itself guessed is never shown.
 - No resident starts out owning something that they adore. Neither your notes nor your rivals count on that.
 - Each trinket starts with at least three swaps that lead toward the house. Rivals can still cut every chain, and then all that's left is to wait or retire.
 - A town's number gives the same town only with the same number of rivals. The same moves then give the same game.

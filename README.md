@@ -39,7 +39,7 @@ These hold for every town and every move. The claims cover calls that return, so
 
 **Who knows what** (src/main.stet, src/guarantees.stet)
 - A trader's view has the public board, and the tastes of just those residents whom that trader has spent a turn asking.
-- In the game that you play, every rival's move is the one that it chose from its own view at that moment. Your screens are handed your view, and no other.
+- In the game that you play, every rival's move is the one that it chose from its own view at that moment. Your screens are handed your view, and a rival's view is taken only to choose its move.
 - A turn's event shows nothing of anyone's tastes beyond one yes or no, and one remark at a swap. This doesn't cover what can be guessed from the moves that others choose, or from how towns are drawn.
 
 **The notes and the ending** (src/notebook.stet, src/ending.stet)
@@ -55,6 +55,7 @@ These hold for every town and every move. The claims cover calls that return, so
 ## What's only tested
 
 - The screens. In generated games, a test holds each `YES`, `no`, `buys`, `goes for`, `dead end` and named taste against the real tastes. `likely` and `maybe` have examples.
+- That no printed line gives away a taste that you haven't asked about or seen, apart from the chain in the ending. Pairs of generated games that differ in a hidden taste have to read the same.
 - The printed ending, with its places, ties and winner, against the swaps seen in generated games.
 - That a town is always found, that no chain is shorter than five swaps, that each trinket has three first steps, and that nobody starts with what they adore.
 - The rivals' plans and guesses, and that the move which a rival chooses is allowed.

@@ -171,11 +171,13 @@ fn Game.play_rivals(edit self) -> Text {
   text
 }
 
+fn Game.rival_move(self) -> Move { rival.decide(@market.view(@market.board.mover)) }
+
 fn Game.play_rival(edit self) -> Text {
-  trader = @market.board.mover
-  decision = rival.decide(@market.view(trader))
-  warning = if decision.thwarts.has(:you) { story.pounce(trader) } else { "" }
-  warning + @play(decision.move)
+  move = @rival_move()
+  is_pounce = move is :trade(item) | :reserve(item, _) and @reporter().seems_wanted(item)
+  warning = if is_pounce { story.pounce(@market.board.mover) } else { "" }
+  warning + @play(move)
 }
 
 fn Game.retire(edit self) -> Text {

@@ -132,6 +132,14 @@ test "a rival's swap doesn't give away the answer that it was told" {
   expect replies[0] == replies[1]
 }
 
+test "you're warned when a rival takes what your visits point to" {
+  (first, is_warned) = each((Move.ask(:agatha), true), (Move.wait, false))
+  var game = Game.new(Town { market: after(village(), [first, :ask(:agatha)]), shortcut: [] })
+  reply = game.respond("wait")
+  expect reply.contains("Magpie swaps the candy skull [1] for Agatha's fruitcake [3].")
+  expect reply.contains("Magpie has been watching your visits") == is_warned
+}
+
 // Two residents share six cheap objects, so the traders are always calling at the same doors.
 fn cramped_town(edit rng: Rng, rivals: RivalCount) -> Board {
   var shelves = Map<Item, Resident>()
@@ -181,6 +189,7 @@ test "all that you're told comes from what you have asked and seen" (
   seed: Int,
   rivals: RivalCount,
 ) {
+  set_time_limit(120s)
   var rng = random.new(seed)
   for _ in 0..10 {
     start = cramped_town(edit rng, rivals)

@@ -13,13 +13,16 @@ import ./town
 // Every move that a rival makes is the one that it chooses from its own view, and nothing else.
 claim before Market.play(market, move) {
   market.board.mover == :you
-    or (last rival.decide(view) returned decision
-      and decision.move == move
+    or (last rival.decide(view) returned chosen
+      and chosen == move
       and market.shows(market.board.mover, view))
 }
 
 // Your screens all come from the one function that's proved to give them your view.
 claim never uses Reporter.new except [Game.reporter]
+
+// The only other view that's taken is a rival's, by a function that returns nothing but a move.
+claim never uses Market.view except [Game.reporter, Game.rival_move]
 
 // A forbidden move of yours is turned back before the referee sees it, which would crash the game.
 claim before Market.play(market, move) {

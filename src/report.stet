@@ -4,6 +4,7 @@ import ./board { View, round_count }
 import ./catalog { Item, Resident }
 import ./notebook { Notebook, Odds }
 import ./prose { day_name, does, item_list, mention, paragraph, qualities, round_name, with_worth }
+import ./snooping
 import ./taste { Feeling }
 
 // The briefing lists every certain swap, and fills up to this many rows with the best gambles.
@@ -18,6 +19,12 @@ fn Reporter.held(self) -> Item { @view.board.held_by(@view.trader) }
 // Returns the odds that an object on a shelf can be had for another.
 pub fn Reporter.odds(self, gives: Item, gets: Item) -> Odds {
   @notebook.odds(@view.board.keeper(gets), gives, gets)
+}
+
+// Returns whether the player's visits point to this object, as far as their own notes can tell.
+pub fn Reporter.seems_wanted(self, item: Item) -> Bool {
+  chain = snooping.guess_chain(@view.board, @notebook.prospects(@view.board), @view.trader)
+  chain.any(link => link.deal.gets == item)
 }
 
 // Returns the objects on the shelves that a trader could offer this one for.

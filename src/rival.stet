@@ -27,53 +27,37 @@ table temperament(trader: Trader) -> Temperament {
 // What winning outright is worth, beyond the house itself.
 const victory_reward = 5.0
 
-pub data Decision {
-  move: Move,
-  // Those who seem to want the object that the move is for.
-  thwarts: List<Trader>,
-}
-
-// Another trader's chain, as far as it can be guessed.
-type Suspicion { trader: Trader, chain: List<Link> }
-
 type Mind {
   view: View,
   temperament: Temperament,
   notebook: Notebook,
   prospects: List<Prospect>,
-  suspicions: List<Suspicion>,
+  // The other traders' chains, as far as they can be guessed.
+  suspicions: List<List<Link>>,
 }
 
-pub fn decide(take view: View) -> Decision {
+// Only the move comes out, since the reasons for it rest on private answers.
+pub fn decide(take view: View) -> Move {
   require view.trader == view.board.mover and not view.board.is_over()
 
   mind = Mind.new(view)
   chain = mind.plan()
-  move = mind.protect(chain) else mind.obstruct(chain) else mind.pursue(chain)
-  match move {
-    :trade(item) | :reserve(item, _) => Decision { move, thwarts: mind.contenders(item) }
-    :ask(_) | :wait => Decision { move, thwarts: [] }
-  }
+  mind.protect(chain) else mind.obstruct(chain) else mind.pursue(chain)
 }
 
 fn Mind.new(take view: View) -> Mind {
   notebook = Notebook.new(view)
   prospects = notebook.prospects(view.board)
-  suspicions = view.board.traders().filter(trader => trader != view.trader).map(trader => {
-    Suspicion { trader, chain: snooping.guess_chain(view.board, prospects, trader) }
-  })
+  others = view.board.traders().filter(trader => trader != view.trader)
+  suspicions = others.map(trader => snooping.guess_chain(view.board, prospects, trader))
 
   Mind { temperament: temperament(view.trader), notebook, prospects, suspicions, view }
 }
 
-// Returns the other traders who seem to want this object.
-fn Mind.contenders(self, item: Item) -> List<Trader> {
-  @suspicions
-    .filter(each => each.chain.any(link => link.deal.gets == item))
-    .map(each => each.trader)
+// Returns whether another trader seems to want this object.
+fn Mind.is_contested(self, item: Item) -> Bool {
+  @suspicions.any(chain => chain.any(link => link.deal.gets == item))
 }
-
-fn Mind.is_contested(self, item: Item) -> Bool { not @contenders(item).is_empty() }
 
 fn Mind.turns_left(self) -> Size { round_count - @view.board.round }
 
@@ -143,7 +127,7 @@ fn Mind.protect(self, chain: [Link]) -> Move? {
 // Reserves the house if someone else seems about to get it.
 fn Mind.obstruct(self, chain: [Link]) -> Move? {
   if not @temperament.obstructs or chain.first()?.deal.gets == :house { return none }
-  if not @suspicions.any(each => each.chain.first()?.deal.gets == :house) { return none }
+  if not @suspicions.any(guess => guess.first()?.deal.gets == :house) { return none }
 
   offers = @prospects.filter(each => {
     each.deal.gets == :house and @dares(each.odds) and @reservation_for(each.deal) is not none

@@ -5,7 +5,7 @@ import ./samples { after, random_move, random_town, village, village_tastes }
 import ./taste { Taste, all_tastes }
 import ./town
 
-fn next_move(market: Market) -> Move { decide(market.view(market.board.mover)).move }
+fn next_move(market: Market) -> Move { decide(market.view(market.board.mover)) }
 
 test "a rival follows a chain that it has learned" {
   var market = village()
@@ -77,7 +77,7 @@ test "Fox takes whichever of two equal objects you seem to want" {
   start = Market.new([:paper_clip, :darned_sock, :candy_skull], shelves, tastes)
   scouted = after(start, [:wait, :wait, :ask(:agatha), :wait, :wait, :ask(:barnaby)])
   market = after(scouted, [:ask(resident), :wait])
-  expect decide(market.view(:fox)) == Decision { move: :trade(item), thwarts: [:you] }
+  expect decide(market.view(:fox)) == :trade(item)
 }
 
 test "a rival reserves a later link, but only if you seem to want it" {

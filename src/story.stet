@@ -83,7 +83,7 @@ pub fn tell(event: Event) -> Text {
   news + paragraph("{deal.resident.title}: \"{exclamation(remark)}\"", 2)
 }
 
-// Introduces a rival's move for an object that it believes the player wants.
+// Introduces a rival's move for an object that the player's visits point to.
 pub fn pounce(rival: Trader) -> Text {
   "{rival.title} has been watching your visits, and hurries ahead of you...\n"
 }
