@@ -237,3 +237,13 @@ test "whatever a screen calls certain is true" (seed: Int, rivals: town.RivalCou
   for resident in Resident.all { auditor.check_resident(resident, screens.resident(resident)) }
   for item in market.board.items() { auditor.check_item(item, screens.item(item)) }
 }
+
+test "a chain isn't offered without a word of the link that's held for a rival" {
+  screens = reporter([:ask(:agatha), :wait, :ask(:barnaby), :reserve(:beehive, :fruitcake)])
+  expect screens.briefing().contains("Agatha  buys beehive [6] (held)\n")
+  expect screens.notes().contains("The beehive [6] (held) goes for: fruitcake [3].")
+  expect screens.item(:fruitcake).contains("It buys (YES): beehive [6] (held).")
+
+  no_payment = reporter([:ask(:barnaby), :reserve(:fruitcake, :candy_skull)])
+  expect no_payment.notes().contains("The beehive [6] goes for: fruitcake [3] (held).")
+}
