@@ -217,6 +217,26 @@ fn Auditor.check_item(self, item: Item, screen: Str) {
   }
 }
 
+// Each mention of an object that's held for a rival has to say so, and no other may. Returns the
+// screen without those marks.
+fn Auditor.check_holds(self, screen: Str) -> Text {
+  flat = screen.words().list().join(" ")
+  for item, owner in @board.shelves {
+    name = " {item.title} [{item.worth}]"
+    marked = flat.count("{name} (held)")
+    if @board.reservation(item) is some(held) and held.trader != :you {
+      is_subject =
+        flat.starts_with("The{name}:") and flat.contains("It's held for {held.trader.title}")
+      in_rows = flat.count("{name} {owner.title} held for {held.trader.title}")
+      expect flat.count(name) == marked + in_rows + if is_subject { 1 } else { 0 }
+    } else {
+      expect marked == 0
+    }
+  }
+
+  screen.replace(" (held)", "")
+}
+
 test "whatever a screen calls certain is true" (seed: Int, rivals: town.RivalCount) {
   var rng = random.new(seed)
   (start, tastes) = random_town(edit rng, rivals)
@@ -233,9 +253,14 @@ test "whatever a screen calls certain is true" (seed: Int, rivals: town.RivalCou
   screens = Reporter.new(market.view(:you))
   auditor = Auditor { board: market.board, tastes }
   auditor.check_town(screens.town())
-  auditor.check_briefing(screens.briefing())
-  for resident in Resident.all { auditor.check_resident(resident, screens.resident(resident)) }
-  for item in market.board.items() { auditor.check_item(item, screens.item(item)) }
+  auditor.check_briefing(auditor.check_holds(screens.briefing()))
+  for resident in Resident.all {
+    auditor.check_resident(resident, auditor.check_holds(screens.resident(resident)))
+  }
+
+  for item in market.board.items() {
+    auditor.check_item(item, auditor.check_holds(screens.item(item)))
+  }
 }
 
 test "a chain isn't offered without a word of the link that's held for a rival" {
