@@ -20,7 +20,7 @@ A barter race through a town of peculiar wants, played a line at a time in the t
     You swap the paper clip [1] for Cordelia's roller skate [3].
       Cordelia: "I adore shiny things. I can see my face in it!"
 
-Each object has a [worth] and two qualities. A resident values it at its worth, +3 for the quality they adore, +2 for the one they like and -2 for the one they hate, and swaps only for a gain. You can never swap down in worth, so ask ahead to avoid a dead end. The game does the sums, and marks each swap from `YES` to `no` by what you've asked and seen.
+Each object has a [worth] and two qualities. A resident values it at its worth, +3 for the quality they adore, +2 for the one they like and -2 for the one they hate, and swaps only for a gain. You can never swap down in worth, so ask ahead to avoid a dead end. The game does the sums, and marks each swap from `YES` to `no` by what you've asked and seen. An object marked `(held)` is reserved for a rival.
 
 Your rivals see whom you visit, and guess your chain from it. **Magpie** makes offers on a hunch. **Fox** goes out of its way to take what you want, and reserves the house if you seem about to win. **Tortoise** checks where a swap leads before making it.
 
@@ -54,7 +54,7 @@ These hold for every town and every move. The claims cover calls that return, so
 
 ## What's only tested
 
-- The screens. In generated games, a test holds each `YES`, `no`, `buys`, `goes for`, `dead end` and named taste against the real tastes. `likely` and `maybe` have examples.
+- The screens. In generated games, a test holds each `YES`, `no`, `buys`, `goes for`, `dead end` and named taste against the real tastes, and each `(held)` against the reservations. `likely` and `maybe` have examples.
 - That no printed line gives away a taste that you haven't asked about or seen, apart from the chain in the ending. Pairs of generated games that differ in a hidden taste have to read the same.
 - The printed ending, with its places, ties and winner, against the swaps seen in generated games.
 - That a town is always found, that no chain is shorter than five swaps, that each trinket has three first steps, and that nobody starts with what they adore.

@@ -18,8 +18,6 @@ pub fn with_worth(item: Item) -> Text { "{item.title} [{item.worth}]" }
 
 pub fn qualities(item: Item) -> Text { "{item.first}, {item.second}" }
 
-pub fn item_list(items: [Item]) -> Text { items.map(item => with_worth(item)).join(", ") }
-
 // Returns the trader's name as it's written in the middle of a sentence.
 pub fn mention(trader: Trader) -> Text {
   if trader == :you { "you" } else { trader.title }

@@ -3,7 +3,7 @@ import unicode
 import ./board { View, round_count }
 import ./catalog { Item, Resident }
 import ./notebook { Notebook, Odds }
-import ./prose { day_name, does, item_list, mention, paragraph, qualities, round_name, with_worth }
+import ./prose { day_name, does, mention, paragraph, qualities, round_name, with_worth }
 import ./snooping
 import ./taste { Feeling }
 
@@ -68,12 +68,18 @@ fn Reporter.reservation_note(self, item: Item) -> Text? {
   "held for {mention(reservation.trader)} through {day_name(reservation.last_day).first_bytes(3)}"
 }
 
+// Names an object as a link of a chain, with a warning if it's held for someone else.
+fn Reporter.label(self, item: Item) -> Text {
+  is_held = @view.board.reservation(item) is some(held) and held.trader != @view.trader
+  if is_held { "{with_worth(item)} (held)" } else { with_worth(item) }
+}
+
 // Says where a chain could go from this object.
 fn Reporter.prospects(self, item: Item) -> Text {
   if item == :house { return "wins the race" }
   onward = @targets(item)
   if onward.last_where(gets => @odds(item, gets).is_certain()) is some(best) {
-    return "buys {with_worth(best)}"
+    return "buys {@label(best)}"
   }
 
   if onward.all(gets => @odds(item, gets).is_hopeless()) { "dead end" } else { "" }
@@ -138,7 +144,7 @@ pub fn Reporter.resident(self, resident: Resident) -> Text {
   var text = "{resident.title} {feelings.join(", ")}.\n"
   for item in reverse @view.board.items() {
     if @view.board.shelves.get(item) == resident and item.worth >= @held().worth {
-      text += paragraph("The {with_worth(item)} {@price(item)}.", 2)
+      text += paragraph("The {@label(item)} {@price(item)}.", 2)
     }
   }
 
@@ -147,7 +153,7 @@ pub fn Reporter.resident(self, resident: Resident) -> Text {
 
 fn Reporter.price(self, item: Item) -> Text {
   payments = @payments(item).map(gives => {
-    if gives == @held() { "YOUR {gives.title}" } else { with_worth(gives) }
+    if gives == @held() { "YOUR {gives.title}" } else { @label(gives) }
   })
 
   if not payments.is_empty() { return "goes for: {payments.join(", ")}" }
@@ -167,13 +173,14 @@ pub fn Reporter.item(self, item: Item) -> Text {
   }
 
   if board.reservation(item) is some(reservation) and @reservation_note(item) is some(note) {
-    text += paragraph("It's {note}, against the {with_worth(reservation.promised)}.", 2)
+    text += paragraph("It's {note}, against the {@label(reservation.promised)}.", 2)
   }
 
   for answer in Verdict.all {
     matching = @targets(item).filter(gets => verdict(@odds(item, gets)) == answer)
     if answer != :hopeless and not matching.is_empty() {
-      text += paragraph("It buys ({answer.word}): {item_list(matching)}.", 2)
+      labels = matching.map(gets => @label(gets))
+      text += paragraph("It buys ({answer.word}): {labels.join(", ")}.", 2)
     }
   }
 

@@ -54,7 +54,7 @@ test "the notes have what you asked, and not what a rival did" {
   expect on_tuesday().notes() == """
     Agatha adores shiny, likes spooky, hates antique.
       The fruitcake [3] goes for: YOUR paper clip.
-      The honey jar [2] goes for: YOUR paper clip.
+      The honey jar [2] (held) goes for: YOUR paper clip.
     Barnaby adores tasty, likes antique, hates noisy.
       The beehive [6] goes for: fruitcake [3].
 

@@ -19,6 +19,7 @@ pub const help = """
     retire                       wait out the week, and see the ending
     help, quit
   The start of a name is enough, and so are a, t, r, w, n and l for commands.
+  An object marked (held) is reserved for a rival. Look at it to see how long.
 
   A resident values an object at its [worth], +3 for the quality they adore, +2
   for the one they like and -2 for the one they hate, and swaps only for a gain.
