@@ -171,6 +171,10 @@ fn Auditor.check_price(self, item: Item, price: Str) {
   if price.strip_prefix("goes for: ") is some(names) {
     expect @items_named(names).all(gives => @would_swap(gives, item))
   } else if price == "goes for nothing that you can get" {
+    // The rivals could bring any object your way, and only a loss of worth rules one out.
+    someday = @board.items().filter(gives => gives.worth >= @board.held_by(:you).worth)
+    expect not someday.any(gives => @would_swap(gives, item))
+  } else if price == "goes for nothing that you can get yet" {
     expect not @within_reach().any(gives => @would_swap(gives, item))
   } else {
     expect price == "has no price that you're sure of"
