@@ -24,6 +24,7 @@
 - A reservation binds only the resident. Its holder may let it lapse, or pay with anything else that the resident prefers.
 - Asking a resident twice, or making an offer that your notes show would fail, is turned back and costs no turn.
 - `likely` is a chance of at least a half and `maybe` at least a fifth, counting alike all the tastes that fit the evidence. `dead end` and `no` speak of what's on the shelves now.
+- `goes for nothing that you can get` holds for as long as that resident owns the object. With `yet`, a rival's swap could still bring a payment within reach.
 - `YES`, `buys` and `goes for` say that the owner would take that payment. If the object or the payment is held for a rival, the screen says so beside it.
 - A rival is said to hurry ahead of you when it goes for an object that your visits point to, going by your own notes. What the rival itself guessed is never shown.
 - No resident starts out owning something that they adore. Neither your notes nor your rivals count on that.

@@ -158,8 +158,17 @@ fn Reporter.price(self, item: Item) -> Text {
 
   if not payments.is_empty() { return "goes for: {payments.join(", ")}" }
 
-  has_asked = @view.board.has_asked(@view.trader, @view.board.keeper(item))
-  if has_asked { "goes for nothing that you can get" } else { "has no price that you're sure of" }
+  board = @view.board
+  if not board.has_asked(@view.trader, board.keeper(item)) {
+    return "has no price that you're sure of"
+  }
+
+  // A rival's swap can put within reach what the rival or this owner has now.
+  may_turn_up = board.items().any(gives => {
+    @held().worth <= gives.worth <= item.worth and @odds(gives, item).is_certain()
+  })
+
+  "goes for nothing that you can get{if may_turn_up { " yet" } else { "" }}"
 }
 
 pub fn Reporter.item(self, item: Item) -> Text {

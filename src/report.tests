@@ -281,9 +281,8 @@ test "an object isn't written off while a rival holds what would buy it" {
   market = after(village([:paper_clip, :roller_skate]), [:ask(:esme)])
   later = after(copy market, [:trade(:fruitcake), :trade(:roller_skate), :wait, :trade(:tuba)])
   expect later.board.held_by(:you) == :tuba
-  expect Reporter.new(market.view(:you))
-    .resident(:esme)
-    .ends_with("nothing that you can get yet.\n")
+  screens = Reporter.new(market.view(:you))
+  expect screens.resident(:esme).ends_with("nothing that you can get yet.\n")
 
   // No object in this town would ever do.
   expect reporter([:ask(:esme)]).resident(:esme).ends_with("nothing that you can get.\n")
