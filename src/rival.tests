@@ -102,3 +102,13 @@ test "a rival's move doesn't depend on tastes that it hasn't asked about" (seed:
   expect decide(after(other_town, moves).view(:magpie))
     == decide(after(village(), moves).view(:magpie))
 }
+
+test "Fox doesn't pass up the house to spite you" {
+  // Fox knows that its organ buys the house, and also the ghost ship that you have asked about.
+  shelves = Map<Item, Resident>.of_pairs([(:ghost_ship, :agatha), (:house, :dmitri)])
+  var tastes = village_tastes()
+  tastes[Int(Resident.agatha)] = Taste { adores: :noisy, likes: :shiny, hates: :antique }
+  var market = Market.new([:carousel, :darned_sock, :pipe_organ], shelves, tastes)
+  market = after(market, [:wait, :wait, :ask(:dmitri), :wait, :wait, :ask(:agatha)])
+  expect next_move(after(market, [:ask(:agatha), :wait])) == :trade(:house)
+}
