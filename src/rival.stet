@@ -3,7 +3,9 @@ import ./board { Deal, Move, View, round_count, rounds_per_day }
 import ./catalog { Item, Trader }
 import ./chains { Link, best_chain }
 import ./notebook { Notebook, Odds, Prospect }
+import ./rules
 import ./snooping
+import ./taste { Taste }
 
 type Temperament {
   // It makes an offer without asking first, if the chance is at least this.
@@ -36,9 +38,22 @@ type Mind {
   suspicions: List<List<Link>>,
 }
 
+// The house may be asked for, and its owner would say yes with any taste that fits the evidence.
+spec fn is_sure_to_win(view: View) -> Bool {
+  rules.is_allowed(view.board, :trade(:house))
+    and rules.hand(view.board, view.trader) is some(held)
+    and view.board.shelves.get(:house) is some(owner)
+    and every taste: Taste {
+      if rules.fits_evidence(view, owner, taste) { taste.accepts(held, :house) }
+    }
+}
+
 // Only the move comes out, since the reasons for it rest on private answers.
 pub fn decide(take view: View) -> Move {
   require view.trader == view.board.mover and not view.board.is_over()
+
+  // Whatever its temperament, a rival that knows it can win does so.
+  claim if view.board.round >= 0 and is_sure_to_win(view) { result == :trade(:house) }
 
   mind = Mind.new(view)
   chain = mind.plan()
