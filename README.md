@@ -22,7 +22,7 @@ A barter race through a town of peculiar wants, played a line at a time in the t
 
 Each object has a [worth] and two qualities. A resident values it at its worth, +3 for the quality they adore, +2 for the one they like and -2 for the one they hate, and swaps only for a gain. You can never swap down in worth, so ask ahead to avoid a dead end. The game does the sums, and marks each swap from `YES` to `no` by what you've asked and seen. An object marked `(held)` is reserved for a rival.
 
-Your rivals see whom you visit, and guess your chain from it. **Magpie** makes offers on a hunch. **Fox** goes out of its way to take what you want, and reserves the house if you seem about to win. **Tortoise** checks where a swap leads before making it.
+Your rivals see whom you visit, and guess your chain from it. **Magpie** makes offers on a hunch. **Fox** goes out of its way to take what you want, and reserves the house if another trader seems about to win. **Tortoise** checks where a swap leads before making it.
 
 ## What's proved
 
@@ -42,6 +42,9 @@ These hold for every town and every move. The claims cover calls that return, so
 - In the game that you play, every rival's move is the one that it chose from its own view at that moment. Your screens are handed your view, and a rival's view is taken only to choose its move.
 - A turn's event shows nothing of anyone's tastes beyond one yes or no, and one remark at a swap. This doesn't cover what can be guessed from the moves that others choose, or from how towns are drawn.
 
+**The rivals** (src/rival.stet)
+- A rival offers for the house whenever it may, and knows from what it has asked and seen that the offer will be taken.
+
 **The notes and the ending** (src/notebook.stet, src/ending.stet)
 - The notebook keeps exactly the tastes that fit what was asked and seen, and the true one is always among them.
 - A quality that it names is right. An offer that it calls certain suits the resident, and one that it calls hopeless doesn't. Once you have asked a resident, it's in no doubt about them. Putting all this on the screen is only tested.
@@ -58,7 +61,7 @@ These hold for every town and every move. The claims cover calls that return, so
 - That no printed line gives away a taste that you haven't asked about or seen, apart from the chain in the ending. Pairs of generated games that differ in a hidden taste have to read the same.
 - The printed ending, with its places, ties and winner, against the swaps seen in generated games.
 - That a town is always found, that no chain is shorter than five swaps, that each trinket has three first steps, and that nobody starts with what they adore.
-- The rivals' plans and guesses, and that the move which a rival chooses is allowed.
+- The rest of the rivals' plans and guesses, and that the move which a rival chooses is allowed.
 - The reading of commands, and all the wording. test/player.py plays 120 games through the built program, and audits what it prints.
 
 ## What's checked at run time

@@ -1,5 +1,5 @@
 // How a computer trader chooses a move. It's given only its own view, and never the market.
-import ./board { Deal, Move, View, round_count, rounds_per_day }
+import ./board { Board, Deal, Move, View, round_count, rounds_per_day }
 import ./catalog { Item, Trader }
 import ./chains { Link, best_chain }
 import ./notebook { Notebook, Odds, Prospect }
@@ -55,13 +55,20 @@ pub fn decide(take view: View) -> Move {
   // Whatever its temperament, a rival that knows it can win does so.
   claim if view.board.round >= 0 and is_sure_to_win(view) { result == :trade(:house) }
 
-  mind = Mind.new(view)
+  notebook = Notebook.new(view)
+  if can_win_now(view.board, notebook) { return :trade(:house) }
+
+  mind = Mind.new(view, notebook)
   chain = mind.plan()
   mind.protect(chain) else mind.obstruct(chain) else mind.pursue(chain)
 }
 
-fn Mind.new(take view: View) -> Mind {
-  notebook = Notebook.new(view)
+fn can_win_now(board: Board, notebook: Notebook) -> Bool {
+  board.objection(:trade(:house)) is none
+    and notebook.odds(board.keeper(:house), board.held_by(board.mover), :house).is_certain()
+}
+
+fn Mind.new(take view: View, take notebook: Notebook) -> Mind {
   prospects = notebook.prospects(view.board)
   others = view.board.traders().filter(trader => trader != view.trader)
   suspicions = others.map(trader => snooping.guess_chain(view.board, prospects, trader))
