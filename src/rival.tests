@@ -112,3 +112,10 @@ test "Fox doesn't pass up the house to spite you" {
   market = after(market, [:wait, :wait, :ask(:dmitri), :wait, :wait, :ask(:agatha)])
   expect next_move(after(market, [:ask(:agatha), :wait])) == :trade(:house)
 }
+
+test "Fox doesn't spend its last turn on blocking you, when you have none left" {
+  start = village([:ghost_ship, :darned_sock, :candy_skull])
+  var market = after(start, [:wait, :wait, :ask(:dmitri), :wait, :wait, :ask(:agatha)])
+  while market.board.round < round_count - 1 { _ = market.play(:wait) }
+  expect next_move(after(market, [:ask(:dmitri), :wait])) == :trade(:fruitcake)
+}
