@@ -1,7 +1,7 @@
 import random { Rng }
 import ./board { Event }
 import ./catalog { Item, Resident, resident_count }
-import ./samples { after, random_move, random_town, village }
+import ./samples { after, random_move, random_tastes, random_town, village }
 import ./market { Tastes }
 import ./taste { Taste, all_tastes }
 import ./town { RivalCount }
@@ -148,12 +148,6 @@ fn cramped_town(edit rng: Rng, rivals: RivalCount) -> Board {
   }
 
   Board { hands: copy Item.all[..rivals + 1], shelves }
-}
-
-fn random_tastes(edit rng: Rng) -> Tastes {
-  var tastes = [all_tastes[0]; resident_count]
-  for edit taste in tastes { taste = all_tastes[rng.below(all_tastes.size)] }
-  tastes
 }
 
 fn game_with(start: Board, tastes: Tastes) -> Game {

@@ -1,7 +1,7 @@
-import random
+import random { Rng }
 import ./catalog { Resident, resident_count }
 import ./market { Market }
-import ./samples { after, random_move, random_town, village, village_tastes }
+import ./samples { after, random_move, random_tastes, random_town, village, village_tastes }
 import ./taste { Taste, all_tastes }
 import ./town
 
@@ -118,4 +118,41 @@ test "Fox doesn't spend its last turn on blocking you, when you have none left" 
   var market = after(start, [:wait, :wait, :ask(:dmitri), :wait, :wait, :ask(:agatha)])
   while market.board.round < round_count - 1 { _ = market.play(:wait) }
   expect next_move(after(market, [:ask(:dmitri), :wait])) == :trade(:fruitcake)
+}
+
+// Returns a race just before its last move, in which everyone is near the house and has lately
+// been calling on the same three residents.
+fn photo_finish(edit rng: Rng, rivals: town.RivalCount) -> Market {
+  var stock = Item.all.filter(item => 8 <= item.worth <= 11)
+  rng.shuffle(edit stock)
+  var shelves = Map<Item, Resident>.of_pairs([(:house, :agatha)])
+  for at, item in stock[rivals + 1..] { shelves[item] = Resident.all[at % 3] }
+
+  var market = Market.new(stock[..rivals + 1], shelves, random_tastes(edit rng))
+  for _ in 1..round_count * (rivals + 1) {
+    question = Move.ask(Resident.all[rng.below(3)])
+    is_asking = market.board.round >= round_count - 4 and market.board.objection(question) is none
+    _ = market.play(if is_asking { question } else { :wait })
+  }
+
+  market
+}
+
+test "on the week's last move, a rival aims at least as high as it's sure to get" (
+  seed: Int,
+  rivals: town.RivalCount,
+) {
+  var rng = random.new(seed)
+  market = photo_finish(edit rng, rivals)
+  board = market.board
+  held = board.held_by(board.mover)
+  notebook = Notebook.new(market.view(board.mover))
+  move = next_move(market)
+  expect move is :trade(_) | :wait
+  aim = if move is :trade(wanted) { wanted } else { held }
+  for item, owner in board.shelves {
+    if item.worth > held.worth and notebook.odds(owner, held, item).is_certain() {
+      expect aim.worth >= item.worth
+    }
+  }
 }

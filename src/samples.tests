@@ -29,10 +29,15 @@ pub fn village(hands: [Item] = [:paper_clip, :candy_skull]) -> Market {
   Market.new(hands, shelves, village_tastes())
 }
 
+pub fn random_tastes(edit rng: Rng) -> Tastes {
+  var tastes = [all_tastes[0]; resident_count]
+  for edit taste in tastes { taste = all_tastes[rng.below(all_tastes.size)] }
+  tastes
+}
+
 // Returns a generated town with new tastes, which the test then knows.
 pub fn random_town(edit rng: Rng, rivals: town.RivalCount) -> (Market, Tastes) {
-  var tastes = village_tastes()
-  for edit taste in tastes { taste = all_tastes[rng.below(all_tastes.size)] }
+  tastes = random_tastes(edit rng)
   start = town.generate(rng.below(1_000_000), rivals).market.board
   (Market.new(start.hands, start.shelves, tastes), tastes)
 }
