@@ -27,6 +27,7 @@
 - `goes for nothing that you can get` holds for as long as that resident owns the object. With `yet`, a rival's swap could still bring a payment within reach.
 - `YES`, `buys` and `goes for` say that the owner would take that payment. If the object or the payment is held for a rival, the screen says so beside it.
 - A rival is said to hurry ahead of you when it goes for an object that your visits point to, going by your own notes. What the rival itself guessed is never shown.
+- A rival doesn't guess more swaps for a trader than they have turns left, so it never blocks one who has made their last move.
 - No resident starts out owning something that they adore. Neither your notes nor your rivals count on that.
 - Each trinket starts with at least three swaps that lead toward the house. Rivals can still cut every chain, and then all that's left is to wait or retire.
 - A town's number gives the same town only with the same number of rivals. The same moves then give the same game.

@@ -69,6 +69,12 @@ pub fn Board.keeper(self, item: Item) -> Resident {
 
 pub fn Board.day(self) -> Int { @round / rounds_per_day }
 
+// The mover's count includes the turn that they're about to take.
+pub fn Board.turns_left(self, trader: Trader) -> Size {
+  has_moved = Int(trader) < Int(@mover)
+  round_count - @round - if has_moved { 1 } else { 0 }
+}
+
 // Returns the reservation that's in force for this object.
 pub fn Board.reservation(self, item: Item) -> Reservation? {
   reservation = try @reservations.get(item)

@@ -81,7 +81,7 @@ fn Mind.is_contested(self, item: Item) -> Bool {
   @suspicions.any(chain => chain.any(link => link.deal.gets == item))
 }
 
-fn Mind.turns_left(self) -> Size { round_count - @view.board.round }
+fn Mind.turns_left(self) -> Size { @view.board.turns_left(@view.trader) }
 
 fn Mind.odds(self, deal: Deal) -> Odds { @notebook.odds(deal.resident, deal.gives, deal.gets) }
 

@@ -29,7 +29,7 @@ pub fn guess_chain(board: Board, prospects: [Prospect], trader: Trader) -> List<
     Link { deal, hope, turns: 1, reward: F64(deal.gets.worth - deal.gives.worth) }
   })
 
-  best_chain(board.held_by(trader), max_links, links)
+  best_chain(board.held_by(trader), min(max_links, board.turns_left(trader)), links)
 }
 
 // Returns the round in which the trader last called on the resident.

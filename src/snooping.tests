@@ -1,4 +1,4 @@
-import ./board { Move }
+import ./board { Move, round_count }
 import ./notebook { Notebook }
 import ./samples { after, village }
 
@@ -15,6 +15,13 @@ test "the guess follows the visits" {
   expect suspected([:ask(:agatha), :ask(:agatha), :wait, :ask(:barnaby)]) == [:fruitcake]
   expect suspected([:ask(:agatha), :ask(:agatha), :ask(:barnaby), :ask(:barnaby)])
     == [:fruitcake, :beehive]
+}
+
+test "a guess is no longer than the turns that are left" {
+  turns_left = each(0..=2)
+  asks: List<Move> = [:ask(:agatha), :ask(:agatha), :ask(:barnaby), :ask(:barnaby)]
+  waits = List.filled(2 * (round_count - turns_left) - 1 - asks.size, Move.wait)
+  expect suspected(asks + waits).size == turns_left
 }
 
 test "a reservation gives a chain away" {
