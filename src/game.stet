@@ -9,6 +9,7 @@ import ./report { Reporter }
 import ./rival
 import ./rules
 import ./story
+import ./taste { Taste, all_tastes }
 import ./town { Town }
 
 pub type Game { market: Market, shortcut: List<Deal>, has_quit: Bool = false }
@@ -27,7 +28,14 @@ spec fn is_one_turn(move: Move, before: Board, after: Board) -> Bool {
     and every later in turn + 1..after.history.size { after.history[later].trader != :you }
 }
 
-// The move is an offer that the resident would really refuse.
+// For all that you have asked and seen, the resident might have this taste.
+spec fn might_have(market: Market, resident: Resident, taste: Taste) -> Bool {
+  is_told = rules.did_ask(market.board, :you, resident)
+  (if is_told { taste == market.taste(resident) } else { all_tastes.has(taste) })
+    and every event in market.board.history { rules.is_in_character(event.deed, resident, taste) }
+}
+
+// The move is an offer that the resident would really refuse, and you can tell that they would.
 spec fn is_futile(market: Market, move: Move) -> Bool {
   held = rules.hand(market.board, :you) else return false
   (gives, gets) = match move {
@@ -36,7 +44,11 @@ spec fn is_futile(market: Market, move: Move) -> Bool {
     :ask(_) | :wait => return false
   }
 
-  market.board.shelves.get(gets) is some(owner) and not market.taste(owner).accepts(gives, gets)
+  market.board.shelves.get(gets) is some(owner)
+    and not market.taste(owner).accepts(gives, gets)
+    and every taste: Taste {
+      if might_have(market, owner, taste) { not taste.accepts(gives, gets) }
+    }
 }
 
 // Between lines, the rivals have all had their turns.
@@ -78,7 +90,7 @@ pub fn Game.respond(edit self, line: Str) -> Text {
       and rules.is_allowed(old @market.board, move)
       and is_one_turn(move, old @market.board, @market.board))
 
-  // Such a move is always played, unless it would have been refused.
+  // Such a move is always played, unless you know that it would be refused.
   claim if not line.is_blank() and command.parse(line, old @market.board) returns :play(move) {
     if rules.is_allowed(old @market.board, move) and not is_futile(old @market, move) {
       is_one_turn(move, old @market.board, @market.board)
