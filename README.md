@@ -53,6 +53,7 @@ These hold for every town and every move. The claims cover calls that return, so
 **The town and your turns** (src/town.stet, src/game.stet)
 - Every trinket starts with a chain of five swaps to the house, if no rival interferes. The chain that's kept for the ending is one.
 - A line costs you a turn only if it's read as `retire` or as an allowed move. Such a move is played as it was read, for one turn, unless it's an offer that would be refused, as you can tell from what you have asked and seen, which may be turned back for free. Reading the line is only tested.
+- Only a line that's read as `quit` leaves a race that's still on, and after `retire` you end the race with what you held.
 - If you trade in time for what you reserved, holding what you promised, you get it.
 
 ## What's only tested

@@ -97,6 +97,15 @@ pub fn Game.respond(edit self, line: Str) -> Text {
     }
   }
 
+  // No line but `quit` leaves the game before the race is over.
+  claim if @has_quit { command.parse(line, old @market.board) returns :quit }
+
+  // After retiring you only watch, and end the race with what you hold now.
+  claim if not line.is_blank() and command.parse(line, old @market.board) returns :retire {
+    not rules.is_running(@market.board)
+      and rules.hand(@market.board, :you) == rules.hand(old @market.board, :you)
+  }
+
   // Nothing in the game comes between you and what you have reserved.
   claim if not line.is_blank()
       and command.parse(line, old @market.board) returns :play(:trade(wanted)) {
@@ -195,10 +204,12 @@ fn Game.play_rival(edit self) -> Text {
 fn Game.retire(edit self) -> Text {
   proved require @awaits_player()
   claim not rules.is_running(@market.board)
+  claim rules.hand(@market.board, :you) == rules.hand(old @market.board, :you)
 
   var text = "\nYou settle down by the fountain to watch.\n"
   while not @market.board.is_over() {
     invariant @awaits_player()
+    invariant rules.hand(@market.board, :you) == rules.hand(old @market.board, :you)
 
     text += "\n== {round_name(@market.board.round)} ==\n"
     _ = @play(:wait)
