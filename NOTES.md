@@ -5,13 +5,15 @@
 - **How long is "tomorrow"?** With one turn a day, reserving would always be worse than trading at once. So a day has two turns, and a reservation lasts until the end of the next day.
 - **What is "seen"?** Every visit, offer and reservation is public, and so is the one taste that a resident blurts out at a swap. The answer to a question is private.
 - **How many people play?** One, against computer traders, since a shared screen would give away private answers.
+- **Should the notes count on what a rival may leave behind?** Taken as no. `dead end` speaks of today's shelves, so a rival's swap could reopen one. The alternative is to say it only when nothing in town could ever lead on, which would warn you less often.
+- **How evenly matched should the rivals be?** The spec doesn't say. Magpie's hunches win far more races than Fox's spite or Tortoise's care. The alternative is to tune their temperaments until they're level.
 
 ## Rules that must always hold
 1. Every object has exactly one owner. None is ever copied or lost.
 2. A resident's tastes never change.
 3. Nobody trades for something they like less, and a resident swaps only for something they like more.
 4. What I have reserved stays mine to collect until the reservation expires.
-5. My rivals know only the tastes that they have asked about or seen, and I'm told only those that I have.
+5. My rivals know only the tastes that they have asked about or seen. Until the ending, the same goes for me.
 6. The game never misleads me: what my notes call certain is true, and the ending lists the swaps that really happened.
 7. Every trinket starts with a chain to the house, and a line that the game can't understand or allow never costs me a turn.
 

@@ -43,7 +43,7 @@ These hold for every town and every move. The claims cover calls that return, so
 - A turn's event shows nothing of anyone's tastes beyond one yes or no, and one remark at a swap. This doesn't cover what can be guessed from the moves that others choose, or from how towns are drawn.
 
 **The rivals** (src/rival.stet)
-- A rival offers for the house whenever it may, and knows from what it has asked and seen that the offer will be taken.
+- If a rival may offer for the house, and knows from what it has asked and seen that the offer will be taken, it makes that offer.
 
 **The notes and the ending** (src/notebook.stet, src/ending.stet)
 - The notebook keeps exactly the tastes that fit what was asked and seen, and the true one is always among them.
@@ -53,16 +53,16 @@ These hold for every town and every move. The claims cover calls that return, so
 **The town and your turns** (src/town.stet, src/game.stet)
 - Every trinket starts with a chain of five swaps to the house, if no rival interferes. The chain that's kept for the ending is one.
 - A line costs you a turn only if it's read as `retire` or as an allowed move. Such a move is played as it was read, for one turn, unless it's an offer that would be refused, as you can tell from what you have asked and seen, which may be turned back for free. Reading the line is only tested.
-- Only a line that's read as `quit` leaves a race that's still on, and after `retire` you end the race with what you held.
+- No line leaves a race that's still on unless it's read as `quit`. After `retire` you end the race with what you held.
 - If you trade in time for what you reserved, holding what you promised, you get it.
 
 ## What's only tested
 
 - The screens. In generated games, a test holds each `YES`, `no`, `buys`, `goes for`, `dead end` and named taste against the real tastes, and each `(held)` against the reservations. `likely` and `maybe` have examples.
-- That no printed line gives away a taste that you haven't asked about or seen, apart from the chain in the ending. Pairs of generated games that differ in a hidden taste have to read the same.
+- That all you're told comes from what you have asked and seen, apart from the chain in the ending. Pairs of generated games that differ in a hidden taste have to read the same, for as long as the same moves get the same answers.
 - The printed ending, with its places, ties and winner, against the swaps seen in generated games.
 - That a town is always found, that no chain is shorter than five swaps, that each trinket has three first steps, and that nobody starts with what they adore.
-- The rest of the rivals' plans and guesses, and that the move which a rival chooses is allowed.
+- The rest of the rivals' plans and guesses, that none throws away the week's last move, and that the move which a rival chooses is allowed.
 - The reading of commands, and all the wording. test/player.py plays 120 games through the built program, and audits what it prints.
 
 ## What's checked at run time

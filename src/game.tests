@@ -1,8 +1,8 @@
 import random { Rng }
 import ./board { Event }
 import ./catalog { Item, Resident, resident_count }
-import ./samples { after, random_move, random_tastes, random_town, village }
 import ./market { Tastes }
+import ./samples { after, random_move, random_tastes, random_town, village }
 import ./taste { Taste, all_tastes }
 import ./town { RivalCount }
 
