@@ -1,31 +1,37 @@
 # Notes
 
 ## Open questions about the spec
-- **Does "nobody trades for something they like less" bind the traders too?** Taken as yes. A trader likes an object by its worth, so may swap up or sideways, and never down. A trader can therefore reach a dead end.
-- **How long is "tomorrow"?** With one turn a day, reserving would always be worse than trading at once. So a day has two turns, and a reservation lasts until the end of the next day.
-- **What is "seen"?** Every visit, offer and reservation is public, and so is the one taste that a resident blurts out at a swap. The answer to a question is private.
-- **How many people play?** One, against computer traders, since a shared screen would give away private answers.
-- **Should the notes count on what a rival may leave behind?** Taken as no. `dead end` speaks of today's shelves, so a rival's swap could reopen one. The alternative is to say it only when nothing in town could ever lead on, which would warn you less often.
-- **How evenly matched should the rivals be?** The spec doesn't say. Magpie's hunches win far more races than Fox's spite or Tortoise's care. The alternative is to tune their temperaments until they're level.
+- **Must Odile be willing to give me an object before I may promise it?** Taken as no. "Free to deal with her for it now" means that she's open, that I have my swap, and that she isn't holding another object for me. As with a resident's object, I needn't be able to pay for it.
+- **What do her other objects read while she's holding one for me?** In place of `YES`, the day after my reservation ends, just as they read `Thursday` before she opens. If it runs through Sunday I can never have them, so the screens treat them as they do after my swap.
+- **May `look` name her stock both as a payment for an object and as what it buys?** Only if the object has some other sure payment, and then it warns that a chain can use her cart on one side alone. Otherwise it leaves her stock out of what the object buys.
 
 ## Rules that must always hold
 1. Every object has exactly one owner. None is ever copied or lost.
-2. A resident's tastes never change.
-3. Nobody trades for something they like less, and a resident swaps only for something they like more.
+2. A resident's tastes never change, and nor does Odile's.
+3. Nobody trades for something they like less, and a resident or Odile swaps only for something they like more.
 4. What I have reserved stays mine to collect until the reservation expires.
-5. My rivals know only the tastes that they have asked about or seen. Until the ending, the same goes for me.
+5. My rivals know only the tastes that they have asked about or seen, and Odile's, which is public. Until the ending, the same goes for me.
 6. The game never misleads me: what my notes call certain is true, and the ending lists the swaps that really happened.
 7. Every trinket starts with a chain to the house, and a line that the game can't understand or allow never costs me a turn.
+8. Nobody swaps with Odile before Thursday, or more than once.
+
+Each of these covers Odile and her objects too.
 
 ## Other rules
+- One person plays, against computer traders.
+- A trader likes an object by its worth, so may swap up or sideways, and never down. A trader can therefore reach a dead end.
+- A day has two turns. A reservation lasts until the end of the next day, and one made on Sunday runs through Sunday.
+- Every visit, offer and reservation is public, and so is the one taste that a resident blurts out at a swap. The answer to a question is private.
+- A refused reservation uses the turn, and is told as a refusal to hold the object.
+- The rivals needn't be evenly matched.
 - You move first in every round, and then Magpie, Fox and Tortoise. The race ends the moment that someone has the house.
 - Of two last possessions of equal worth, the one whose owner reached that worth first ranks higher. Traders who never rose share a place.
 - A trader holds one object at a time. Traders don't deal with each other.
 - A trader may reserve each object only once, so that nobody can hold one all week.
-- A promised payment must be in the trader's hand, or on another resident's shelf, worth no less than what they hold and not held for someone else. It isn't itself reserved, so a rival can snatch it.
-- A reservation binds only the resident. Its holder may let it lapse, or pay with anything else that the resident prefers.
+- A promised payment must be in the trader's hand, or with another resident or Odile, worth no less than what they hold and not held for someone else. It isn't itself reserved, so a rival can snatch it.
+- A reservation binds only the object's owner. Its holder may let it lapse, or pay with anything else that the owner prefers.
 - Asking a resident twice, or making an offer that your notes show would fail, is turned back and costs no turn.
-- `likely` is a chance of at least a half and `maybe` at least a fifth, counting alike all the tastes that fit the evidence. `dead end` and `no` speak of what's on the shelves now.
+- `likely` is a chance of at least a half and `maybe` at least a fifth, counting alike all the tastes that fit the evidence. `dead end` and `no` speak of what's on the shelves now, so a rival's swap could reopen one.
 - `goes for nothing that you can get` holds for as long as that resident owns the object. With `yet`, a rival's swap could still bring a payment within reach.
 - `YES`, `buys` and `goes for` say that the owner would take that payment. If the object or the payment is held for a rival, the screen says so beside it.
 - A rival is said to hurry ahead of you when it goes for an object that your visits point to, going by your own notes. What the rival itself guessed is never shown.
@@ -34,3 +40,15 @@
 - Each trinket starts with at least three swaps that lead toward the house. Rivals can still cut every chain, and then all that's left is to wait or retire.
 - A town's number gives the same town only with the same number of rivals. The same moves then give the same game.
 - The end of the input is the same as `quit`. Nothing is saved.
+
+### Odile
+- Her stock is the ten objects worth 2 to 9 that no resident starts with. She owns them from Monday, and opens on Thursday morning. The five-swap chains and the ending's way to the top don't use her cart.
+- She values her stock at its worth less 3, even if it's offered back to her, and anything else at its worth. So what she takes in stays with her.
+- Nobody may reserve from her before Thursday, or after their swap. While a reservation with her is in force, its holder may not take or reserve another of her objects. If it lapses, they still have their swap.
+- Only a trader who is free to deal with her now for an object on her cart may promise it to a resident.
+- A move that her rules forbid, or that she would refuse, is turned back with its reason and costs no turn. `ask Odile` is the same as `look Odile`, and no rival sees it.
+- Before she opens, what would be `YES` reads `Thursday`, in `town` and in `look`. After your swap, her objects get no verdict.
+- While you can deal with her, your turn's screen lists what she would give you, beneath a table that has only residents' objects. It doesn't suggest retiring if she will swap with you now or on a later day.
+- While you have your swap, `only Odile` takes the place of `dead end` where a swap leads on only to her cart, and `goes for` and `look` count her stock, marked `(cart)`. No chain shown needs two swaps with her.
+- After your swap, her stock can still earn a `yet`, for as long as a rival could bring it into town.
+- Rivals plan with her cart, also before it opens. One with no other way up takes a better object from her rather than sit idle.
