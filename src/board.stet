@@ -13,7 +13,13 @@ pub type Move = ask(Resident) | trade(Item) | reserve(wanted: Item, promised: It
 pub data Deal { resident: Resident, gives: Item, gets: Item }
 
 // An answer to a question is private, so `asked` doesn't hold it.
-pub type Deed = asked(Resident) | swapped(Deal, Remark) | reserved(Deal) | declined(Deal) | waited
+pub type Deed =
+  | asked(Resident)
+  | swapped(Deal, Remark)
+  | reserved(Deal)
+  | declined(Deal)
+  | declined_to_hold(Deal)
+  | waited
 
 pub data Event { round: Int, trader: Trader, deed: Deed }
 

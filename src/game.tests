@@ -90,7 +90,8 @@ fn history_after(take market: Market, lines: [Text]) -> List<Event> {
 fn is_visit_by_rival(event: Event, resident: Resident) -> Bool {
   event.trader != :you and match event.deed {
     :asked(host) => host == resident
-    :swapped(deal, _) | :reserved(deal) | :declined(deal) => deal.resident == resident
+    :swapped(deal, _) | :reserved(deal) | :declined(deal) | :declined_to_hold(deal) =>
+      deal.resident == resident
     :waited => false
   }
 }

@@ -231,7 +231,7 @@ fn Market.reserve(edit self, wanted: Item, promised: Item) -> Deed {
   proved require @board.reservation(wanted) is none
 
   deal = Deal { resident: @board.keeper(wanted), gives: promised, gets: wanted }
-  if not @tastes[Int(deal.resident)].accepts(promised, wanted) { return :declined(deal) }
+  if not @tastes[Int(deal.resident)].accepts(promised, wanted) { return :declined_to_hold(deal) }
 
   @board.reservations[wanted] = Reservation {
     trader: @board.mover,

@@ -80,7 +80,7 @@ test "a rival can still snatch what was promised" {
 
 test "a resident reserves nothing for a deal that they wouldn't make" {
   var market = village()
-  expect market.play(:reserve(:tuba, :paper_clip)).deed is :declined(_)
+  expect market.play(:reserve(:tuba, :paper_clip)).deed is :declined_to_hold(_)
   expect market.board.reservation(:tuba) is none
 }
 

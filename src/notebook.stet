@@ -46,7 +46,10 @@ pub fn Notebook.new(view: View) -> Notebook {
       }
     }
 
-    if event.deed is :swapped(deal, _) | :reserved(deal) | :declined(deal) {
+    if event.deed is :swapped(deal, _)
+        | :reserved(deal)
+        | :declined(deal)
+        | :declined_to_hold(deal) {
       suspects[Int(deal.resident)].retain(taste => explains(taste, event.deed))
     }
   }
@@ -60,7 +63,7 @@ fn explains(taste: Taste, deed: Deed) -> Bool {
     :swapped(deal, remark) =>
       taste.accepts(deal.gives, deal.gets) and taste.remark(deal.gives, deal.gets) == remark
     :reserved(deal) => taste.accepts(deal.gives, deal.gets)
-    :declined(deal) => not taste.accepts(deal.gives, deal.gets)
+    :declined(deal) | :declined_to_hold(deal) => not taste.accepts(deal.gives, deal.gets)
     :asked(_) | :waited => true
   }
 }

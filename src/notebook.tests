@@ -1,4 +1,5 @@
 import random
+import ./board { Move }
 import ./catalog { Trader }
 import ./market { Market, Tastes }
 import ./samples { after, random_move, village, village_tastes }
@@ -20,7 +21,8 @@ test "everyone hears the remark at a swap, and no more" {
 }
 
 test "everyone learns from a refusal and from a reservation" {
-  market = after(village(), [:trade(:tuba), :reserve(:beehive, :fruitcake)])
+  refused: Move = each(:trade(:tuba), :reserve(:tuba, :paper_clip))
+  market = after(village(), [refused, :reserve(:beehive, :fruitcake)])
   for trader in market.board.traders() {
     notebook = Notebook.new(market.view(trader))
     expect notebook.odds(:esme, :paper_clip, :tuba).is_hopeless()

@@ -85,7 +85,7 @@ pub spec fn is_about(event: Event, move: Move, board: Board) -> Bool {
       and deal.gets == wanted
       and hand(board, board.mover) == deal.gives
       and board.shelves.get(wanted) == deal.resident
-    :reserve(wanted, promised) => event.deed is :reserved(deal) | :declined(deal)
+    :reserve(wanted, promised) => event.deed is :reserved(deal) | :declined_to_hold(deal)
       and deal.gets == wanted
       and deal.gives == promised
       and board.shelves.get(wanted) == deal.resident
@@ -104,7 +104,7 @@ pub spec fn accounts_for(event: Event, before: Board, after: Board) -> Bool {
       and made.promised == deal.gives
       and made.last_day == event.round / 2 + 1
       and keeps_other_reservations(deal.gets, before, after)
-    :asked(_) | :declined(_) | :waited =>
+    :asked(_) | :declined(_) | :declined_to_hold(_) | :waited =>
       moves_nothing(before, after) and identical(after.reservations, before.reservations)
   }
 }
@@ -137,7 +137,8 @@ pub spec fn is_in_character(deed: Deed, resident: Resident, taste: Taste) -> Boo
     :swapped(deal, remark) => deal.resident != resident
       or (taste.accepts(deal.gives, deal.gets) and taste.remark(deal.gives, deal.gets) == remark)
     :reserved(deal) => deal.resident != resident or taste.accepts(deal.gives, deal.gets)
-    :declined(deal) => deal.resident != resident or not taste.accepts(deal.gives, deal.gets)
+    :declined(deal) | :declined_to_hold(deal) =>
+      deal.resident != resident or not taste.accepts(deal.gives, deal.gets)
     :asked(_) | :waited => true
   }
 }

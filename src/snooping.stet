@@ -40,7 +40,7 @@ fn last_visit(board: Board, trader: Trader, resident: Resident) -> Int? {
 fn host(deed: Deed) -> Resident? {
   match deed {
     :asked(resident) => resident
-    :swapped(deal, _) | :reserved(deal) | :declined(deal) => deal.resident
+    :swapped(deal, _) | :reserved(deal) | :declined(deal) | :declined_to_hold(deal) => deal.resident
     :waited => none
   }
 }

@@ -77,6 +77,11 @@ pub fn tell(event: Event) -> Text {
       offer = "{does(trader, "offer")} the {with_worth(deal.gives)} for {owned(deal)}"
       "{offer}, and {if trader == :you { "are" } else { "is" }} shown the door."
     }
+    :declined_to_hold(deal) => {
+      request = "{does(trader, "ask")} for a reservation"
+      terms = "the {with_worth(deal.gets)} against the {with_worth(deal.gives)}"
+      "{request}, but {deal.resident.title} refuses to hold {terms}."
+    }
     :waited => "{does(trader, "sit")} by the fountain."
   })
 

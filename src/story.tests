@@ -9,8 +9,15 @@ fn told(take market: Market, move: Move) -> Text {
 test "a refusal isn't told as a swap" {
   expect told(village(), :trade(:tuba))
     == "You offer the paper clip [1] for Esme's tuba [5], and are shown the door."
+  expect told(after(village(), [:wait]), :trade(:tuba))
+    == "Magpie offers the candy skull [1] for Esme's tuba [5], and is shown the door."
+}
+
+test "a refused reservation isn't told as an offer" {
+  refusal = "but Esme refuses to hold the tuba [5] against the fruitcake [3]."
+  expect told(village(), :reserve(:tuba, :fruitcake)) == "You ask for a reservation, {refusal}"
   expect told(after(village(), [:wait]), :reserve(:tuba, :fruitcake))
-    == "Magpie offers the fruitcake [3] for Esme's tuba [5], and is shown the door."
+    == "Magpie asks for a reservation, {refusal}"
 }
 
 test "a remark names the feeling that the resident has" {
