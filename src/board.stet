@@ -5,7 +5,8 @@ import ./taste { Remark, Taste }
 
 // In each round every trader has one turn.
 pub const rounds_per_day = 2
-pub const round_count = 7 * rounds_per_day
+const day_count = 7
+pub const round_count = day_count * rounds_per_day
 
 pub type Move = ask(Resident) | trade(Item) | reserve(wanted: Item, promised: Item) | wait
 
@@ -25,6 +26,9 @@ pub data Event { round: Int, trader: Trader, deed: Deed }
 
 // A deal that a resident has agreed to, and keeps open until `last_day` has ended.
 pub data Reservation { trader: Trader, promised: Item, last_day: Int }
+
+// Returns the last day of a reservation that's made in this round. None outlasts the week.
+pub fn last_day_held(round: Int) -> Int { min(round / rounds_per_day + 1, day_count - 1) }
 
 // Why a move can't even be tried. It depends only on public facts, and costs no turn.
 pub type Objection =

@@ -198,3 +198,11 @@ test "all that you're told comes from what you have asked and seen" (
     expect_same_replies(game_with(start, tastes), game_with(start, twin_tastes), edit rng)
   }
 }
+
+test "a reservation that's made on Sunday runs through Sunday" {
+  sunday =
+    after(village(), List.filled(24, Move.wait) + [Move.wait, :reserve(:beehive, :fruitcake)])
+  var game = Game.new(Town { market: sunday, shortcut: [] })
+  expect game.respond("trade beehive").starts_with("The beehive is held for Magpie through Sunday.")
+  expect game.respond("look beehive").contains("held for Magpie through Sun,")
+}

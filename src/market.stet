@@ -1,5 +1,5 @@
 // The referee. It alone knows the residents' tastes, and it alone changes the board.
-import ./board { Board, Deal, Deed, Event, Move, Reservation, View, rounds_per_day }
+import ./board { Board, Deal, Deed, Event, Move, Reservation, View, last_day_held, rounds_per_day }
 import ./catalog { Item, Resident, Trader, resident_count }
 import ./rules {
   accounts_for, did_ask, fits_evidence, is_about, is_allowed, is_in_character, may_collect,
@@ -181,12 +181,12 @@ pub fn Market.play(edit self, move: Move) -> Event {
     (result.deed is :reserved(_)) == @tastes[Int(owner)].accepts(promised, wanted)
   }
 
-  // A reservation that the resident agrees to is for today and tomorrow.
+  // A reservation that the resident agrees to is for today and tomorrow, or ends on Sunday.
   claim if succeeds and move is :reserve(wanted, promised) and result.deed is :reserved(_) {
     @board.reservations.get(wanted) is some(made)
       and made.trader == old @board.mover
       and made.promised == promised
-      and made.last_day == old @board.round / rounds_per_day + 1
+      and made.last_day == min(old @board.round / rounds_per_day + 1, 6)
   }
 
   // Whoever comes back in time with what they promised gets what they reserved.
@@ -236,7 +236,7 @@ fn Market.reserve(edit self, wanted: Item, promised: Item) -> Deed {
   @board.reservations[wanted] = Reservation {
     trader: @board.mover,
     promised,
-    last_day: @board.day() + 1,
+    last_day: last_day_held(@board.round),
   }
 
   :reserved(deal)

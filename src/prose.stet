@@ -6,8 +6,7 @@ import ./catalog { Item, Trader }
 const width = 79.0
 const weekdays = ["Monday", "Tuesday", "Wednesday", "Thursday", "Friday", "Saturday", "Sunday"]
 
-// A reservation made on Sunday runs into the next week.
-pub fn day_name(day: Int) -> Text { weekdays[day % weekdays.size] }
+pub fn day_name(day: Int) -> Text { weekdays[day] }
 
 pub fn round_name(round: Int) -> Text {
   half = if round % rounds_per_day == 0 { "morning" } else { "afternoon" }

@@ -102,7 +102,7 @@ pub spec fn accounts_for(event: Event, before: Board, after: Board) -> Bool {
       and after.reservations.get(deal.gets) is some(made)
       and made.trader == event.trader
       and made.promised == deal.gives
-      and made.last_day == event.round / 2 + 1
+      and made.last_day == min(event.round / 2 + 1, 6)
       and keeps_other_reservations(deal.gets, before, after)
     :asked(_) | :declined(_) | :declined_to_hold(_) | :waited =>
       moves_nothing(before, after) and identical(after.reservations, before.reservations)

@@ -1,5 +1,5 @@
 // Tells what has just happened, or why it can't.
-import ./board { Deal, Event, Objection, rounds_per_day }
+import ./board { Deal, Event, Objection, last_day_held }
 import ./catalog { Quality, Trader }
 import ./command { Confusion }
 import ./prose { day_name, does, mention, paragraph, with_worth }
@@ -69,7 +69,7 @@ pub fn tell(event: Event) -> Text {
     }
     :swapped(deal, _) => "{does(trader, "swap")} the {with_worth(deal.gives)} for {owned(deal)}."
     :reserved(deal) => {
-      last_day = day_name(event.round / rounds_per_day + 1)
+      last_day = day_name(last_day_held(event.round))
       payment = with_worth(deal.gives)
       "{does(trader, "reserve")} {owned(deal)} through {last_day}, promising the {payment}."
     }

@@ -29,7 +29,14 @@ test "a remark names the feeling that the resident has" {
 }
 
 test "a reservation is told with the day that it really ends" {
-  (rounds, day) = each((0, "Tuesday"), (1, "Tuesday"), (2, "Wednesday"), (11, "Sunday"))
+  (rounds, day) = each(
+    (0, "Tuesday"),
+    (1, "Tuesday"),
+    (2, "Wednesday"),
+    (11, "Sunday"),
+    (12, "Sunday"),
+    (13, "Sunday"),
+  )
   market = after(village([:paper_clip]), List.filled(rounds, Move.wait))
   expect told(market, :reserve(:beehive, :fruitcake))
     == "You reserve Barnaby's beehive [6] through {day}, promising the fruitcake [3]."
