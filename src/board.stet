@@ -1,5 +1,6 @@
 // What the whole town can see: who owns what, whose turn it is, and what has happened.
-import ./catalog { Item, Resident, Trader }
+import ./catalog { Item, Keeper, Resident, Trader }
+import ./peddler { Peddler }
 import ./rules
 import ./taste { Remark, Taste }
 
@@ -10,13 +11,13 @@ pub const round_count = day_count * rounds_per_day
 
 pub type Move = ask(Resident) | trade(Item) | reserve(wanted: Item, promised: Item) | wait
 
-// From the trader's side: they give one object to the resident, and get the other.
-pub data Deal { resident: Resident, gives: Item, gets: Item }
+// From the trader's side: they give one object to the keeper, and get the other.
+pub data Deal { keeper: Keeper, gives: Item, gets: Item }
 
-// An answer to a question is private, so `asked` doesn't hold it.
+// An answer to a question is private, so `asked` doesn't hold it. Only a resident has a remark.
 pub type Deed =
   | asked(Resident)
-  | swapped(Deal, Remark)
+  | swapped(Deal, Remark?)
   | reserved(Deal)
   | declined(Deal)
   | declined_to_hold(Deal)
@@ -24,11 +25,14 @@ pub type Deed =
 
 pub data Event { round: Int, trader: Trader, deed: Deed }
 
-// A deal that a resident has agreed to, and keeps open until `last_day` has ended.
+// A deal that a keeper has agreed to, and keeps open until `last_day` has ended.
 pub data Reservation { trader: Trader, promised: Item, last_day: Int }
 
 // Returns the last day of a reservation that's made in this round. None outlasts the week.
 pub fn last_day_held(round: Int) -> Int { min(round / rounds_per_day + 1, day_count - 1) }
+
+// What an object is worth to the peddler.
+pub data Appraisal { item: Item, value: Int }
 
 // Why a move can't even be tried. It depends only on public facts, and costs no turn.
 pub type Objection =
@@ -39,13 +43,15 @@ pub type Objection =
   | trading_down(gives: Item, gets: Item)
   | is_reserved(Item, Reservation)
   | reserved_before(Item)
-  | same_owner(Item, Resident)
+  | same_owner(Item, Keeper)
+  | no_gain(gives: Appraisal, gets: Appraisal)
 
 pub data Board {
   // What each trader holds, in the order of `Trader.all`.
   hands: List<Item>,
-  // The owner of each object that a resident has.
-  shelves: Map<Item, Resident>,
+  // The owner of each object that no trader holds. The peddler's shelf is her cart.
+  shelves: Map<Item, Keeper>,
+  peddler: Peddler = Peddler {},
   // The latest reservation of each object that hasn't been collected. It may have expired.
   reservations: Map<Item, Reservation> = Map(),
   round: Int = 0,
@@ -72,10 +78,12 @@ pub fn Board.items(self) -> List<Item> {
 
 pub fn Board.holder(self, item: Item) -> Trader? { Trader.all[try @hands.find(item)] }
 
-// Returns the resident who owns an object that's on a shelf.
-pub fn Board.keeper(self, item: Item) -> Resident {
+// Returns the owner of an object that's on a shelf.
+pub fn Board.keeper(self, item: Item) -> Keeper {
   @shelves.get(item) else panic("the object is on a shelf")
 }
+
+pub fn Board.is_on_cart(self, item: Item) -> Bool { @shelves.get(item) == Keeper.peddler }
 
 pub fn Board.day(self) -> Int { @round / rounds_per_day }
 
@@ -120,7 +128,9 @@ pub fn Board.objection(self, move: Move) -> Objection? {
   match move {
     :ask(resident) => if @has_asked(@mover, resident) { :already_asked(resident) } else { none }
     :trade(wanted) => @objection_to_offer(@held_by(@mover), wanted)
-    :reserve(wanted, promised) => @objection_to_reserving(promised, wanted)
+      else @objection_to_price(@held_by(@mover), wanted)
+    :reserve(wanted, promised) =>
+      @objection_to_reserving(promised, wanted) else @objection_to_price(promised, wanted)
     :wait => none
   }
 }
@@ -146,4 +156,13 @@ fn Board.objection_to_reserving(self, gives: Item, gets: Item) -> Objection? {
   owner = @shelves.get(gives) else return :not_in_town(gives)
   if @shelves.get(gets) == owner { return :same_owner(gives, owner) }
   @objection_to_offer(@held_by(@mover), gives)
+}
+
+// The peddler's taste is public, so nobody spends a turn on hearing her say no.
+fn Board.objection_to_price(self, gives: Item, gets: Item) -> Objection? {
+  if not @is_on_cart(gets) or @peddler.accepts(gives, gets) { return none }
+  :no_gain(
+    Appraisal { item: gives, value: @peddler.value(gives) },
+    Appraisal { item: gets, value: @peddler.value(gets) },
+  )
 }

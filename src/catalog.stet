@@ -69,6 +69,16 @@ pub table Resident | title: Str | whereabouts: Str {
 
 pub const resident_count = 12
 
+// Whoever owns an object that no trader holds.
+pub type Keeper = resident(Resident) | peddler
+
+pub fn Keeper.title(self) -> Text {
+  match self {
+    :resident(resident) => resident.title
+    :peddler => "Odile"
+  }
+}
+
 // The traders move in this order. A game has you and one or more of the others.
 pub table Trader | title: Str {
   you            | "You"

@@ -1,6 +1,6 @@
 fn link(gives: Item, gets: Item, hope: F64 = 1.0) -> Link {
   reward = F64(gets.worth - gives.worth)
-  Link { deal: Deal { resident: :agatha, gives, gets }, hope, turns: 1, reward }
+  Link { deal: Deal { keeper: :resident(:agatha), gives, gets }, hope, turns: 1, reward }
 }
 
 fn path(turns: Size, links: [Link]) -> List<Item> {

@@ -31,7 +31,7 @@ test "lines that aren't understood" {
 
 test "any object or resident can be named in full, whatever else is in town" {
   var board = village().board
-  for item in Item.all { board.shelves[item] = :agatha }
+  for item in Item.all { board.shelves[item] = :resident(:agatha) }
   for item in Item.all {
     expect parse("look {item.title}", board) == :look_at_item(item)
   }
@@ -43,7 +43,7 @@ test "any object or resident can be named in full, whatever else is in town" {
 
 test "any move can be typed in full, whatever else is in town" {
   var board = village().board
-  for item in Item.all { board.shelves[item] = :agatha }
+  for item in Item.all { board.shelves[item] = :resident(:agatha) }
   for at, item in Item.all {
     other = Item.all[(at + 1) % Item.all.size]
     expect parse("trade {item.title}", board) == :play(:trade(item))

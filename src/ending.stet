@@ -85,7 +85,7 @@ fn tell_climb(board: Board, trader: Trader) -> Text {
       with_worth(deal.gives),
       "->",
       with_worth(deal.gets),
-      deal.resident.title,
+      deal.keeper.title(),
     ]
   })
 
@@ -102,6 +102,6 @@ pub fn tell(board: Board, shortcut: [Deal]) -> Text {
   }
 
   if board.held_by(:you) == :house { return text }
-  links = shortcut.map(deal => "{deal.resident.title}'s {deal.gets.title}").join(", then ")
+  links = shortcut.map(deal => "{deal.keeper.title()}'s {deal.gets.title}").join(", then ")
   "{text}\n{paragraph("On Monday, your paper clip had a way to the top: {links}.")}"
 }

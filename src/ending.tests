@@ -25,8 +25,8 @@ test "the ending lists every climb, best first" {
     :trade(:house),
   ])
   shortcut = [
-    Deal { resident: :agatha, gives: :paper_clip, gets: :fruitcake },
-    Deal { resident: :dmitri, gives: :fruitcake, gets: :house },
+    Deal { keeper: :resident(:agatha), gives: :paper_clip, gets: :fruitcake },
+    Deal { keeper: :resident(:dmitri), gives: :fruitcake, gets: :house },
   ]
   expect tell(board, shortcut) == """
 
@@ -101,7 +101,7 @@ fn watch_random_game(edit market: Market, edit rng: Rng) -> List<Sighting> {
       if gets == gives { continue }
       edit seen = sightings[seat]
       swap = "{gives.title} [{gives.worth}] -> {gets.title} [{gets.worth}]"
-      seen.swaps.push("{round_name(before.round)} {swap} {before.keeper(gets).title}")
+      seen.swaps.push("{round_name(before.round)} {swap} {before.keeper(gets).title()}")
       if gets.worth > seen.worth { seen.reached_at = turn }
       seen.worth = gets.worth
     }

@@ -44,7 +44,7 @@ spec fn is_futile(market: Market, move: Move) -> Bool {
     :ask(_) | :wait => return false
   }
 
-  market.board.shelves.get(gets) is some(owner)
+  market.board.shelves.get(gets) is some(:resident(owner))
     and not market.taste(owner).accepts(gives, gets)
     and every taste: Taste {
       if might_have(market, owner, taste) { not taste.accepts(gives, gets) }
@@ -170,7 +170,7 @@ fn Game.reason_to_stay_home(self, move: Move) -> Text? {
   }
 
   if not @reporter().odds(gives, gets).is_hopeless() { return none }
-  "You know that {board.keeper(gets).title} won't give the {gets.title} for the {gives.title}."
+  "You know that {board.keeper(gets).title()} won't give the {gets.title} for the {gives.title}."
 }
 
 fn Game.play(edit self, move: Move) -> Text {

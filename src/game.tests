@@ -1,8 +1,8 @@
 import random { Rng }
 import ./board { Event }
-import ./catalog { Item, Resident, resident_count }
+import ./catalog { Item, Keeper, Resident, resident_count }
 import ./market { Tastes }
-import ./samples { after, random_move, random_tastes, random_town, village }
+import ./samples { after, random_move, random_tastes, random_town, shelves_of, village }
 import ./taste { Taste, all_tastes }
 import ./town { RivalCount }
 
@@ -91,7 +91,7 @@ fn is_visit_by_rival(event: Event, resident: Resident) -> Bool {
   event.trader != :you and match event.deed {
     :asked(host) => host == resident
     :swapped(deal, _) | :reserved(deal) | :declined(deal) | :declined_to_hold(deal) =>
-      deal.resident == resident
+      deal.keeper == :resident(resident)
     :waited => false
   }
 }
@@ -120,7 +120,7 @@ test "the answers that only you have heard make no difference to your rivals" {
 test "a rival's swap doesn't give away the answer that it was told" {
   // Agatha refuses your clip for her tuba, Magpie asks her tastes, and then takes her fruitcake.
   // Only Magpie knows whether your clip would have bought that.
-  shelves = Map<Item, Resident>.of_pairs([(:fruitcake, :agatha), (:tuba, :agatha)])
+  shelves = shelves_of([(:fruitcake, :agatha), (:tuba, :agatha)])
   would_sell = Taste { adores: :spooky, likes: :handy, hates: :antique }
   would_refuse = Taste { adores: :spooky, likes: :cozy, hates: :speedy }
   replies = [would_sell, would_refuse].map(taste => {
@@ -143,9 +143,9 @@ test "you're warned when a rival takes what your visits point to" {
 
 // Two residents share six cheap objects, so the traders are always calling at the same doors.
 fn cramped_town(edit rng: Rng, rivals: RivalCount) -> Board {
-  var shelves = Map<Item, Resident>()
+  var shelves = Map<Item, Keeper>()
   for at, item in rng.sample(Item.all.filter(item => 2 <= item.worth <= 5), 6) {
-    shelves[item] = Resident.all[at % 2]
+    shelves[item] = :resident(Resident.all[at % 2])
   }
 
   Board { hands: copy Item.all[..rivals + 1], shelves }

@@ -71,7 +71,7 @@ spec fn answer_alike(one: Market, other: Market, move: Move) -> Bool {
     :ask(_) | :wait => return true
   }
 
-  owner = one.board.shelves.get(gets) else return true
+  some(:resident(owner)) = one.board.shelves.get(gets) else return true
   (first, second) = (one.taste(owner), other.taste(owner))
   first.accepts(gives, gets) == second.accepts(gives, gets)
     and if move is :trade(_) and first.accepts(gives, gets) {

@@ -1,10 +1,12 @@
 // The referee. It alone knows the residents' tastes, and it alone changes the board.
 import ./board { Board, Deal, Deed, Event, Move, Reservation, View, last_day_held, rounds_per_day }
-import ./catalog { Item, Resident, Trader, resident_count }
+import ./catalog { Item, Keeper, Resident, Trader, resident_count }
+import ./peddler { Peddler }
 import ./rules {
   accounts_for, did_ask, fits_evidence, is_about, is_allowed, is_in_character, may_collect,
+  value_to_peddler,
 }
-import ./taste { Taste, all_tastes }
+import ./taste { Remark, Taste, all_tastes }
 
 // In the order of `Resident.all`.
 pub type Tastes = [Taste; resident_count]
@@ -12,12 +14,12 @@ pub type Tastes = [Taste; resident_count]
 pub type Market { pub readonly board: Board, tastes: Tastes }
   claim @board.round >= 0
   claim Int(@board.mover) < @board.hands.size <= Trader.all.size
-  // No object has two owners. The shelves give each object one resident at most.
+  // No object has two owners. The shelves give each object one keeper at most.
   claim are_apart(@board.hands, @board.shelves)
-  // A reserved object is with a resident who will take what was promised for it.
+  // A reserved object is with a keeper who will take what was promised for it.
   claim every item, reservation in @board.reservations {
     @board.shelves.get(item) is some(owner)
-      and @tastes[Int(owner)].accepts(reservation.promised, item)
+      and gains(@board, @tastes, owner, reservation.promised, item)
       and reservation.promised.worth <= item.worth
   }
 
@@ -31,7 +33,7 @@ pub type Market { pub readonly board: Board, tastes: Tastes }
 
   claim every method {
     // Tastes stay fixed.
-    @tastes == old @tastes
+    @tastes == old @tastes and @board.peddler == old @board.peddler
   }
 
   claim every method {
@@ -48,9 +50,18 @@ pub type Market { pub readonly board: Board, tastes: Tastes }
   }
 
   claim every method {
-    // A resident parts with an object only for one that they like more.
-    every item, resident in old @board.shelves {
-      @board.shelves.get(item) == resident or is_repaid(old self, self, resident, item)
+    // A keeper parts with an object only for one that they like more.
+    every item, keeper in old @board.shelves {
+      @board.shelves.get(item) == keeper or is_repaid(old self, self, keeper, item)
+    }
+  }
+
+  claim every method {
+    // What the peddler takes in stays with her.
+    every item, keeper in old @board.shelves {
+      if keeper == :peddler and not @board.peddler.stock.has(item) {
+        @board.shelves.get(item) == keeper
+      }
     }
   }
 
@@ -88,31 +99,43 @@ spec fn is_owned(board: Board, item: Item) -> Bool {
   board.hands.has(item) or board.shelves.has(item)
 }
 
-spec fn is_repaid(before: Market, after: Market, resident: Resident, lost: Item) -> Bool {
-  taste = before.tastes[Int(resident)]
-  before.board.hands.get(Int(before.board.mover)) is some(gained)
-    and after.board.shelves.get(gained) == resident
-    and taste.value(gained) > taste.value(lost)
+spec fn gains(board: Board, tastes: Tastes, keeper: Keeper, gained: Item, lost: Item) -> Bool {
+  match keeper {
+    :resident(resident) => tastes[Int(resident)].value(gained) > tastes[Int(resident)].value(lost)
+    :peddler => value_to_peddler(board, gained) > value_to_peddler(board, lost)
+  }
 }
 
-fn are_apart(hands: [Item], shelves: Map<Item, Resident>) -> Bool {
+spec fn is_repaid(before: Market, after: Market, keeper: Keeper, lost: Item) -> Bool {
+  before.board.hands.get(Int(before.board.mover)) is some(gained)
+    and after.board.shelves.get(gained) == keeper
+    and gains(before.board, before.tastes, keeper, gained, lost)
+}
+
+fn are_apart(hands: [Item], shelves: Map<Item, Keeper>) -> Bool {
   every seat, item in hands {
     not shelves.has(item) and every other in 0..seat { hands[other] != item }
   }
 }
 
-pub fn Market.new(hands: [Item], shelves: Map<Item, Resident>, tastes: Tastes) -> Market {
+pub fn Market.new(hands: [Item], shelves: Map<Item, Keeper>, tastes: Tastes) -> Market {
   require 1 <= hands.size <= Trader.all.size
   require are_apart(hands, shelves)
   require every taste in tastes { all_tastes.has(taste) }
   claim identical(result.real_tastes(), tastes)
   claim result.board.hands == hands and identical(result.board.shelves, shelves)
 
+  // The peddler's stock is what she starts with.
+  claim every item: Item {
+    result.board.peddler.stock.has(item) == (shelves.get(item) == Keeper.peddler)
+  }
+
   // You move first, on Monday morning.
   claim result.board.mover == :you and result.board.round == 0
   claim result.board.history.is_empty() and result.board.reservations.is_empty()
 
-  Market { board: Board { hands, shelves }, tastes }
+  stock = Item.all.filter(item => shelves.get(item) == Keeper.peddler)
+  Market { board: Board { hands, shelves, peddler: Peddler { stock } }, tastes }
 }
 
 // The view has the public board and the answers to this trader's questions, and nothing else.
@@ -168,20 +191,20 @@ pub fn Market.play(edit self, move: Move) -> Event {
     }
   }
 
-  // An offer that may be made is accepted exactly when the resident gains by it.
+  // An offer that may be made is accepted exactly when the keeper gains by it.
   claim if succeeds and move is :trade(wanted) and (old @board.shelves).get(wanted) is some(owner) {
     (@board.held_by(old @board.mover) == wanted)
-      == @tastes[Int(owner)].accepts((old @board).held_by(old @board.mover), wanted)
+      == gains(@board, @tastes, owner, (old @board).held_by(old @board.mover), wanted)
   }
 
   // So is a request for a reservation.
   claim if succeeds
       and move is :reserve(wanted, promised)
       and @board.shelves.get(wanted) is some(owner) {
-    (result.deed is :reserved(_)) == @tastes[Int(owner)].accepts(promised, wanted)
+    (result.deed is :reserved(_)) == gains(@board, @tastes, owner, promised, wanted)
   }
 
-  // A reservation that the resident agrees to is for today and tomorrow, or ends on Sunday.
+  // A reservation that the keeper agrees to is for today and tomorrow, or ends on Sunday.
   claim if succeeds and move is :reserve(wanted, promised) and result.deed is :reserved(_) {
     @board.reservations.get(wanted) is some(made)
       and made.trader == old @board.mover
@@ -209,19 +232,30 @@ pub fn Market.play(edit self, move: Move) -> Event {
   event
 }
 
+fn Market.accepts(self, deal: Deal) -> Bool {
+  match deal.keeper {
+    :resident(resident) => @tastes[Int(resident)].accepts(deal.gives, deal.gets)
+    :peddler => @board.peddler.accepts(deal.gives, deal.gets)
+  }
+}
+
+fn Market.remark(self, deal: Deal) -> Remark? {
+  :resident(resident) = deal.keeper else return none
+  remark = @tastes[Int(resident)].remark(deal.gives, deal.gets)
+  some(remark else panic("a resident who gains has a reason"))
+}
+
 fn Market.offer(edit self, wanted: Item) -> Deed {
   proved require wanted.worth >= @board.held_by(@board.mover).worth
   proved require if @board.reservation(wanted) is some(held) { held.trader == @board.mover }
 
-  resident = @board.keeper(wanted)
-  deal = Deal { resident, gives: @board.held_by(@board.mover), gets: wanted }
-  taste = @tastes[Int(resident)]
-  if not taste.accepts(deal.gives, deal.gets) { return :declined(deal) }
+  deal = Deal { keeper: @board.keeper(wanted), gives: @board.held_by(@board.mover), gets: wanted }
+  if not @accepts(deal) { return :declined(deal) }
 
-  remark = taste.remark(deal.gives, deal.gets) else panic("a resident who gains has a reason")
+  remark = @remark(deal)
   _ = @board.reservations.swap_remove(deal.gets)
   _ = @board.shelves.swap_remove(deal.gets)
-  @board.shelves[deal.gives] = resident
+  @board.shelves[deal.gives] = deal.keeper
   @board.hands[Int(@board.mover)] = deal.gets
   :swapped(deal, remark)
 }
@@ -230,8 +264,8 @@ fn Market.reserve(edit self, wanted: Item, promised: Item) -> Deed {
   proved require wanted.worth >= promised.worth
   proved require @board.reservation(wanted) is none
 
-  deal = Deal { resident: @board.keeper(wanted), gives: promised, gets: wanted }
-  if not @tastes[Int(deal.resident)].accepts(promised, wanted) { return :declined_to_hold(deal) }
+  deal = Deal { keeper: @board.keeper(wanted), gives: promised, gets: wanted }
+  if not @accepts(deal) { return :declined_to_hold(deal) }
 
   @board.reservations[wanted] = Reservation {
     trader: @board.mover,

@@ -1,14 +1,14 @@
-import ./board { Objection, round_count }
-import ./samples { after, village }
+import ./board { Appraisal, Objection, round_count }
+import ./samples { after, village, wait_until }
 import ./taste { Remark }
 
 test "a swap changes the owners of both objects" {
   var market = village()
-  deal = Deal { resident: :agatha, gives: :paper_clip, gets: :fruitcake }
+  deal = Deal { keeper: :resident(:agatha), gives: :paper_clip, gets: :fruitcake }
   expect market.play(:trade(:fruitcake)).deed
     == :swapped(deal, Remark { feeling: :adores, quality: :shiny })
   expect market.board.hands == [:fruitcake, :candy_skull]
-  expect market.board.shelves.get(:paper_clip) == Resident.agatha
+  expect market.board.shelves.get(:paper_clip) == Keeper.resident(:agatha)
   expect not market.board.shelves.has(:fruitcake)
 }
 
@@ -89,9 +89,35 @@ test "a promise has to be one that could be kept" {
   expect market.play(:reserve(:tuba, :candy_skull)) fails :held_by_trader(:candy_skull, :magpie)
   expect market.play(:reserve(:house, :zeppelin)) fails :not_in_town(:zeppelin)
   expect market.play(:reserve(:tuba, :beehive)) fails :trading_down(:beehive, :tuba)
-  expect market.play(:reserve(:fruitcake, :honey_jar)) fails :same_owner(:honey_jar, :agatha)
-  expect market.play(:reserve(:tuba, :tuba)) fails :same_owner(:tuba, :esme)
+  expect market.play(:reserve(:fruitcake, :honey_jar)) fails :same_owner(
+    :honey_jar,
+    :resident(:agatha),
+  )
+  expect market.play(:reserve(:tuba, :tuba)) fails :same_owner(:tuba, :resident(:esme))
 
   market = after(market, [:trade(:fruitcake), :reserve(:beehive, :candy_skull)])
   expect market.play(:reserve(:tuba, :honey_jar)) fails :trading_down(:fruitcake, :honey_jar)
+}
+
+fn with_cart() -> Market { village(cart: [:doorknob, :teapot, :lantern, :toboggan]) }
+
+fn on_thursday() -> Market { wait_until(with_cart(), 6) }
+
+test "the peddler swaps her stock, and keeps what she takes in" {
+  var market = on_thursday()
+  deal = Deal { keeper: :peddler, gives: :paper_clip, gets: :teapot }
+  expect market.play(:trade(:teapot)).deed == :swapped(deal, none)
+  expect market.board.hands == [:teapot, :candy_skull] and market.board.is_on_cart(:paper_clip)
+  expect market.play(:trade(:paper_clip)) fails :no_gain(_, _)
+}
+
+test "what the peddler would refuse can't be tried" {
+  var market = on_thursday()
+  tie = Objection.no_gain(
+    Appraisal { item: :paper_clip, value: 1 },
+    Appraisal { item: :toboggan, value: 1 },
+  )
+  expect market.board.objection(each(:trade(:toboggan), :reserve(:toboggan, :paper_clip))) == tie
+  expect market.play(:reserve(:toboggan, :teapot)) fails :same_owner(:teapot, :peddler)
+  expect market.play(:reserve(:toboggan, :honey_jar)).deed is :reserved(_)
 }

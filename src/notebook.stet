@@ -1,13 +1,13 @@
 // What a trader can work out from what they have asked and seen. You and your rivals reason alike.
 import ./board { Board, Deal, Deed, View }
-import ./catalog { Item, Quality, Resident }
-import ./rules { fits_answers, fits_evidence, is_in_character }
+import ./catalog { Item, Keeper, Quality, Resident }
+import ./rules { fits_answers, fits_evidence, is_in_character, peddler_gains }
 import ./taste { Feeling, Taste, all_tastes }
 
 // For each resident, in the order of `Resident.all`, the tastes that fit all the evidence.
 pub type Notebook { suspects: List<List<Taste>> }
 
-// Of the tastes that a resident might have, how many would accept an offer.
+// Of the tastes that a keeper might have, how many would accept an offer.
 pub data Odds { accepting: Int, total: Int }
 
 // A swap that the evidence doesn't rule out.
@@ -50,7 +50,9 @@ pub fn Notebook.new(view: View) -> Notebook {
         | :reserved(deal)
         | :declined(deal)
         | :declined_to_hold(deal) {
-      suspects[Int(deal.resident)].retain(taste => explains(taste, event.deed))
+      if deal.keeper is :resident(resident) {
+        suspects[Int(resident)].retain(taste => explains(taste, event.deed))
+      }
     }
   }
 
@@ -81,15 +83,29 @@ pub fn Notebook.odds(self, resident: Resident, gives: Item, gets: Item) -> Odds 
   Odds { accepting: tastes.count(taste => taste.accepts(gives, gets)), total: tastes.size }
 }
 
+// Returns the odds that an object on a shelf can be had for another.
+pub fn Notebook.odds_on(self, board: Board, gives: Item, gets: Item) -> Odds {
+  // Nobody is ever in doubt about the peddler.
+  claim if board.shelves.get(gets) == Keeper.peddler {
+    result.is_certain() == peddler_gains(board, gives, gets)
+      and result.is_hopeless() == not peddler_gains(board, gives, gets)
+  }
+
+  match board.keeper(gets) {
+    :resident(resident) => @odds(resident, gives, gets)
+    :peddler => Odds { accepting: if board.peddler.accepts(gives, gets) { 1 } else { 0 }, total: 1 }
+  }
+}
+
 // Returns every swap that a trader could hope for, whoever holds the payment now.
 pub fn Notebook.prospects(self, board: Board) -> List<Prospect> {
   var prospects = List<Prospect>()
   for gives in board.items() {
-    for gets, resident in board.shelves {
+    for gets, keeper in board.shelves {
       if gets.worth < gives.worth { continue }
-      odds = @odds(resident, gives, gets)
+      odds = @odds_on(board, gives, gets)
       if not odds.is_hopeless() {
-        prospects.push(Prospect { deal: Deal { resident, gives, gets }, odds })
+        prospects.push(Prospect { deal: Deal { keeper, gives, gets }, odds })
       }
     }
   }

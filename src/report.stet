@@ -1,7 +1,7 @@
 // What the player can look up. It's all made from their own view, so it can give nothing away.
 import unicode
 import ./board { View, round_count }
-import ./catalog { Item, Resident }
+import ./catalog { Item, Keeper, Resident }
 import ./notebook { Notebook, Odds }
 import ./prose { day_name, does, mention, paragraph, qualities, round_name, with_worth }
 import ./snooping
@@ -18,7 +18,7 @@ fn Reporter.held(self) -> Item { @view.board.held_by(@view.trader) }
 
 // Returns the odds that an object on a shelf can be had for another.
 pub fn Reporter.odds(self, gives: Item, gets: Item) -> Odds {
-  @notebook.odds(@view.board.keeper(gets), gives, gets)
+  @notebook.odds_on(@view.board, gives, gets)
 }
 
 // Returns whether the player's visits point to this object, as far as their own notes can tell.
@@ -105,7 +105,7 @@ pub fn Reporter.briefing(self) -> Text {
   shown = max(options.count(gets => @odds(held, gets).is_certain()), briefing_rows)
   rows: List<List<Text>> = options.first_items(shown).map(gets => {
     note = @reservation_note(gets) else @prospects(gets)
-    ["", verdict(@odds(held, gets)).word, with_worth(gets), board.keeper(gets).title, note]
+    ["", verdict(@odds(held, gets)).word, with_worth(gets), board.keeper(gets).title(), note]
   })
 
   "{text} What it might buy:\n{unicode.format_table(rows, [])}"
@@ -118,7 +118,12 @@ pub fn Reporter.town(self) -> Text {
     ["Worth", "Object", "Qualities", "Owner", "For your {@held().title}?"],
   ]
   for item in reverse board.items() {
-    owner = if board.holder(item) is some(trader) { trader.title } else { board.keeper(item).title }
+    owner = if board.holder(item) is some(trader) {
+      trader.title
+    } else {
+      board.keeper(item).title()
+    }
+
     answer = if open.has(item) { verdict(@odds(@held(), item)).word } else { "" }
     note = board.reservation(item).map(held => "held for {mention(held.trader)}")
     rows.push(["{item.worth}", item.title, qualities(item), owner, note else answer])
@@ -143,7 +148,7 @@ pub fn Reporter.resident(self, resident: Resident) -> Text {
 
   var text = "{resident.title} {feelings.join(", ")}.\n"
   for item in reverse @view.board.items() {
-    if @view.board.shelves.get(item) == resident and item.worth >= @held().worth {
+    if @view.board.shelves.get(item) == Keeper.resident(resident) and item.worth >= @held().worth {
       text += paragraph("The {@label(item)} {@price(item)}.", 2)
     }
   }
@@ -159,7 +164,7 @@ fn Reporter.price(self, item: Item) -> Text {
   if not payments.is_empty() { return "goes for: {payments.join(", ")}" }
 
   board = @view.board
-  if not board.has_asked(@view.trader, board.keeper(item)) {
+  if board.keeper(item) is :resident(owner) and not board.has_asked(@view.trader, owner) {
     return "has no price that you're sure of"
   }
 
@@ -177,7 +182,7 @@ pub fn Reporter.item(self, item: Item) -> Text {
   if board.holder(item) is some(trader) {
     text += "{does(trader, "hold")} it.\n"
   } else {
-    text += "{board.keeper(item).title} owns it.\n"
+    text += "{board.keeper(item).title()} owns it.\n"
     if item.worth >= @held().worth { text += paragraph("It {@price(item)}.", 2) }
   }
 

@@ -2,7 +2,7 @@ import random
 import ./board { Board, Move }
 import ./catalog { resident_count }
 import ./market { Market, Tastes }
-import ./samples { after, random_move, random_town, village }
+import ./samples { after, random_move, random_town, shelves_of, village }
 import ./taste { Taste }
 import ./town
 
@@ -76,7 +76,7 @@ test "an object is shown with the links on both sides of it" {
 }
 
 test "the longest names still fit in 80 columns" {
-  shelves = Map<Item, Resident>.of_pairs([(:espresso_machine, :cordelia), (:mummy, :gertrude)])
+  shelves = shelves_of([(:espresso_machine, :cordelia), (:mummy, :gertrude)])
   start = Market.new(
     [:hammock, :doorknob, :teapot, :stuffed_raven],
     shelves,
@@ -108,7 +108,7 @@ test "likely is at least a half, and maybe at least a fifth" {
 type Auditor { board: Board, tastes: Tastes }
 
 fn Auditor.would_swap(self, gives: Item, gets: Item) -> Bool {
-  owner = @board.shelves.get(gets) else return false
+  some(:resident(owner)) = @board.shelves.get(gets) else return false
   gives.worth <= gets.worth and @tastes[Int(owner)].accepts(gives, gets)
 }
 
@@ -147,7 +147,7 @@ fn Auditor.check_town(self, screen: Str) {
   for row in rows {
     item = @item_named(row[1])
     holder = @board.traders().first_where(trader => @board.held_by(trader) == item)
-    expect row[3] == (@board.shelves.get(item)?.title else holder?.title else "nobody")
+    expect row[3] == (@board.shelves.get(item)?.title() else holder?.title else "nobody")
     if row.get(4) is some(word) { @check_verdict(word, item) }
   }
 }
@@ -159,7 +159,7 @@ fn Auditor.check_briefing(self, screen: Str) {
   for row in (options else "").lines().map(line => cells(line)) {
     item = @item_named(row[1])
     @check_verdict(row[0], item)
-    expect row[2] == @board.keeper(item).title
+    expect row[2] == @board.keeper(item).title()
     note = row.get(3) else continue
     if note == "dead end" { expect @is_dead_end(item) }
     if note.strip_prefix("buys ") is some(name) { expect @would_swap(item, @item_named(name)) }
@@ -206,7 +206,7 @@ fn Auditor.check_resident(self, resident: Resident, screen: Str) {
   for sentence in said {
     (subject, some(price)) = sentence.cut_text("] ") else continue
     item = @item_named("{subject.trim_prefix("The ")}]")
-    expect @board.shelves.get(item) == resident
+    expect @board.shelves.get(item) == Keeper.resident(resident)
     @check_price(item, price)
   }
 }
@@ -231,7 +231,7 @@ fn Auditor.check_holds(self, screen: Str) -> Text {
     if @board.reservation(item) is some(held) and held.trader != :you {
       is_subject =
         flat.starts_with("The{name}:") and flat.contains("It's held for {held.trader.title}")
-      in_rows = flat.count("{name} {owner.title} held for {held.trader.title}")
+      in_rows = flat.count("{name} {owner.title()} held for {held.trader.title}")
       expect flat.count(name) == marked + in_rows + if is_subject { 1 } else { 0 }
     } else {
       expect marked == 0

@@ -42,7 +42,7 @@ type Mind {
 spec fn is_sure_to_win(view: View) -> Bool {
   rules.is_allowed(view.board, :trade(:house))
     and rules.hand(view.board, view.trader) is some(held)
-    and view.board.shelves.get(:house) is some(owner)
+    and view.board.shelves.get(:house) is some(:resident(owner))
     and every taste: Taste {
       if rules.fits_evidence(view, owner, taste) { taste.accepts(held, :house) }
     }
@@ -65,7 +65,7 @@ pub fn decide(take view: View) -> Move {
 
 fn can_win_now(board: Board, notebook: Notebook) -> Bool {
   board.objection(:trade(:house)) is none
-    and notebook.odds(board.keeper(:house), board.held_by(board.mover), :house).is_certain()
+    and notebook.odds_on(board, board.held_by(board.mover), :house).is_certain()
 }
 
 fn Mind.new(take view: View, take notebook: Notebook) -> Mind {
@@ -83,7 +83,7 @@ fn Mind.is_contested(self, item: Item) -> Bool {
 
 fn Mind.turns_left(self) -> Size { @view.board.turns_left(@view.trader) }
 
-fn Mind.odds(self, deal: Deal) -> Odds { @notebook.odds(deal.resident, deal.gives, deal.gets) }
+fn Mind.odds(self, deal: Deal) -> Odds { @notebook.odds_on(@view.board, deal.gives, deal.gets) }
 
 fn Mind.dares(self, odds: Odds) -> Bool {
   odds.chance() >= @temperament.nerve or @turns_left() == 1
@@ -158,6 +158,11 @@ fn Mind.obstruct(self, chain: [Link]) -> Move? {
   @reservation_for(try offers.max_by(each => each.odds.chance())?.deal)
 }
 
+fn ask_about(doubt: Deal) -> Move {
+  :resident(resident) = doubt.keeper else panic("the peddler's taste is never in doubt")
+  :ask(resident)
+}
+
 // Returns the move that takes the chain forward.
 fn Mind.pursue(self, chain: [Link]) -> Move {
   first = chain.first()?.deal else return :wait
@@ -165,15 +170,15 @@ fn Mind.pursue(self, chain: [Link]) -> Move {
   // A link can only be in doubt if its resident hasn't been asked.
   doubt = chain.first_where(link => not @odds(link.deal).is_certain())?.deal
   if @delay(first.gets) > 0 {
-    return if doubt is some(deal) { :ask(deal.resident) } else { :wait }
+    return if doubt is some(deal) { ask_about(deal) } else { :wait }
   }
 
-  if not @dares(@odds(first)) { return :ask(first.resident) }
+  if not @dares(@odds(first)) { return ask_about(first) }
   if @temperament.looks_ahead
       and not @is_contested(first.gets)
       and doubt is some(deal)
       and chain.get(1)?.deal == deal {
-    return :ask(deal.resident)
+    return ask_about(deal)
   }
 
   :trade(first.gets)

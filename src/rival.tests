@@ -1,7 +1,9 @@
 import random { Rng }
 import ./catalog { Resident, resident_count }
 import ./market { Market }
-import ./samples { after, random_move, random_tastes, random_town, village, village_tastes }
+import ./samples {
+  after, random_move, random_tastes, random_town, shelves_of, village, village_tastes,
+}
 import ./taste { Taste, all_tastes }
 import ./town
 
@@ -64,7 +66,7 @@ test "a rival's move is allowed, wherever it finds itself" (seed: Int, rivals: t
 }
 
 test "a rival doesn't try for an object that's held for someone else" {
-  shelves = Map<Item, Resident>.of_pairs([(:fruitcake, :agatha)])
+  shelves = shelves_of([(:fruitcake, :agatha)])
   start = Market.new([:paper_clip, :candy_skull], shelves, village_tastes())
   market = after(start, [:wait, :ask(:agatha), :reserve(:fruitcake, :paper_clip)])
   expect next_move(market) == :wait
@@ -72,7 +74,7 @@ test "a rival doesn't try for an object that's held for someone else" {
 
 test "Fox takes whichever of two equal objects you seem to want" {
   (resident, item) = each((Resident.agatha, Item.doorknob), (Resident.barnaby, Item.honey_jar))
-  shelves = Map<Item, Resident>.of_pairs([(:doorknob, :agatha), (:honey_jar, :barnaby)])
+  shelves = shelves_of([(:doorknob, :agatha), (:honey_jar, :barnaby)])
   tastes = [Taste { adores: :spooky, likes: :handy, hates: :noisy }; resident_count]
   start = Market.new([:paper_clip, :darned_sock, :candy_skull], shelves, tastes)
   scouted = after(start, [:wait, :wait, :ask(:agatha), :wait, :wait, :ask(:barnaby)])
@@ -105,7 +107,7 @@ test "a rival's move doesn't depend on tastes that it hasn't asked about" (seed:
 
 test "Fox doesn't pass up the house to spite you" {
   // Fox knows that its organ buys the house, and also the ghost ship that you have asked about.
-  shelves = Map<Item, Resident>.of_pairs([(:ghost_ship, :agatha), (:house, :dmitri)])
+  shelves = shelves_of([(:ghost_ship, :agatha), (:house, :dmitri)])
   var tastes = village_tastes()
   tastes[Int(Resident.agatha)] = Taste { adores: :noisy, likes: :shiny, hates: :antique }
   var market = Market.new([:carousel, :darned_sock, :pipe_organ], shelves, tastes)
@@ -125,8 +127,8 @@ test "Fox doesn't spend its last turn on blocking you, when you have none left" 
 fn photo_finish(edit rng: Rng, rivals: town.RivalCount) -> Market {
   var stock = Item.all.filter(item => 8 <= item.worth <= 11)
   rng.shuffle(edit stock)
-  var shelves = Map<Item, Resident>.of_pairs([(:house, :agatha)])
-  for at, item in stock[rivals + 1..] { shelves[item] = Resident.all[at % 3] }
+  var shelves = shelves_of([(:house, :agatha)])
+  for at, item in stock[rivals + 1..] { shelves[item] = :resident(Resident.all[at % 3]) }
 
   var market = Market.new(stock[..rivals + 1], shelves, random_tastes(edit rng))
   for _ in 1..round_count * (rivals + 1) {
@@ -150,8 +152,8 @@ test "on the week's last move, a rival aims at least as high as it's sure to get
   move = next_move(market)
   expect move is :trade(_) | :wait
   aim = if move is :trade(wanted) { wanted } else { held }
-  for item, owner in board.shelves {
-    if item.worth > held.worth and notebook.odds(owner, held, item).is_certain() {
+  for item, _ in board.shelves {
+    if item.worth > held.worth and notebook.odds_on(board, held, item).is_certain() {
       expect aim.worth >= item.worth
     }
   }

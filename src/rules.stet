@@ -1,7 +1,7 @@
 // The rules of NOTES.md, stated for the claims to use. None of this runs.
 // It's written apart from the code that it judges, so that one slip can't change both.
 import ./board { Board, Deal, Deed, Event, Move, Objection, Reservation, View }
-import ./catalog { Item, Resident, Trader }
+import ./catalog { Item, Keeper, Resident, Trader }
 import ./taste { Taste, all_tastes }
 
 // The race lasts for fourteen rounds, or until someone has the house.
@@ -25,7 +25,22 @@ spec fn in_force(board: Board, item: Item) -> Reservation? {
   if board.round < (reservation.last_day + 1) * 2 { reservation } else { none }
 }
 
-// The object is with a resident, who isn't holding it for anyone but the mover.
+// She values her stock at its worth less 3, and anything else at its worth.
+pub spec fn value_to_peddler(board: Board, item: Item) -> Int {
+  item.worth - if board.peddler.stock.has(item) { 3 } else { 0 }
+}
+
+pub spec fn peddler_gains(board: Board, gives: Item, gets: Item) -> Bool {
+  value_to_peddler(board, gives) - value_to_peddler(board, gets) >= 1
+}
+
+// No trader swaps down, and the peddler isn't offered what she would refuse.
+spec fn may_offer(board: Board, gives: Item, gets: Item) -> Bool {
+  gets.worth >= gives.worth
+    and if board.shelves.get(gets) == Keeper.peddler { peddler_gains(board, gives, gets) }
+}
+
+// The object is with a keeper, who isn't holding it for anyone but the mover.
 spec fn is_available(board: Board, item: Item) -> Bool {
   board.shelves.has(item)
     and not board.hands.has(item)
@@ -45,11 +60,11 @@ pub spec fn is_allowed(board: Board, move: Move) -> Bool {
   is_running(board) and match move {
     :wait => true
     :ask(resident) => not did_ask(board, board.mover, resident)
-    :trade(wanted) => is_available(board, wanted) and wanted.worth >= held.worth
+    :trade(wanted) => is_available(board, wanted) and may_offer(board, held, wanted)
     :reserve(wanted, promised) => is_available(board, wanted)
       and in_force(board, wanted) is none
       and not did_reserve(board, board.mover, wanted)
-      and wanted.worth >= promised.worth
+      and may_offer(board, promised, wanted)
       and may_promise(board, held, promised, wanted)
   }
 }
@@ -72,11 +87,15 @@ pub spec fn is_true_of(objection: Objection, board: Board) -> Bool {
     :trading_down(gives, gets) => gets.worth < gives.worth
     :is_reserved(item, reservation) => in_force(board, item) == reservation
     :reserved_before(item) => did_reserve(board, board.mover, item)
-    :same_owner(item, resident) => board.shelves.get(item) == resident
+    :same_owner(item, keeper) => board.shelves.get(item) == keeper
+    :no_gain(gives, gets) => board.shelves.get(gets.item) == Keeper.peddler
+      and gives.value == value_to_peddler(board, gives.item)
+      and gets.value == value_to_peddler(board, gets.item)
+      and gives.value <= gets.value
   }
 }
 
-// The event is about the move that the mover made, with the resident who owned what they wanted.
+// The event is about the move that the mover made, with the keeper who owned what they wanted.
 pub spec fn is_about(event: Event, move: Move, board: Board) -> Bool {
   event.trader == board.mover and event.round == board.round and match move {
     :wait => event.deed == :waited
@@ -84,11 +103,11 @@ pub spec fn is_about(event: Event, move: Move, board: Board) -> Bool {
     :trade(wanted) => event.deed is :swapped(deal, _) | :declined(deal)
       and deal.gets == wanted
       and hand(board, board.mover) == deal.gives
-      and board.shelves.get(wanted) == deal.resident
+      and board.shelves.get(wanted) == deal.keeper
     :reserve(wanted, promised) => event.deed is :reserved(deal) | :declined_to_hold(deal)
       and deal.gets == wanted
       and deal.gives == promised
-      and board.shelves.get(wanted) == deal.resident
+      and board.shelves.get(wanted) == deal.keeper
   }
 }
 
@@ -112,9 +131,9 @@ pub spec fn accounts_for(event: Event, before: Board, after: Board) -> Bool {
 // The deal's two objects have changed places, and every other is where it was.
 spec fn is_swap(trader: Trader, deal: Deal, before: Board, after: Board) -> Bool {
   hand(before, trader) == deal.gives
-    and before.shelves.get(deal.gets) == deal.resident
+    and before.shelves.get(deal.gets) == deal.keeper
     and after.hands == before.hands.with_item_at(Int(trader), deal.gets)
-    and after.shelves.get(deal.gives) == deal.resident
+    and after.shelves.get(deal.gives) == deal.keeper
     and not after.shelves.has(deal.gets)
     and every item: Item {
       item == deal.gives or item == deal.gets or after.shelves.get(item) == before.shelves.get(item)
@@ -134,11 +153,11 @@ spec fn keeps_other_reservations(changed: Item, before: Board, after: Board) -> 
 // If the deed involves this resident, it's what they would do with this taste.
 pub spec fn is_in_character(deed: Deed, resident: Resident, taste: Taste) -> Bool {
   match deed {
-    :swapped(deal, remark) => deal.resident != resident
+    :swapped(deal, remark) => deal.keeper != :resident(resident)
       or (taste.accepts(deal.gives, deal.gets) and taste.remark(deal.gives, deal.gets) == remark)
-    :reserved(deal) => deal.resident != resident or taste.accepts(deal.gives, deal.gets)
+    :reserved(deal) => deal.keeper != :resident(resident) or taste.accepts(deal.gives, deal.gets)
     :declined(deal) | :declined_to_hold(deal) =>
-      deal.resident != resident or not taste.accepts(deal.gives, deal.gets)
+      deal.keeper != :resident(resident) or not taste.accepts(deal.gives, deal.gets)
     :asked(_) | :waited => true
   }
 }

@@ -1,7 +1,7 @@
 // A small town for the tests of several modules.
 import random { Rng }
 import ./board { Board, Move }
-import ./catalog { Item, Resident, resident_count }
+import ./catalog { Item, Keeper, Resident, resident_count }
 import ./market { Market, Tastes }
 import ./taste { Taste, all_tastes }
 import ./town
@@ -15,18 +15,25 @@ pub fn village_tastes() -> Tastes {
   tastes
 }
 
+pub fn shelves_of(owners: [(Item, Resident)], cart: [Item] = []) -> Map<Item, Keeper> {
+  var shelves = Map<Item, Keeper>()
+  for (item, resident) in owners { shelves[item] = :resident(resident) }
+  for item in cart { shelves[item] = :peddler }
+  shelves
+}
+
 // One chain leads from the paper clip or the candy skull to the house: Agatha's fruitcake,
 // Barnaby's beehive, Cordelia's pipe organ. Esme's tuba is out of everyone's reach at first.
-pub fn village(hands: [Item] = [:paper_clip, :candy_skull]) -> Market {
-  shelves = Map<Item, Resident>.of_pairs([
+pub fn village(hands: [Item] = [:paper_clip, :candy_skull], cart: [Item] = []) -> Market {
+  owners: List<(Item, Resident)> = [
     (:fruitcake, :agatha),
     (:honey_jar, :agatha),
     (:beehive, :barnaby),
     (:pipe_organ, :cordelia),
     (:house, :dmitri),
     (:tuba, :esme),
-  ])
-  Market.new(hands, shelves, village_tastes())
+  ]
+  Market.new(hands, shelves_of(owners, cart), village_tastes())
 }
 
 pub fn random_tastes(edit rng: Rng) -> Tastes {
@@ -44,6 +51,12 @@ pub fn random_town(edit rng: Rng, rivals: town.RivalCount) -> (Market, Tastes) {
 
 pub fn after(take market: Market, moves: [Move]) -> Market {
   for move in moves { _ = market.play(move) }
+  market
+}
+
+// Everyone waits until the round begins. Thursday morning is round 6.
+pub fn wait_until(take market: Market, round: Int) -> Market {
+  while market.board.round < round { _ = market.play(:wait) }
   market
 }
 

@@ -1,6 +1,6 @@
 // Guesses another trader's chain from the doors that they have knocked on.
 import ./board { Board, Deed }
-import ./catalog { Item, Resident, Trader }
+import ./catalog { Item, Keeper, Trader }
 import ./chains { Link, best_chain }
 import ./notebook { Prospect }
 
@@ -14,7 +14,7 @@ const max_links = 3
 pub fn guess_chain(board: Board, prospects: [Prospect], trader: Trader) -> List<Link> {
   links = prospects.filter_map(prospect => {
     deal = prospect.deal
-    visit = try last_visit(board, trader, deal.resident)
+    visit = try last_visit(board, trader, deal.keeper)
     reservation = board.reservation(deal.gets)
     if reservation is some(held) and held.trader != trader { return none }
 
@@ -32,15 +32,15 @@ pub fn guess_chain(board: Board, prospects: [Prospect], trader: Trader) -> List<
   best_chain(board.held_by(trader), min(max_links, board.turns_left(trader)), links)
 }
 
-// Returns the round in which the trader last called on the resident.
-fn last_visit(board: Board, trader: Trader, resident: Resident) -> Int? {
-  board.history.last_where(event => event.trader == trader and host(event.deed) == resident)?.round
+// Returns the round in which the trader last called on the keeper.
+fn last_visit(board: Board, trader: Trader, keeper: Keeper) -> Int? {
+  board.history.last_where(event => event.trader == trader and host(event.deed) == keeper)?.round
 }
 
-fn host(deed: Deed) -> Resident? {
+fn host(deed: Deed) -> Keeper? {
   match deed {
-    :asked(resident) => resident
-    :swapped(deal, _) | :reserved(deal) | :declined(deal) | :declined_to_hold(deal) => deal.resident
+    :asked(resident) => :resident(resident)
+    :swapped(deal, _) | :reserved(deal) | :declined(deal) | :declined_to_hold(deal) => deal.keeper
     :waited => none
   }
 }

@@ -1,5 +1,5 @@
 // Tells what has just happened, or why it can't.
-import ./board { Deal, Event, Objection, last_day_held }
+import ./board { Appraisal, Deal, Event, Objection, last_day_held }
 import ./catalog { Quality, Trader }
 import ./command { Confusion }
 import ./prose { day_name, does, mention, paragraph, with_worth }
@@ -51,7 +51,8 @@ table delight(quality: Quality) -> Str {
   :handy   => "Think of the chores I could do!"
 }
 
-fn exclamation(remark: Remark) -> Text {
+fn exclamation(blurted: Remark?) -> Text {
+  remark = blurted else return "Take it. I'm sick of the sight of it."
   match remark.feeling {
     :adores => "I adore {remark.quality} things. {delight(remark.quality)}"
     :likes => "I do like {remark.quality} things."
@@ -80,13 +81,13 @@ pub fn tell(event: Event) -> Text {
     :declined_to_hold(deal) => {
       request = "{does(trader, "ask")} for a reservation"
       terms = "the {with_worth(deal.gets)} against the {with_worth(deal.gives)}"
-      "{request}, but {deal.resident.title} refuses to hold {terms}."
+      "{request}, but {deal.keeper.title()} refuses to hold {terms}."
     }
     :waited => "{does(trader, "sit")} by the fountain."
   })
 
   :swapped(deal, remark) = event.deed else return news
-  news + paragraph("{deal.resident.title}: \"{exclamation(remark)}\"", 2)
+  news + paragraph("{deal.keeper.title()}: \"{exclamation(remark)}\"", 2)
 }
 
 // Introduces a rival's move for an object that the player's visits point to.
@@ -94,7 +95,9 @@ pub fn pounce(rival: Trader) -> Text {
   "{rival.title} has been watching your visits, and hurries ahead of you...\n"
 }
 
-fn owned(deal: Deal) -> Text { "{deal.resident.title}'s {with_worth(deal.gets)}" }
+fn owned(deal: Deal) -> Text { "{deal.keeper.title()}'s {with_worth(deal.gets)}" }
+
+fn appraised(appraisal: Appraisal) -> Text { "the {appraisal.item.title} at {appraisal.value}" }
 
 pub fn explain_objection(objection: Objection) -> Text {
   match objection {
@@ -109,7 +112,9 @@ pub fn explain_objection(objection: Objection) -> Text {
     :is_reserved(item, held) =>
       "The {item.title} is held for {mention(held.trader)} through {day_name(held.last_day)}."
     :reserved_before(item) => "You've had the {item.title} held once, and once is the custom."
-    :same_owner(item, resident) => "{resident.title} owns the {item.title} already."
+    :same_owner(item, keeper) => "{keeper.title()} owns the {item.title} already."
+    :no_gain(gives, gets) =>
+      "Odile values {appraised(gets)} and {appraised(gives)}, and swaps only for a gain."
   }
 }
 

@@ -1,7 +1,7 @@
 // Makes a town from a seed, drawing again until the race is fair and worth running.
 import random { Rng }
 import ./board { Deal }
-import ./catalog { Item, Resident, resident_count }
+import ./catalog { Item, Keeper, Resident, resident_count }
 import ./market { Market, Tastes }
 import ./taste { Taste, all_tastes }
 
@@ -23,16 +23,17 @@ const rungs = [2, 2, 2, 3, 3, 3, 4, 4, 4, 5, 5, 6, 6, 7, 7, 8, 8, 9, 9, 10, 10, 
 // A few dead ends make it pay to ask ahead, and more would make the game a lottery.
 const max_dead_ends = 4
 
-type Layout { shelves: Map<Item, Resident>, tastes: Tastes }
+type Layout { shelves: Map<Item, Keeper>, tastes: Tastes }
 
 // If no rival interferes, these swaps lead from `start` to the house. Each is for an object that's
-// still on its shelf, is no trade down, and suits the resident.
-spec fn is_chain(shelves: Map<Item, Resident>, tastes: Tastes, start: Item, chain: [Deal]) -> Bool {
+// still on its shelf, is no trade down, and suits its owner, who is a resident.
+spec fn is_chain(shelves: Map<Item, Keeper>, tastes: Tastes, start: Item, chain: [Deal]) -> Bool {
   (chain.last()?.gets else start) == :house and every at, deal in chain {
     deal.gives == (if at == 0 { start } else { chain[at - 1].gets })
-      and shelves.get(deal.gets) == deal.resident
+      and shelves.get(deal.gets) == deal.keeper
       and deal.gives.worth <= deal.gets.worth
-      and tastes[Int(deal.resident)].accepts(deal.gives, deal.gets)
+      and deal.keeper is :resident(resident)
+      and tastes[Int(resident)].accepts(deal.gives, deal.gets)
       and every earlier in 0..at { chain[earlier].gets != deal.gets }
   }
 }
@@ -80,7 +81,7 @@ fn draw_layout(edit rng: Rng) -> Layout {
   var layout = Layout { shelves: Map(), tastes: [all_tastes[0]; resident_count] }
   for index, resident in Resident.all {
     owned = stock[2 * index..2 * index + 2]
-    for item in owned { layout.shelves[item] = resident }
+    for item in owned { layout.shelves[item] = :resident(resident) }
     layout.tastes[index] = draw_taste(edit rng, owned)
   }
 
@@ -96,9 +97,9 @@ fn draw_taste(edit rng: Rng, owned: [Item]) -> Taste {
 }
 
 fn Layout.deal(self, gives: Item, gets: Item) -> Deal? {
-  resident = try @shelves.get(gets)
+  :resident(resident) = try @shelves.get(gets) else return none
   if gets.worth < gives.worth or not @tastes[Int(resident)].accepts(gives, gets) { return none }
-  Deal { resident, gives, gets }
+  Deal { keeper: :resident(resident), gives, gets }
 }
 
 // Returns a shortest chain to the house from each object that has one, searching back from the

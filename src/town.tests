@@ -51,7 +51,8 @@ test "every trinket has three first swaps that lead on to the house" (
 
 test "nobody starts with an object that they adore" (seed: Int) {
   start = generate(seed, 1).market
-  for item, owner in start.board.shelves {
+  for item, keeper in start.board.shelves {
+    :resident(owner) = keeper else continue
     var market = copy start
     _ = market.play(:ask(owner))
     expect market.view(:you).answers[Int(owner)] is some(taste) and not item.has(taste.adores)
@@ -71,7 +72,9 @@ test "the shortcut can be played" (seed: Int) {
 
 test "each resident starts with two objects" (seed: Int) {
   shelves = generate(seed, 2).market.board.shelves
-  for resident in Resident.all { expect shelves.count((_, owner) => owner == resident) == 2 }
+  for resident in Resident.all {
+    expect shelves.count((_, owner) => owner == :resident(resident)) == 2
+  }
 }
 
 expect generate(7, 2).shortcut == generate(7, 2).shortcut
