@@ -1,6 +1,6 @@
 // What the whole town can see: who owns what, whose turn it is, and what has happened.
 import ./catalog { Item, Keeper, Resident, Trader }
-import ./peddler { Peddler }
+import ./peddler { Peddler, opening_day }
 import ./rules
 import ./taste { Remark, Taste }
 
@@ -44,6 +44,9 @@ pub type Objection =
   | is_reserved(Item, Reservation)
   | reserved_before(Item)
   | same_owner(Item, Keeper)
+  | cart_not_open
+  | had_swap
+  | one_at_a_time(Item, Reservation)
   | no_gain(gives: Appraisal, gets: Appraisal)
 
 pub data Board {
@@ -115,6 +118,25 @@ fn Board.has_reserved(self, trader: Trader, item: Item) -> Bool {
   )
 }
 
+pub fn Board.has_had_swap(self, trader: Trader) -> Bool {
+  @history.any(
+    event => event.trader == trader and event.deed is :swapped(deal, _) and deal.keeper == :peddler
+  )
+}
+
+// Returns why the trader isn't free to deal with the peddler for this object now, if it's hers.
+pub fn Board.objection_at_cart(self, trader: Trader, item: Item) -> Objection? {
+  if not @is_on_cart(item) { return none }
+  if @day() < opening_day { return :cart_not_open }
+  if @has_had_swap(trader) { return :had_swap }
+
+  reserved = try @reservations.keys().first_where(other => {
+    other != item and @is_on_cart(other) and @reservation(other)?.trader == trader
+  })
+
+  :one_at_a_time(reserved, @reservations[reserved])
+}
+
 // Returns why the trader whose turn it is can't make this move, or none if they can.
 pub fn Board.objection(self, move: Move) -> Objection? {
   // Every move that the rules allow is let through, and no other. The reason given is a true one.
@@ -138,6 +160,7 @@ pub fn Board.objection(self, move: Move) -> Objection? {
 fn Board.objection_to_offer(self, gives: Item, gets: Item) -> Objection? {
   if @holder(gets) is some(trader) { return :held_by_trader(gets, trader) }
   if not @shelves.has(gets) { return :not_in_town(gets) }
+  if @objection_at_cart(@mover, gets) is some(objection) { return objection }
   if @reservation(gets) is some(held) and held.trader != @mover { return :is_reserved(gets, held) }
   if gets.worth < gives.worth { return :trading_down(gives, gets) }
   none

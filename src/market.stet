@@ -3,8 +3,8 @@ import ./board { Board, Deal, Deed, Event, Move, Reservation, View, last_day_hel
 import ./catalog { Item, Keeper, Resident, Trader, resident_count }
 import ./peddler { Peddler }
 import ./rules {
-  accounts_for, did_ask, fits_evidence, is_about, is_allowed, is_in_character, may_collect,
-  value_to_peddler,
+  accounts_for, did_ask, fits_evidence, in_force, is_about, is_allowed, is_cart_swap,
+  is_free_at_cart, is_in_character, may_collect, value_to_peddler,
 }
 import ./taste { Remark, Taste, all_tastes }
 
@@ -21,6 +21,21 @@ pub type Market { pub readonly board: Board, tastes: Tastes }
     @board.shelves.get(item) is some(owner)
       and gains(@board, @tastes, owner, reservation.promised, item)
       and reservation.promised.worth <= item.worth
+  }
+
+  // Nobody swaps with the peddler before Thursday, or more than once.
+  claim every turn, event in @board.history {
+    if is_cart_swap(event, event.trader) {
+      event.round >= 6
+        and every earlier in 0..turn { not is_cart_swap(@board.history[earlier], event.trader) }
+    }
+  }
+
+  // Her rules never stand between a trader and what she's holding for them.
+  claim every item: Item {
+    if @board.shelves.get(item) == Keeper.peddler and in_force(@board, item) is some(reservation) {
+      is_free_at_cart(@board, reservation.trader, item)
+    }
   }
 
   // Every taste is one that the notes allow for, and the residents have always acted on theirs.
@@ -263,6 +278,7 @@ fn Market.offer(edit self, wanted: Item) -> Deed {
 fn Market.reserve(edit self, wanted: Item, promised: Item) -> Deed {
   proved require wanted.worth >= promised.worth
   proved require @board.reservation(wanted) is none
+  proved require if @board.is_on_cart(wanted) { is_free_at_cart(@board, @board.mover, wanted) }
 
   deal = Deal { keeper: @board.keeper(wanted), gives: promised, gets: wanted }
   if not @accepts(deal) { return :declined_to_hold(deal) }

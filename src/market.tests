@@ -121,3 +121,44 @@ test "what the peddler would refuse can't be tried" {
   expect market.play(:reserve(:toboggan, :teapot)) fails :same_owner(:teapot, :peddler)
   expect market.play(:reserve(:toboggan, :honey_jar)).deed is :reserved(_)
 }
+
+// These are all the ways to deal for the lantern, which is on the cart.
+fn each_deal_for_lantern() -> Move {
+  each(:trade(:lantern), :reserve(:lantern, :honey_jar), :reserve(:beehive, :lantern))
+}
+
+test "the cart opens on Thursday morning" {
+  move = each_deal_for_lantern()
+  expect wait_until(with_cart(), each(0..6)).board.objection(move) == Objection.cart_not_open
+  expect on_thursday().board.objection(move) is none
+}
+
+test "each trader has one swap with the peddler" {
+  move = each_deal_for_lantern()
+  market = after(on_thursday(), [:trade(:doorknob)])
+  expect market.board.objection(move) is none
+  expect after(market, [:wait]).board.objection(move) == Objection.had_swap
+}
+
+test "while the peddler holds one object for a trader, they can deal for no other" {
+  move = each_deal_for_lantern()
+  var market = after(on_thursday(), [:reserve(:teapot, :paper_clip)])
+  expect market.board.objection(move) is none
+  expect market.play(:trade(:teapot)) fails :is_reserved(:teapot, _)
+
+  market = wait_until(market, each(7..10))
+  expect market.board.objection(move) is some(:one_at_a_time(:teapot, _))
+  expect market.board.objection(:reserve(:beehive, :teapot)) is none
+  expect market.play(:trade(:teapot)).deed is :swapped(_, _)
+}
+
+test "a trader whose reservation with the peddler lapses still has their swap" {
+  market = wait_until(after(on_thursday(), [:reserve(:teapot, :paper_clip)]), 10)
+  expect market.board.objection(each_deal_for_lantern()) is none
+  expect market.board.objection(:reserve(:teapot, :paper_clip)) is some(:reserved_before(:teapot))
+}
+
+test "a reservation with a resident doesn't keep a trader from the cart" {
+  market = after(on_thursday(), [:reserve(:honey_jar, :paper_clip), :wait])
+  expect market.board.objection(:trade(:lantern)) is none
+}

@@ -1,5 +1,8 @@
-// Odile's taste. It's fixed and public, and ignores qualities.
+// Odile, who has a cart. Her taste is fixed and public, and ignores qualities.
 import ./catalog { Item }
+
+// Thursday, counting Monday as 0.
+pub const opening_day = 3
 
 // She's sick of her stock, and takes this much off its worth.
 const markdown = 3

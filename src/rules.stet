@@ -19,8 +19,16 @@ spec fn did_reserve(board: Board, trader: Trader, item: Item) -> Bool {
   }
 }
 
+pub spec fn is_cart_swap(event: Event, trader: Trader) -> Bool {
+  event.trader == trader and event.deed is :swapped(deal, _) and deal.keeper == :peddler
+}
+
+pub spec fn did_swap_at_cart(board: Board, trader: Trader) -> Bool {
+  any event in board.history { is_cart_swap(event, trader) }
+}
+
 // A day has two rounds, and a reservation holds through both rounds of its last day.
-spec fn in_force(board: Board, item: Item) -> Reservation? {
+pub spec fn in_force(board: Board, item: Item) -> Reservation? {
   reservation = board.reservations.get(item) else return none
   if board.round < (reservation.last_day + 1) * 2 { reservation } else { none }
 }
@@ -40,10 +48,20 @@ spec fn may_offer(board: Board, gives: Item, gets: Item) -> Bool {
     and if board.shelves.get(gets) == Keeper.peddler { peddler_gains(board, gives, gets) }
 }
 
-// The object is with a keeper, who isn't holding it for anyone but the mover.
+// It's Thursday or later, the trader has their swap, and the peddler holds nothing else for them.
+pub spec fn is_free_at_cart(board: Board, trader: Trader, item: Item) -> Bool {
+  board.round >= 6 and not did_swap_at_cart(board, trader) and every other: Item {
+    if board.shelves.get(other) == Keeper.peddler and in_force(board, other) is some(reservation) {
+      other == item or reservation.trader != trader
+    }
+  }
+}
+
+// The object is with a keeper who will deal with the mover, and isn't holding it for anyone else.
 spec fn is_available(board: Board, item: Item) -> Bool {
   board.shelves.has(item)
     and not board.hands.has(item)
+    and (board.shelves.get(item) != Keeper.peddler or is_free_at_cart(board, board.mover, item))
     and if in_force(board, item) is some(reservation) { reservation.trader == board.mover }
 }
 
@@ -88,6 +106,11 @@ pub spec fn is_true_of(objection: Objection, board: Board) -> Bool {
     :is_reserved(item, reservation) => in_force(board, item) == reservation
     :reserved_before(item) => did_reserve(board, board.mover, item)
     :same_owner(item, keeper) => board.shelves.get(item) == keeper
+    :cart_not_open => board.round < 6
+    :had_swap => did_swap_at_cart(board, board.mover)
+    :one_at_a_time(item, reservation) => board.shelves.get(item) == Keeper.peddler
+      and in_force(board, item) == reservation
+      and reservation.trader == board.mover
     :no_gain(gives, gets) => board.shelves.get(gets.item) == Keeper.peddler
       and gives.value == value_to_peddler(board, gives.item)
       and gets.value == value_to_peddler(board, gets.item)

@@ -113,6 +113,12 @@ pub fn explain_objection(objection: Objection) -> Text {
       "The {item.title} is held for {mention(held.trader)} through {day_name(held.last_day)}."
     :reserved_before(item) => "You've had the {item.title} held once, and once is the custom."
     :same_owner(item, keeper) => "{keeper.title()} owns the {item.title} already."
+    :cart_not_open => "Odile doesn't open her cart until Thursday morning."
+    :had_swap => "You've had your swap with Odile, and it's one each."
+    :one_at_a_time(item, held) => {
+      promise = "Odile is holding the {item.title} for you through {day_name(held.last_day)}"
+      "{promise}, and won't deal with you for anything else meanwhile."
+    }
     :no_gain(gives, gets) =>
       "Odile values {appraised(gets)} and {appraised(gives)}, and swaps only for a gain."
   }
