@@ -23,3 +23,23 @@ test "a sideways swap is made only to get somewhere" {
   expect path(9, circle) == []
   expect path(9, circle + [link(:candy_skull, :tuba)]) == [:candy_skull, :tuba]
 }
+
+fn at_cart(gives: Item, gets: Item, opens_in: Int = 0) -> Link {
+  Link { ..link(gives, gets), deal: Deal { keeper: :peddler, gives, gets }, opens_in }
+}
+
+test "the one swap with the peddler is spent where it brings the most" {
+  onward: List<Link> = [link(:teapot, :hammock), at_cart(:hammock, :loom)]
+  early: List<Link> = [at_cart(:paper_clip, :teapot)]
+  expect path(9, early + onward) == [:teapot, :hammock]
+
+  detour: List<Link> = [link(:paper_clip, :doorknob), link(:doorknob, :teapot)]
+  expect path(9, early + detour + onward) == [:doorknob, :teapot, :hammock, :loom]
+}
+
+test "earlier links fill the wait for the cart" {
+  links = [link(:paper_clip, :teapot), at_cart(:teapot, :tuba, opens_in: 3), link(:tuba, :loom)]
+  expect path(3, links) == [:teapot]
+  expect path(4, links) == [:teapot, :tuba]
+  expect path(5, links) == [:teapot, :tuba, :loom]
+}

@@ -3,6 +3,7 @@ import ./board { Board, Deal, Move, View, round_count, rounds_per_day }
 import ./catalog { Item, Trader }
 import ./chains { Link, best_chain }
 import ./notebook { Notebook, Odds, Prospect }
+import ./peddler { opening_day }
 import ./rules
 import ./snooping
 import ./taste { Taste }
@@ -92,11 +93,28 @@ fn Mind.dares(self, odds: Odds) -> Bool {
 // Returns the first round of the day after this one.
 fn round_after(day: Int) -> Int { (day + 1) * rounds_per_day }
 
+// Returns how many rounds must pass before the cart opens, if this object is on it.
+fn Mind.opens_in(self, item: Item) -> Int {
+  board = @view.board
+  if board.is_on_cart(item) { max(opening_day * rounds_per_day - board.round, 0) } else { 0 }
+}
+
 // Returns how many rounds must pass before someone else's reservation frees this object.
 fn Mind.delay(self, item: Item) -> Int {
   board = @view.board
   held = board.reservation(item) else return 0
   if held.trader == @view.trader { 0 } else { round_after(held.last_day) - board.round }
+}
+
+fn Mind.must_wait_for(self, item: Item) -> Bool { @opens_in(item) > 0 or @delay(item) > 0 }
+
+// A rival waits for the cart to open, but not for a reservation there to lapse, since it could be
+// taking something else from the cart meanwhile.
+fn Mind.counts_on(self, item: Item) -> Bool {
+  board = @view.board
+  not board.is_on_cart(item)
+    or (board.objection_at_cart(@view.trader, item) is none | some(:cart_not_open)
+      and @delay(item) == 0)
 }
 
 fn Mind.reward(self, deal: Deal) -> F64 {
@@ -108,7 +126,7 @@ fn Mind.reward(self, deal: Deal) -> F64 {
 }
 
 fn Mind.plan(self) -> List<Link> {
-  links = @prospects.map(prospect => {
+  links = @prospects.filter(prospect => @counts_on(prospect.deal.gets)).map(prospect => {
     delay = @delay(prospect.deal.gets)
 
     // The root allows for the other doors that can be tried if this one stays shut.
@@ -118,6 +136,7 @@ fn Mind.plan(self) -> List<Link> {
       hope: if delay > 0 { hope / 4.0 } else { hope },
       turns: delay + if @dares(prospect.odds) { 1 } else { 2 },
       reward: @reward(prospect.deal),
+      opens_in: @opens_in(prospect.deal.gets),
     }
   })
 
@@ -137,7 +156,7 @@ fn Mind.protect(self, chain: [Link]) -> Move? {
   board = @view.board
   turns_to_collect = min(round_after(board.day() + 1), round_count) - board.round - 1
   for index, link in chain.first_items(turns_to_collect) {
-    if not @odds(link.deal).is_certain() or @delay(link.deal.gets) > 0 { break }
+    if not @odds(link.deal).is_certain() or @must_wait_for(link.deal.gets) { break }
     if index > 0 and @is_contested(link.deal.gets) and @reservation_for(link.deal) is some(move) {
       return move
     }
@@ -169,7 +188,7 @@ fn Mind.pursue(self, chain: [Link]) -> Move {
 
   // A link can only be in doubt if its resident hasn't been asked.
   doubt = chain.first_where(link => not @odds(link.deal).is_certain())?.deal
-  if @delay(first.gets) > 0 {
+  if @must_wait_for(first.gets) {
     return if doubt is some(deal) { ask_about(deal) } else { :wait }
   }
 

@@ -2,7 +2,7 @@ import random { Rng }
 import ./catalog { Resident, resident_count }
 import ./market { Market }
 import ./samples {
-  after, random_move, random_tastes, random_town, shelves_of, village, village_tastes,
+  after, random_move, random_tastes, random_town, shelves_of, village, village_tastes, wait_until,
 }
 import ./taste { Taste, all_tastes }
 import ./town
@@ -157,4 +157,40 @@ test "on the week's last move, a rival aims at least as high as it's sure to get
       expect aim.worth >= item.worth
     }
   }
+}
+
+// Returns Magpie's next move, after you have waited.
+fn magpie_move(take market: Market) -> Move { next_move(after(market, [:wait])) }
+
+fn only_a_cart() -> Market {
+  cart = shelves_of([], [:doorknob, :teapot, :toboggan])
+  Market.new([:paper_clip, :candy_skull], cart, village_tastes())
+}
+
+test "a rival with no other way up takes the best that the cart has for it, once it's open" {
+  expect magpie_move(wait_until(only_a_cart(), each(0..6))) == :wait
+  expect magpie_move(wait_until(only_a_cart(), each(6..round_count))) == :trade(:teapot)
+}
+
+test "a rival doesn't sit idle over a reservation at the cart" {
+  thursday = wait_until(only_a_cart(), 6)
+  expect next_move(after(thursday, [:reserve(:teapot, :paper_clip)])) == :trade(:doorknob)
+  expect magpie_move(after(thursday, [:wait, :reserve(:doorknob, :candy_skull)]))
+    == :trade(:doorknob)
+}
+
+test "a rival doesn't go back to the cart" {
+  shelves = shelves_of([(:fruitcake, :agatha)], [:rubber_bat, :tuba])
+  thursday = wait_until(Market.new([:paper_clip, :candy_skull], shelves, village_tastes()), 6)
+  expect magpie_move(after(thursday, [:wait, :wait, :wait, :trade(:fruitcake)])) == :trade(:tuba)
+
+  spent = after(thursday, [:wait, :trade(:rubber_bat), :wait, :trade(:fruitcake)])
+  expect spent.board.held_by(:magpie) == :fruitcake and magpie_move(spent) == :wait
+}
+
+test "before Thursday, a rival learns where the cart's stock would lead" {
+  // The loom can't buy the house, whatever Dmitri's taste, but it buys the speedboat, which might.
+  shelves = shelves_of([(:house, :dmitri)], [:speedboat])
+  monday = Market.new([:paper_clip, :loom], shelves, village_tastes())
+  expect magpie_move(monday) == :ask(:dmitri)
 }

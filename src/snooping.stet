@@ -15,6 +15,7 @@ pub fn guess_chain(board: Board, prospects: [Prospect], trader: Trader) -> List<
   links = prospects.filter_map(prospect => {
     deal = prospect.deal
     visit = try last_visit(board, trader, deal.keeper)
+    if board.objection_at_cart(trader, deal.gets) is not none { return none }
     reservation = board.reservation(deal.gets)
     if reservation is some(held) and held.trader != trader { return none }
 

@@ -1,6 +1,6 @@
 import ./board { Move, round_count }
 import ./notebook { Notebook }
-import ./samples { after, village }
+import ./samples { after, village, wait_until }
 
 // Returns the objects that Magpie thinks you're after.
 fn suspected(moves: [Move]) -> List<Item> {
@@ -26,4 +26,12 @@ test "a guess is no longer than the turns that are left" {
 
 test "a reservation gives a chain away" {
   expect suspected([:ask(:agatha), :wait, :reserve(:beehive, :fruitcake)]) == [:fruitcake, :beehive]
+}
+
+test "the guess has the cart only for a trader who may deal there" {
+  thursday = wait_until(village(cart: [:doorknob, :teapot]), 6)
+  (move, guess) = each((Move.reserve(:doorknob, :paper_clip), 1), (Move.trade(:doorknob), 0))
+  view = after(thursday, [move]).view(:magpie)
+  chain = guess_chain(view.board, Notebook.new(view).prospects(view.board), :you)
+  expect chain.map(link => link.deal.gets) == List.filled(guess, Item.doorknob)
 }
