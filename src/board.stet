@@ -6,7 +6,7 @@ import ./taste { Remark, Taste }
 
 // In each round every trader has one turn.
 pub const rounds_per_day = 2
-const day_count = 7
+pub const day_count = 7
 pub const round_count = day_count * rounds_per_day
 
 pub type Move = ask(Resident) | trade(Item) | reserve(wanted: Item, promised: Item) | wait

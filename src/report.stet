@@ -1,8 +1,9 @@
 // What the player can look up. It's all made from their own view, so it can give nothing away.
 import unicode
-import ./board { View, round_count }
+import ./board { View, day_count, round_count }
 import ./catalog { Item, Keeper, Resident }
 import ./notebook { Notebook, Odds }
+import ./peddler { opening_day }
 import ./prose { day_name, does, mention, paragraph, qualities, round_name, with_worth }
 import ./snooping
 import ./taste { Feeling }
@@ -27,11 +28,36 @@ pub fn Reporter.seems_wanted(self, item: Item) -> Bool {
   chain.any(link => link.deal.gets == item)
 }
 
-// Returns the objects on the shelves that a trader could offer this one for.
+// Returns the first day on which this object's keeper will deal with the player for it, or none if
+// that day won't come. A resident always will today.
+fn Reporter.first_day(self, item: Item) -> Int? {
+  board = @view.board
+  objection = board.objection_at_cart(@view.trader, item) else return board.day()
+  match objection {
+    :cart_not_open => opening_day
+    :one_at_a_time(_, held) if held.last_day + 1 < day_count => held.last_day + 1
+    else => none
+  }
+}
+
+// Returns the objects on the shelves that the player could offer this one for, sooner or later.
 fn Reporter.targets(self, gives: Item) -> List<Item> {
   board = @view.board
-  board.items()
-    .filter(gets => board.shelves.has(gets) and gets != gives and gets.worth >= gives.worth)
+  board.items().filter(gets => {
+    board.shelves.has(gets)
+      and gets != gives
+      and gets.worth >= gives.worth
+      and @first_day(gets) is not none
+  })
+}
+
+fn Reporter.resident_targets(self, gives: Item) -> List<Item> {
+  @targets(gives).filter(gets => not @view.board.is_on_cart(gets))
+}
+
+// Returns the stock that the peddler would give the player for this object, sooner or later.
+fn Reporter.cart_offers(self, gives: Item) -> List<Item> {
+  @targets(gives).filter(gets => @view.board.is_on_cart(gets) and @odds(gives, gets).is_certain())
 }
 
 // Returns the objects that are certain to buy this one, among those the player has or could get.
@@ -63,6 +89,16 @@ fn verdict(odds: Odds) -> Verdict {
   if odds.chance() >= 0.5 { :likely } else if odds.chance() >= 0.2 { :possible } else { :unlikely }
 }
 
+// Returns the verdict's word, or in place of YES, the day that the player has to wait for.
+fn Reporter.answer(self, gives: Item, gets: Item) -> Text {
+  odds = @odds(gives, gets)
+  if odds.is_certain() and @first_day(gets) is some(day) and day > @view.board.day() {
+    return day_name(day)
+  }
+
+  verdict(odds).word
+}
+
 fn Reporter.reservation_note(self, item: Item) -> Text? {
   reservation = try @view.board.reservation(item)
   "held for {mention(reservation.trader)} through {day_name(reservation.last_day).first_bytes(3)}"
@@ -77,7 +113,7 @@ fn Reporter.label(self, item: Item) -> Text {
 // Says where a chain could go from this object.
 fn Reporter.prospects(self, item: Item) -> Text {
   if item == :house { return "wins the race" }
-  onward = @targets(item)
+  onward = @resident_targets(item)
   if onward.last_where(gets => @odds(item, gets).is_certain()) is some(best) {
     return "buys {@label(best)}"
   }
@@ -95,11 +131,11 @@ pub fn Reporter.briefing(self) -> Text {
   text += paragraph(standings.join(" "))
   text += "You hold the {with_worth(held)}: {qualities(held)}."
 
-  options = @targets(held)
+  options = @resident_targets(held)
     .filter(gets => not @odds(held, gets).is_hopeless())
     .sorted_by(gets => (-@odds(held, gets).chance(), -gets.worth))
   if options.is_empty() {
-    return "{text}\nNobody will swap for it now. You can wait, or retire.\n"
+    return "{text}\n{paragraph(@last_resort())}{@cart_briefing()}"
   }
 
   shown = max(options.count(gets => @odds(held, gets).is_certain()), briefing_rows)
@@ -108,7 +144,26 @@ pub fn Reporter.briefing(self) -> Text {
     ["", verdict(@odds(held, gets)).word, with_worth(gets), board.keeper(gets).title(), note]
   })
 
-  "{text} What it might buy:\n{unicode.format_table(rows, [])}"
+  "{text} What it might buy:\n{unicode.format_table(rows, [])}{@cart_briefing()}"
+}
+
+// Says what's left to do when no resident will swap.
+fn Reporter.last_resort(self) -> Text {
+  day = @cart_offers(@held()).filter_map(gets => @first_day(gets)).min()
+    else return "Nobody will swap for it now. You can wait, or retire."
+
+  if day == @view.board.day() { return "No resident will swap for it now." }
+
+  // The player has the first turn after she opens, but on a later day a rival may have been by.
+  caveat = if day == opening_day { "" } else { ", unless a rival gets there first" }
+  "No resident will swap for it now, but Odile will on {day_name(day)}{caveat}."
+}
+
+// Lists what the peddler would give the player today.
+fn Reporter.cart_briefing(self) -> Text {
+  offers = @cart_offers(@held()).filter(gets => @first_day(gets) == @view.board.day())
+  if offers.is_empty() { return "" }
+  paragraph("Odile would give you: {offers.map(gets => @label(gets)).join(", ")}.")
 }
 
 pub fn Reporter.town(self) -> Text {
@@ -124,7 +179,7 @@ pub fn Reporter.town(self) -> Text {
       board.keeper(item).title()
     }
 
-    answer = if open.has(item) { verdict(@odds(@held(), item)).word } else { "" }
+    answer = if open.has(item) { @answer(@held(), item) } else { "" }
     note = board.reservation(item).map(held => "held for {mention(held.trader)}")
     rows.push(["{item.worth}", item.title, qualities(item), owner, note else answer])
   }

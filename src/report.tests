@@ -2,7 +2,7 @@ import random
 import ./board { Board, Move }
 import ./catalog { resident_count }
 import ./market { Market, Tastes }
-import ./samples { after, random_move, random_town, shelves_of, village }
+import ./samples { after, random_move, random_town, shelves_of, village, wait_until }
 import ./taste { Taste }
 import ./town
 
@@ -286,4 +286,64 @@ test "an object isn't written off while a rival holds what would buy it" {
 
   // No object in this town would ever do.
   expect reporter([:ask(:esme)]).resident(:esme).ends_with("nothing that you can get.\n")
+}
+
+// Of Odile's stock, a trinket buys the doorknob and the teapot.
+fn with_cart(hands: [Item] = [:paper_clip, :candy_skull]) -> Market {
+  village(hands, cart: [:doorknob, :teapot, :camp_stove, :hammock])
+}
+
+// Returns your screens after these moves, of which the first is made on Thursday morning.
+fn from_thursday(moves: [Move]) -> Reporter {
+  Reporter.new(after(wait_until(with_cart(), 6), moves).view(:you))
+}
+
+// Returns what `town` says of each of Odile's objects, from the most worth to the least.
+fn cart_verdicts(screens: Reporter) -> List<Text> {
+  rows = screens.town().lines().map(row => cells(row)).filter(row => row[3] == "Odile")
+  rows.map(row => row.get(4) else "")
+}
+
+test "the town says when the peddler would swap" {
+  expect cart_verdicts(Reporter.new(wait_until(with_cart(), each(0, 5)).view(:you)))
+    == ["no", "no", "Thursday", "Thursday"]
+  expect cart_verdicts(from_thursday([:wait, :trade(:teapot)])) == ["no", "no", "YES", "no"]
+  expect cart_verdicts(from_thursday([:reserve(:teapot, :paper_clip), :wait]))
+    == ["no", "no", "held for you", "Saturday"]
+  expect cart_verdicts(from_thursday([:trade(:doorknob), :wait])) == ["", "", "", ""]
+}
+
+test "a reservation with the peddler that runs through Sunday leaves no day for her other stock" {
+  market = after(wait_until(with_cart(), each(10, 12)), [:reserve(:teapot, :paper_clip), :wait])
+  expect cart_verdicts(Reporter.new(market.view(:you))) == ["", "", "held for you", ""]
+}
+
+test "the briefing lists what the peddler would give beneath the same table" {
+  plain = Reporter.new(wait_until(village(), 6).view(:you)).briefing()
+  expect from_thursday([]).briefing() == "{plain}Odile would give you: doorknob [2], teapot [3].\n"
+  expect from_thursday([:wait, :reserve(:teapot, :candy_skull)])
+    .briefing()
+    .ends_with("Odile would give you: doorknob [2], teapot [3] (held).\n")
+  expect from_thursday([:reserve(:teapot, :paper_clip), :wait])
+    .briefing()
+    .ends_with("Odile would give you: teapot [3].\n")
+  expect not from_thursday([:trade(:doorknob), :wait]).briefing().contains("would give")
+  expect not Reporter.new(with_cart().view(:you)).briefing().contains("would give")
+}
+
+test "the briefing doesn't suggest retiring while the peddler will swap" {
+  shelves = shelves_of([(:zeppelin, :agatha), (:fish_pen, :agatha)], [:doorknob, :toboggan])
+  start = Market.new(
+    [:paper_clip],
+    shelves,
+    [Taste { adores: :speedy, likes: :cozy, hates: :shiny }; resident_count],
+  )
+  (round, moves, advice) = each(
+    (5, List<Move>(), "No resident will swap for it now, but Odile will on Thursday."),
+    (6, [], "No resident will swap for it now. Odile would give you: doorknob [2]."),
+    (6, [:reserve(:toboggan, :fish_pen)], "will on Saturday, unless a rival gets there first."),
+    (10, [:reserve(:toboggan, :fish_pen)], "Nobody will swap for it now. You can wait, or retire."),
+  )
+  market = after(wait_until(after(start, [:ask(:agatha)]), round), moves)
+  expect Reporter.new(market.view(:you)).briefing().words().list().join(" ").ends_with(advice)
 }
