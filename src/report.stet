@@ -60,12 +60,26 @@ fn Reporter.cart_offers(self, gives: Item) -> List<Item> {
   @targets(gives).filter(gets => @view.board.is_on_cart(gets) and @odds(gives, gets).is_certain())
 }
 
+// Returns whether this is some of the peddler's stock that the player could spend their swap on.
+fn Reporter.is_for_sale(self, item: Item) -> Bool {
+  board = @view.board
+  board.is_on_cart(item) and board.peddler.stock.has(item) and @first_day(item) is not none
+}
+
+// Returns whether this object is on the cart, and no trader could ever get it off.
+fn Reporter.is_stuck_on_cart(self, item: Item) -> Bool {
+  board = @view.board
+  board.is_on_cart(item)
+    and (not board.peddler.stock.has(item) or board.traders().all(each => board.has_had_swap(each)))
+}
+
 // Returns the objects that are certain to buy this one, among those the player has or could get.
 // Its owner's other object is left out, since whatever buys that would buy this one directly.
 fn Reporter.payments(self, gets: Item) -> List<Item> {
   shelves = @view.board.shelves
   ([@held()] + @targets(@held())).filter(gives => {
     shelves.get(gives) != shelves.get(gets)
+      and not @is_stuck_on_cart(gives)
       and gives.worth <= gets.worth
       and @odds(gives, gets).is_certain()
   })
@@ -104,10 +118,15 @@ fn Reporter.reservation_note(self, item: Item) -> Text? {
   "held for {mention(reservation.trader)} through {day_name(reservation.last_day).first_bytes(3)}"
 }
 
-// Names an object as a link of a chain, with a warning if it's held for someone else.
-fn Reporter.label(self, item: Item) -> Text {
+// Names an object, with a warning if it's held for someone else.
+fn Reporter.name(self, item: Item) -> Text {
   is_held = @view.board.reservation(item) is some(held) and held.trader != @view.trader
   if is_held { "{with_worth(item)} (held)" } else { with_worth(item) }
+}
+
+// Names an object as a link of a chain, with a warning if it would take the swap with the peddler.
+fn Reporter.label(self, item: Item) -> Text {
+  if @is_for_sale(item) { "{@name(item)} (cart)" } else { @name(item) }
 }
 
 // Says where a chain could go from this object.
@@ -118,7 +137,8 @@ fn Reporter.prospects(self, item: Item) -> Text {
     return "buys {@label(best)}"
   }
 
-  if onward.all(gets => @odds(item, gets).is_hopeless()) { "dead end" } else { "" }
+  if not onward.all(gets => @odds(item, gets).is_hopeless()) { return "" }
+  if @cart_offers(item).is_empty() { "dead end" } else { "only Odile" }
 }
 
 // Opens the player's turn.
@@ -163,7 +183,7 @@ fn Reporter.last_resort(self) -> Text {
 fn Reporter.cart_briefing(self) -> Text {
   offers = @cart_offers(@held()).filter(gets => @first_day(gets) == @view.board.day())
   if offers.is_empty() { return "" }
-  paragraph("Odile would give you: {offers.map(gets => @label(gets)).join(", ")}.")
+  paragraph("Odile would give you: {offers.map(gets => @name(gets)).join(", ")}.")
 }
 
 pub fn Reporter.town(self) -> Text {
@@ -223,9 +243,11 @@ fn Reporter.price(self, item: Item) -> Text {
     return "has no price that you're sure of"
   }
 
-  // A rival's swap can put within reach what the rival or this owner has now.
+  // A rival's swap can put within reach what the rival, this owner or the peddler has now.
   may_turn_up = board.items().any(gives => {
-    @held().worth <= gives.worth <= item.worth and @odds(gives, item).is_certain()
+    @held().worth <= gives.worth <= item.worth
+      and not @is_stuck_on_cart(gives)
+      and @odds(gives, item).is_certain()
   })
 
   "goes for nothing that you can get{if may_turn_up { " yet" } else { "" }}"
@@ -238,19 +260,36 @@ pub fn Reporter.item(self, item: Item) -> Text {
     text += "{does(trader, "hold")} it.\n"
   } else {
     text += "{board.keeper(item).title()} owns it.\n"
-    if item.worth >= @held().worth { text += paragraph("It {@price(item)}.", 2) }
+    if item.worth >= @held().worth and @first_day(item) is not none {
+      text += paragraph("It {@price(item)}.", 2)
+    }
   }
 
   if board.reservation(item) is some(reservation) and @reservation_note(item) is some(note) {
     text += paragraph("It's {note}, against the {@label(reservation.promised)}.", 2)
   }
 
-  for answer in Verdict.all {
-    matching = @targets(item).filter(gets => verdict(@odds(item, gets)) == answer)
-    if answer != :hopeless and not matching.is_empty() {
-      labels = matching.map(gets => @label(gets))
-      text += paragraph("It buys ({answer.word}): {labels.join(", ")}.", 2)
-    }
+  text + @purchases(item)
+}
+
+// Says what this object buys, without leading on to a second swap with the peddler.
+fn Reporter.purchases(self, item: Item) -> Text {
+  board = @view.board
+  payments = if board.shelves.has(item) { @payments(item) } else { [] }
+  from_cart = payments.count(gives => board.is_on_cart(gives))
+  takes_the_swap = board.is_on_cart(item) or (from_cart > 0 and from_cart == payments.size)
+  onward = (if takes_the_swap { @resident_targets(item) } else { @targets(item) })
+    .filter(gets => not @odds(item, gets).is_hopeless())
+    .sorted_by(gets => (Int(verdict(@odds(item, gets))), @first_day(gets) != board.day()))
+
+  var text = ""
+  for matching in onward.chunks_by(gets => @answer(item, gets)) {
+    labels = matching.map(gets => @label(gets))
+    text += paragraph("It buys ({@answer(item, matching[0])}): {labels.join(", ")}.", 2)
+  }
+
+  if from_cart > 0 and onward.any(gets => board.is_on_cart(gets)) {
+    text += paragraph("You have one swap with Odile: before this object or after it, not both.", 2)
   }
 
   text

@@ -290,7 +290,7 @@ test "an object isn't written off while a rival holds what would buy it" {
 
 // Of Odile's stock, a trinket buys the doorknob and the teapot.
 fn with_cart(hands: [Item] = [:paper_clip, :candy_skull]) -> Market {
-  village(hands, cart: [:doorknob, :teapot, :camp_stove, :hammock])
+  village(hands, cart: [:doorknob, :teapot, :camp_stove, :cheese_wheel])
 }
 
 // Returns your screens after these moves, of which the first is made on Thursday morning.
@@ -346,4 +346,59 @@ test "the briefing doesn't suggest retiring while the peddler will swap" {
   )
   market = after(wait_until(after(start, [:ask(:agatha)]), round), moves)
   expect Reporter.new(market.view(:you)).briefing().words().list().join(" ").ends_with(advice)
+}
+
+test "a swap that leads on only to the cart is no dead end, while you have your swap" {
+  asks: List<Move> = [:ask(:barnaby), :ask(:cordelia), :ask(:dmitri)]
+  start = after(village([:toboggan], cart: [:camp_stove, :loom]), asks)
+  expect Reporter.new(start.view(:you)).briefing().contains("Esme  only Odile\n")
+
+  other = after(village([:roller_skate], cart: [:toboggan, :loom]), asks)
+  spent = after(wait_until(other, 6), [:trade(:toboggan)])
+  expect Reporter.new(spent.view(:you)).briefing().contains("Esme  dead end\n")
+}
+
+test "a chain counts the peddler's stock until you've had your swap" {
+  monday = after(with_cart(), [:ask(:barnaby), :wait, :ask(:agatha), :wait])
+  before = Reporter.new(monday.view(:you))
+  expect before.item(:beehive).contains("It goes for: fruitcake [3], cheese wheel [5] (cart).")
+  expect before.item(:paper_clip)
+    .contains("It buys (Thursday): doorknob [2] (cart), teapot [3] (cart).")
+  expect before.item(:teapot)
+    .contains("It goes for: YOUR paper clip, honey jar [2], fruitcake [3].")
+
+  spent = Reporter.new(after(wait_until(monday, 6), [:trade(:doorknob), :wait]).view(:you))
+  expect spent.item(:beehive).contains("It goes for: fruitcake [3].")
+  expect not spent.item(:teapot).contains("goes for")
+  for item in with_cart().board.items() { expect not spent.item(item).contains("(cart)") }
+}
+
+test "what the peddler has taken in is no link of a chain" {
+  screens = from_thursday([:ask(:agatha), :trade(:teapot)])
+  expect not screens.resident(:agatha).contains("candy skull")
+  expect screens.item(:candy_skull).contains("It goes for nothing that you can get.")
+  expect not screens.item(:candy_skull).contains("(cart)")
+}
+
+// Returns your screens once you've asked Barnaby, whose beehive buys Odile's loom.
+fn beehive_screens(take market: Market) -> Reporter {
+  Reporter.new(after(market, [:ask(:barnaby)]).view(:you))
+}
+
+test "no chain needs two swaps with the peddler" {
+  // Her cheese wheel is the only thing left that would buy the beehive.
+  one_way = beehive_screens(village([:toboggan], cart: [:cheese_wheel, :loom])).item(:beehive)
+  expect one_way.contains("It goes for: cheese wheel [5] (cart).") and not one_way.contains("loom")
+
+  two_ways = beehive_screens(village([:paper_clip], cart: [:cheese_wheel, :loom])).item(:beehive)
+  expect two_ways.contains("It goes for: fruitcake [3], cheese wheel [5] (cart).")
+  expect two_ways.contains("loom [7] (cart)") and two_ways.ends_with("after it, not both.\n")
+}
+
+test "after your swap, an object isn't written off while a rival could fetch its price" {
+  start = wait_until(village(cart: [:doorknob, :teapot, :roller_skate]), 6)
+  spent = after(start, [:trade(:doorknob), :wait, :ask(:esme)])
+  expect Reporter.new(spent.view(:you)).resident(:esme).ends_with("that you can get yet.\n")
+  both_spent = after(spent, [:trade(:teapot)])
+  expect Reporter.new(both_spent.view(:you)).resident(:esme).ends_with("that you can get.\n")
 }
