@@ -72,6 +72,9 @@ pub const resident_count = 12
 // Whoever owns an object that no trader holds.
 pub type Keeper = resident(Resident) | peddler
 
+pub const keepers: List<Keeper> =
+  Resident.all.map(resident => Keeper.resident(resident)) + [Keeper.peddler]
+
 pub fn Keeper.title(self) -> Text {
   match self {
     :resident(resident) => resident.title

@@ -1,11 +1,12 @@
 // Reads a line that the player typed.
 import ./board { Board, Move }
-import ./catalog { Item, Resident }
+import ./catalog { Item, Keeper, Resident, keepers }
 
 pub type Command =
   | play(Move)
   | look_at_item(Item)
   | look_at_resident(Resident)
+  | look_at_peddler
   | town
   | notes
   | help
@@ -28,7 +29,7 @@ pub fn parse(line: Str, board: Board) -> Command {
   verb = words.first() else fail Confusion.unknown_command
   rest = words[1..]
   match verb {
-    "ask" | "a" => :play(:ask(parse_resident(rest)))
+    "ask" | "a" => parse_ask(rest)
     "trade" | "t" | "swap" => :play(parse_trade(rest, board))
     "reserve" | "r" => :play(parse_reserve(rest, board))
     "look" | "l" => parse_look(rest, board)
@@ -88,19 +89,23 @@ fn parse_look(words: [Text], board: Board) -> Command {
   if name.is_empty() { return :town }
 
   items = board.items()
-  titles = items.map(item => "{item.title}") + Resident.all.map(resident => "{resident.title}")
+  titles = items.map(item => "{item.title}") + keepers.map(keeper => keeper.title())
   at = pick(name, titles) else fail Confusion.no_such_name
-  if at < items.size {
-    :look_at_item(items[at])
-  } else {
-    :look_at_resident(Resident.all[at - items.size])
+  if at < items.size { return :look_at_item(items[at]) }
+
+  match keepers[at - items.size] {
+    :resident(resident) => :look_at_resident(resident)
+    :peddler => :look_at_peddler
   }
 }
 
-fn parse_resident(name: [Text]) -> Resident {
+fn parse_ask(name: [Text]) -> Command {
   if name.is_empty() { fail Confusion.usage("ask NAME") }
-  titles = Resident.all.map(resident => "{resident.title}")
-  Resident.all[pick(name, titles) else fail Confusion.no_such_resident]
+  at = pick(name, keepers.map(keeper => keeper.title())) else fail Confusion.no_such_resident
+  match keepers[at] {
+    :resident(resident) => :play(:ask(resident))
+    :peddler => :look_at_peddler  // Her taste is public, so asking takes no turn.
+  }
 }
 
 fn parse_item(name: [Text], board: Board) -> Item {

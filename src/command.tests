@@ -16,6 +16,7 @@ test "commands that take no turn" {
   expect typed(each("town", "look")) == :town
   expect typed("look at tuba") == :look_at_item(:tuba)
   expect typed("l esme") == :look_at_resident(:esme)
+  expect typed(each("look Odile", "l od", "ask Odile", "a o")) == :look_at_peddler
   expect typed("?") == :help
 }
 

@@ -121,6 +121,7 @@ pub fn Game.respond(edit self, line: Str) -> Text {
     :play(move) => @take_turn(move)
     :look_at_item(item) => @reporter().item(item) + prompt
     :look_at_resident(resident) => @reporter().resident(resident) + prompt
+    :look_at_peddler => @reporter().peddler() + prompt
     :town => @reporter().town() + prompt
     :notes => @reporter().notes() + prompt
     :help => story.help + prompt

@@ -231,6 +231,28 @@ pub fn Reporter.resident(self, resident: Resident) -> Text {
   text
 }
 
+const peddler_terms = """
+  Odile the peddler opens on Thursday morning, and swaps once with each trader.
+    She values her stock at its worth less 3, even if it's offered back, and
+    anything else at its worth. She swaps only for a gain. So a town object buys
+    stock of the same worth or up to 2 more, and what she takes in stays with
+    her. While she's holding one object for you, you can't deal for another.
+
+  """
+
+pub fn Reporter.peddler(self) -> Text {
+  board = @view.board
+  cart = board.items().filter(item => board.is_on_cart(item))
+  stock = cart.filter(item => board.peddler.stock.has(item)).map(item => @name(item))
+  kept = cart.filter(item => not board.peddler.stock.has(item)).map(item => @name(item))
+  served = board.traders().filter(trader => board.has_had_swap(trader)).map(each => mention(each))
+
+  var text = peddler_terms + paragraph("For sale: {stock.join(", ")}.", 2)
+  if not kept.is_empty() { text += paragraph("Taken in: {kept.join(", ")}.", 2) }
+  names = if served.is_empty() { "nobody yet" } else { served.join(", ") }
+  text + paragraph("Who has had their swap: {names}.", 2)
+}
+
 fn Reporter.price(self, item: Item) -> Text {
   payments = @payments(item).map(gives => {
     if gives == @held() { "YOUR {gives.title}" } else { @label(gives) }

@@ -402,3 +402,18 @@ test "after your swap, an object isn't written off while a rival could fetch its
   both_spent = after(spent, [:trade(:teapot)])
   expect Reporter.new(both_spent.view(:you)).resident(:esme).ends_with("that you can get.\n")
 }
+
+test "the peddler is shown with her terms, her cart and who has had their swap" {
+  expect Reporter.new(with_cart().view(:you)).peddler() == peddler_terms + """
+      For sale: doorknob [2], teapot [3], camp stove [4], cheese wheel [5].
+      Who has had their swap: nobody yet.
+
+    """
+  expect from_thursday([:trade(:doorknob), :reserve(:teapot, :candy_skull)]).peddler()
+    == peddler_terms + """
+        For sale: teapot [3] (held), camp stove [4], cheese wheel [5].
+        Taken in: paper clip [1].
+        Who has had their swap: you.
+
+      """
+}

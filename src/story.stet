@@ -26,6 +26,10 @@ pub const help = """
   You can never swap down in worth, so beware of dead ends. Your rivals see whom
   you visit and what you offer, but don't hear the answers to your questions.
 
+  Odile the peddler is your second chance. From Thursday, each trader may swap
+  with her once, for stock of the same worth or up to 2 more. Her stock is marked
+  (cart), and it's free to ask Odile for her terms.
+
   """
 
 pub fn introduction(seed: Int) -> Text {
