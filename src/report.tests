@@ -1,6 +1,6 @@
 import random
 import ./board { Board, Move }
-import ./catalog { resident_count }
+import ./catalog { Trader, resident_count }
 import ./market { Market, Tastes }
 import ./samples { after, random_move, random_town, shelves_of, village, wait_until }
 import ./taste { Taste }
@@ -105,15 +105,58 @@ test "likely is at least a half, and maybe at least a fifth" {
 }
 
 // Reads the screens as a player would, and holds what they say against the real tastes.
-type Auditor { board: Board, tastes: Tastes }
+// `stock` is what was on the cart on Monday.
+type Auditor { board: Board, tastes: Tastes, stock: List<Item> }
+
+fn Auditor.is_odiles(self, item: Item) -> Bool { @board.shelves.get(item)?.title() == "Odile" }
+
+// Her stock only leaves the cart by a swap, so whoever got some of it first has had theirs.
+fn Auditor.has_swap(self) -> Bool {
+  not @stock.any(item => {
+    @board.history.first_where(
+      event => event.deed is :swapped(deal, _) and deal.gets == item
+    )?.trader == Trader.you
+  })
+}
+
+// Returns the first day on which you may take this object, which is 7 if there's none.
+fn Auditor.first_day(self, item: Item) -> Int {
+  if not @is_odiles(item) { return @board.day() }
+  if not @has_swap() { return 7 }
+
+  var day = max(@board.day(), 3)
+  for other, held in @board.reservations {
+    if other != item and @is_odiles(other) and held.trader == :you {
+      day = max(day, held.last_day + 1)
+    }
+  }
+
+  day
+}
+
+fn Auditor.is_for_sale(self, item: Item) -> Bool {
+  @is_odiles(item) and @stock.has(item) and @first_day(item) < 7
+}
+
+// Returns the stock that you could get for this object, now or on a later day.
+fn Auditor.cart_offers(self, gives: Item) -> List<Item> {
+  @stock.filter(gets => @is_for_sale(gets) and @would_swap(gives, gets))
+}
 
 fn Auditor.would_swap(self, gives: Item, gets: Item) -> Bool {
-  some(:resident(owner)) = @board.shelves.get(gets) else return false
-  gives.worth <= gets.worth and @tastes[Int(owner)].accepts(gives, gets)
+  keeper = @board.shelves.get(gets) else return false
+  gives.worth <= gets.worth and match keeper {
+    :resident(owner) => @tastes[Int(owner)].accepts(gives, gets)
+    :peddler => @stock.has(gets) and not @stock.has(gives) and gets.worth <= gives.worth + 2
+  }
+}
+
+fn Auditor.tempts_a_resident(self, gives: Item) -> Bool {
+  Item.all.any(gets => not @is_odiles(gets) and @would_swap(gives, gets))
 }
 
 fn Auditor.is_dead_end(self, gives: Item) -> Bool {
-  not Item.all.any(gets => @would_swap(gives, gets))
+  not @tempts_a_resident(gives) and @cart_offers(gives).is_empty()
 }
 
 // Reads "tuba", "tuba [5]" or "YOUR tuba".
@@ -136,9 +179,15 @@ fn sentences(screen: Str) -> List<Text> {
   screen.words().list().join(" ").split('.').map(sentence => "{sentence.trim()}")
 }
 
-fn Auditor.check_verdict(self, word: Str, gets: Item) {
-  if word == "YES" { expect @would_swap(@board.held_by(:you), gets) }
-  if word == "no" { expect not @would_swap(@board.held_by(:you), gets) }
+fn Auditor.check_verdict(self, word: Str, gives: Item, gets: Item) {
+  if word == "YES" { expect @would_swap(gives, gets) }
+  if word == "no" { expect not @would_swap(gives, gets) }
+  if not @is_odiles(gets) or word.starts_with("held for") { return }
+
+  day = @first_day(gets)
+  expect day < 7
+  yes = if day == @board.day() { "YES" } else { day_name(day) }
+  expect word == if @would_swap(gives, gets) { yes } else { "no" }
 }
 
 fn Auditor.check_town(self, screen: Str) {
@@ -148,31 +197,56 @@ fn Auditor.check_town(self, screen: Str) {
     item = @item_named(row[1])
     holder = @board.traders().first_where(trader => @board.held_by(trader) == item)
     expect row[3] == (@board.shelves.get(item)?.title() else holder?.title else "nobody")
-    if row.get(4) is some(word) { @check_verdict(word, item) }
+    if row.get(4) is some(word) { @check_verdict(word, @board.held_by(:you), item) }
   }
 }
 
 fn Auditor.check_briefing(self, screen: Str) {
-  if screen.contains("Nobody will swap") { expect @is_dead_end(@board.held_by(:you)) }
+  held = @board.held_by(:you)
+  if screen.contains("Nobody will swap") { expect @is_dead_end(held) }
+  if screen.contains("No resident will swap") {
+    expect not @tempts_a_resident(held) and not @is_dead_end(held)
+  }
 
-  (_, options) = screen.cut_text("What it might buy:\n")
+  (above, beneath) = screen.cut_text("Odile would give you: ")
+  listed = if beneath is some(names) { @items_named(sentences(names)[0]) } else { [] }
+  expect listed == @cart_offers(held).filter(gets => @first_day(gets) == @board.day())
+
+  (_, options) = above.cut_text("What it might buy:\n")
   for row in (options else "").lines().map(line => cells(line)) {
     item = @item_named(row[1])
-    @check_verdict(row[0], item)
-    expect row[2] == @board.keeper(item).title()
+    @check_verdict(row[0], held, item)
+    expect not @is_odiles(item) and row[2] == @board.keeper(item).title()
     note = row.get(3) else continue
     if note == "dead end" { expect @is_dead_end(item) }
-    if note.strip_prefix("buys ") is some(name) { expect @would_swap(item, @item_named(name)) }
+    if note == "only Odile" {
+      expect not @tempts_a_resident(item) and not @is_dead_end(item)
+    }
+
+    if note.strip_prefix("buys ") is some(name) {
+      expect @would_swap(item, @item_named(name)) and not @is_odiles(@item_named(name))
+    }
   }
 }
 
 // `price` is what's said of the object, as in "goes for: tuba [5]".
 fn Auditor.check_price(self, item: Item, price: Str) {
   if price.strip_prefix("goes for: ") is some(names) {
-    expect @items_named(names).all(gives => @would_swap(gives, item))
+    for gives in @items_named(names) {
+      expect @would_swap(gives, item)
+      if @is_odiles(gives) { expect @is_for_sale(gives) and not @is_odiles(item) }
+    }
   } else if price == "goes for nothing that you can get" {
-    // The rivals could bring any object your way, and only a loss of worth rules one out.
-    someday = @board.items().filter(gives => gives.worth >= @board.held_by(:you).worth)
+    // The rivals could bring any object your way, and only a loss of worth rules one out,
+    // unless it's Odile's for good. She takes in one object from each trader, and then she's done.
+    taken_in = @board.items().filter(each => @is_odiles(each) and not @stock.has(each))
+    is_done = taken_in.size == @board.hands.size
+    someday = @board.items().filter(gives => {
+      gives.worth >= @board.held_by(:you).worth
+        and not taken_in.has(gives)
+        and not (is_done and @is_odiles(gives))
+    })
+
     expect not someday.any(gives => @would_swap(gives, item))
   } else if price == "goes for nothing that you can get yet" {
     expect not @within_reach().any(gives => @would_swap(gives, item))
@@ -185,7 +259,9 @@ fn Auditor.check_price(self, item: Item, price: Str) {
 fn Auditor.within_reach(self) -> List<Item> {
   var reached: List<Item> = [@board.held_by(:you)]
   while Item.all.first_where(gets => {
-    not reached.has(gets) and reached.any(gives => @would_swap(gives, gets))
+    not reached.has(gets)
+      and @first_day(gets) < 7
+      and reached.any(gives => @would_swap(gives, gets))
   }) is some(next) {
     reached.push(next)
   }
@@ -213,8 +289,12 @@ fn Auditor.check_resident(self, resident: Resident, screen: Str) {
 
 fn Auditor.check_item(self, item: Item, screen: Str) {
   for sentence in sentences(screen) {
-    if sentence.strip_prefix("It buys (YES): ") is some(names) {
-      expect @items_named(names).all(gets => @would_swap(item, gets))
+    if sentence.strip_prefix("It buys (") is some(rest)
+        and rest.cut_text("): ") is (word, some(names)) {
+      for gets in @items_named(names) {
+        @check_verdict(word, item, gets)
+        expect not (@is_odiles(item) and @is_odiles(gets))
+      }
     } else if sentence.starts_with("It goes") {
       @check_price(item, sentence.trim_prefix("It "))
     }
@@ -241,9 +321,23 @@ fn Auditor.check_holds(self, screen: Str) -> Text {
   screen.replace(" (held)", "")
 }
 
+// In a chain, each mention of stock that you could have has to say so, and no other may. Returns
+// the screen without those marks.
+fn Auditor.check_cart_marks(self, screen: Str) -> Text {
+  flat = screen.words().list().join(" ")
+  for item in @board.items() {
+    name = " {item.title} [{item.worth}]"
+    links = flat.count(name) - if flat.starts_with("The{name}:") { 1 } else { 0 }
+    expect flat.count("{name} (cart)") == if @is_for_sale(item) { links } else { 0 }
+  }
+
+  flat.replace(" (cart)", "")
+}
+
 test "whatever a screen calls certain is true" (seed: Int, rivals: town.RivalCount) {
   var rng = random.new(seed)
   (start, tastes) = random_town(edit rng, rivals)
+  stock = start.board.items().filter(item => start.board.is_on_cart(item))
   var market = start
   for _ in 0..rng.below(round_count * (rivals + 1)) {
     if market.board.is_over() { break }
@@ -255,15 +349,16 @@ test "whatever a screen calls certain is true" (seed: Int, rivals: town.RivalCou
   }
 
   screens = Reporter.new(market.view(:you))
-  auditor = Auditor { board: market.board, tastes }
+  auditor = Auditor { board: market.board, tastes, stock }
   auditor.check_town(screens.town())
   auditor.check_briefing(auditor.check_holds(screens.briefing()))
   for resident in Resident.all {
-    auditor.check_resident(resident, auditor.check_holds(screens.resident(resident)))
+    screen = auditor.check_holds(screens.resident(resident))
+    auditor.check_resident(resident, auditor.check_cart_marks(screen))
   }
 
   for item in market.board.items() {
-    auditor.check_item(item, auditor.check_holds(screens.item(item)))
+    auditor.check_item(item, auditor.check_cart_marks(auditor.check_holds(screens.item(item))))
   }
 }
 

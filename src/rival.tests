@@ -194,3 +194,28 @@ test "before Thursday, a rival learns where the cart's stock would lead" {
   monday = Market.new([:paper_clip, :loom], shelves, village_tastes())
   expect magpie_move(monday) == :ask(:dmitri)
 }
+
+// Waiting for a resident's object that's held for someone else is another way up.
+test "a rival doesn't sit idle while the cart has something better for it" (
+  seed: Int,
+  rivals: town.RivalCount,
+) {
+  var rng = random.new(seed)
+  (start, _) = random_town(edit rng, rivals)
+  var market = wait_until(start, 5)
+  while not market.board.is_over() {
+    board = copy market.board
+    has_better = board.peddler.stock.any(item => {
+      board.is_on_cart(item)
+        and item.worth > board.held_by(board.mover).worth
+        and board.objection(:trade(item)) is none
+    })
+
+    is_blocked = board.items().any(item => {
+      not board.is_on_cart(item) and board.objection(:trade(item)) is some(:is_reserved(_, _))
+    })
+
+    if has_better and not is_blocked { expect next_move(market) != :wait }
+    _ = market.play(random_move(board, edit rng))
+  }
+}

@@ -64,11 +64,22 @@ pub fn generate(seed: Int, rivals: RivalCount) -> Town {
     routes = layout.routes(trinkets)
     if layout.is_fair(routes, trinkets) {
       return Town {
-        market: Market.new(trinkets, layout.shelves, layout.tastes),
+        market: Market.new(trinkets, with_cart(layout.shelves), layout.tastes),
         shortcut: routes.get(:paper_clip) else panic("a fair town has a way to the house"),
       }
     }
   }
+}
+
+// Gives the peddler what the residents have left. That takes no random draw and comes after the
+// routes are found, so she changes neither a town's residents nor its chains.
+fn with_cart(shelves: Map<Item, Keeper>) -> Map<Item, Keeper> {
+  var stocked = shelves
+  for item in Item.all {
+    if 2 <= item.worth <= 9 and not shelves.has(item) { stocked[item] = :peddler }
+  }
+
+  stocked
 }
 
 fn draw_layout(edit rng: Rng) -> Layout {

@@ -9,11 +9,13 @@ fn can_win_within(market: Market, trader: Trader, swaps: Int) -> Bool {
   after_each_swap(market, trader).any(next => can_win_within(next, trader, swaps - 1))
 }
 
-// Returns the market after each swap that the trader could make next, while the others wait.
+// Returns the market after each swap that the trader could make next with a resident, while the
+// others wait.
 fn after_each_swap(market: Market, trader: Trader) -> List<Market> {
   var ready = copy market
   while ready.board.mover != trader { _ = ready.play(:wait) }
   ready.board.shelves.filter_map((item, _) => {
+    if ready.board.is_on_cart(item) { return none }
     if ready.board.objection(:trade(item)) is not none { return none }
     var next = copy ready
     if next.play(:trade(item)).deed is :swapped(_, _) { next } else { none }
@@ -75,6 +77,17 @@ test "each resident starts with two objects" (seed: Int) {
   for resident in Resident.all {
     expect shelves.count((_, owner) => owner == :resident(resident)) == 2
   }
+}
+
+test "the peddler starts with the ten objects worth 2 to 9 that no resident has" (
+  seed: Int,
+  rivals: RivalCount,
+) {
+  board = generate(seed, rivals).market.board
+  cart = Item.all.filter(item => board.is_on_cart(item))
+  expect cart.size == 10 and board.peddler.stock == cart
+  expect cart.all(item => 2 <= item.worth <= 9)
+  expect Item.all.all(item => board.shelves.has(item) or item.worth is not 2..=9)
 }
 
 expect generate(7, 2).shortcut == generate(7, 2).shortcut
