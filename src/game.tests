@@ -206,3 +206,132 @@ test "a reservation that's made on Sunday runs through Sunday" {
   expect game.respond("trade beehive").starts_with("The beehive is held for Magpie through Sunday.")
   expect game.respond("look beehive").contains("held for Magpie through Sun,")
 }
+
+// The rest of the tests are in town 42, with two rivals.
+fn town_42(lines: [Text] = []) -> Game {
+  var game = Game.new(town.generate(42, 2))
+  for line in lines { _ = game.respond(line) }
+  game
+}
+
+// It's Thursday morning, and no rival has had a chance at the cart.
+fn with_the_skate(lines: [Text] = []) -> Game {
+  opening: List<Text> = ["trade roller", "wait", "wait", "wait", "wait", "wait"]
+  town_42(opening + lines)
+}
+
+fn unwrapped(text: Str) -> Text { text.words().list().join(" ") }
+
+// Returns the reply to a line that has to cost no turn.
+fn Game.free_reply(edit self, line: Str) -> Text {
+  before = copy @market.board
+  reply = @respond(line)
+  expect @market.board == before
+  unwrapped(reply)
+}
+
+fn Game.stock_left(self, low: Int, high: Int) -> List<Item> {
+  board = @market.board
+  left = board.peddler.stock.filter(item => board.is_on_cart(item) and low <= item.worth <= high)
+  expect not left.is_empty()
+  left
+}
+
+test "town 42 is as it was before the peddler came, with her ten objects besides" {
+  var game = town_42()
+  rows = game.respond("town").lines()[1..38].map(row => {
+    row.split_text("  ").filter(cell => not cell.is_blank()).map(cell => "{cell.trim()}")
+  })
+
+  others = rows.filter(row => row[3] != "Odile").map(row => "{row[1]}: {row[3]}")
+  expect others.join(", ") == unwrapped("""
+    house: Agatha, zeppelin: Hugo, bakery: Barnaby, steam tractor: Agatha,
+    ice cream van: Leopold, alpaca herd: Barnaby, pipe organ: Esme, mummy: Ingrid,
+    snowmobile: Kiki, espresso machine: Kiki, penny-farthing: Leopold, velvet coffin: Esme,
+    suit of armor: Fitz, hammock: Ingrid, cheese wheel: Gertrude, crystal ball: Gertrude,
+    cuckoo clock: Dmitri, camp stove: Cordelia, lantern: Jasper, teapot: Dmitri,
+    roller skate: Cordelia, rubber bat: Jasper, doorknob: Fitz, fish pen: Hugo,
+    spinning top: Fox, darned sock: Magpie, paper clip: You
+    """)
+
+  hers = rows.filter(row => row[3] == "Odile").map(row => "{row[1]} [{row[0]}] {row[4]}")
+  expect hers.reversed().join(", ") == unwrapped("""
+    honey jar [2] Thursday, fruitcake [3] Thursday, toboggan [4] no, tuba [5] no,
+    stuffed raven [5] no, generator [6] no, beehive [6] no, loom [7] no, truffle pig [8] no,
+    speedboat [9] no
+    """)
+  expect game.free_reply(each("look carousel", "look ghost")).starts_with("Nothing and nobody")
+}
+
+test "on Monday, Odile only gives her terms" {
+  var game = town_42()
+  for line in ["trade fruitcake", "reserve fruitcake", "reserve cuckoo clock with fruitcake"] {
+    expect game.free_reply(line).starts_with("Odile doesn't open her cart until Thursday morning.")
+  }
+
+  expect game.free_reply("ask Odile").contains("She values her stock at its worth less 3")
+}
+
+test "on Thursday the paper clip buys the fruitcake, and the ending lists that swap" {
+  var game = town_42(["wait", "wait", "wait", "wait", "wait", "wait"])
+  expect game.free_reply("trade toboggan")
+    .starts_with("Odile values the toboggan at 1 and the paper clip at 1,")
+  expect game.respond("trade fruitcake")
+    .starts_with("\nYou swap the paper clip [1] for Odile's fruitcake [3].")
+  expect game.free_reply("look paper clip").contains("Odile owns it.")
+  expect unwrapped(game.respond("retire"))
+    .contains("to fruitcake in 1 swap Thursday morning paper clip [1] -> fruitcake [3] Odile")
+}
+
+test "the skate buys stock that's worth 3 to 5" {
+  var game = with_the_skate()
+  expect unwrapped(game.reporter().briefing())
+    .ends_with("Odile would give you: fruitcake [3], toboggan [4], tuba [5], stuffed raven [5].")
+  expect game.free_reply("trade generator").starts_with("Odile values the generator at 3")
+  expect game.free_reply("trade honey").contains("which is worth less")
+}
+
+test "after your swap with Odile there's no other" {
+  var game = with_the_skate(["trade tuba"])
+  expect game.market.board.held_by(:you) == :tuba and game.market.board.round == 7
+  verb = each("trade", "reserve")
+  for item in game.stock_left(5, 7) {
+    expect game.free_reply("{verb} {item.title}").starts_with("You've had your swap with Odile")
+  }
+
+  expect game.free_reply("look Odile").contains("Who has had their swap: you")
+  var screens = game.reporter().briefing() + game.free_reply("notes")
+  for item in game.market.board.items() { screens += game.free_reply("look {item.title}") }
+  expect not screens.contains("(cart)") and not screens.contains("only Odile")
+}
+
+test "Odile holds the tuba through Friday, and deals for nothing else meanwhile" {
+  var game = with_the_skate()
+  expect game.respond("reserve tuba").contains("You reserve Odile's tuba [5] through Friday")
+  verb = each("trade", "reserve")
+  for item in game.stock_left(2, 9).filter(item => item != :tuba) {
+    expect game.free_reply("{verb} {item.title}").starts_with("Odile is holding the tuba for you")
+  }
+
+  _ = game.respond("wait")
+  expect game.respond("wait").contains("== Friday afternoon, turn 10 of 14 ==")
+  expect game.respond("trade tuba").contains("You swap the roller skate [3] for Odile's tuba [5].")
+}
+
+test "once the tuba's reservation lapses, you still have your swap" {
+  saturday = with_the_skate(["reserve tuba", "wait", "wait", "wait"])
+  board = saturday.market.board
+  expect board.round == 10 and board.reservation(:tuba) is none
+  for item in saturday.stock_left(3, 5).filter(item => board.reservation(item) is none) {
+    var game = copy saturday
+    _ = game.respond("trade {item.title}")
+    expect game.market.board.held_by(:you) == item
+  }
+}
+
+test "Agatha refuses to hold the house, and that uses your turn" {
+  var game = town_42()
+  reply = unwrapped(game.respond("reserve house with zeppelin"))
+  expect reply.contains("Agatha refuses to hold the house [13] against the zeppelin [11].")
+  expect not reply.contains("You offer") and reply.contains("turn 2 of 14")
+}

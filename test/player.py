@@ -6,6 +6,7 @@ It keeps its own record of who owns what and what's reserved, and checks the sto
 import os
 import re
 import subprocess
+from concurrent.futures import ThreadPoolExecutor
 
 DAYS = ["Monday", "Tuesday", "Wednesday", "Thursday", "Friday", "Saturday", "Sunday"]
 TOWN_ROW = r"^ +(\d+)  (\S.*?)  +\w+, \w+ +(\w+)"
@@ -27,6 +28,12 @@ def read_reply(game):
     return text
 
 
+def stock_on_offer(screen):
+    """Returns what Odile would give, from the least worth to the most, unless it's held."""
+    names = re.search(r"Odile would give you: (.*?)\.", " ".join(screen.split()))
+    return re.findall(r"(\w[\w -]*) \[\d+\](?! \(held)", names[1]) if names else []
+
+
 def choose(screen, asked):
     """Returns a command, and whether the screen promised that it's a swap."""
     options = [
@@ -36,6 +43,9 @@ def choose(screen, asked):
     certain = [row for row in options if row[0] == "YES"]
     if certain:
         return "trade " + max(certain, key=lambda row: int(row[2]))[1], True
+    stock = stock_on_offer(screen)
+    if stock:
+        return "trade " + stock[-1], True
     for row in options:
         if row[3] not in asked:
             asked.add(row[3])
@@ -48,12 +58,19 @@ def audit(transcript):
     rows = re.findall(TOWN_ROW, story, re.M)
     owners = {item: owner for _, item, owner in rows}
     worths = {item: int(worth) for worth, item, _ in rows}
-    reservations, swaps, today = {}, [], 0
+    stock = {item for item, owner in owners.items() if owner == "Odile"}
+    assert len(stock) == 10, stock
+    reservations, swaps, today, served = {}, [], 0, set()
     for deed in re.finditer(DEED, " ".join(story.split())):
         if deed["day"]:
             today = DAYS.index(deed["day"])
             continue
         trader, item = deed["trader"] or deed["holder"], deed["gets"] or deed["reserved"]
+        if owners[item] == "Odile":
+            assert today >= DAYS.index("Thursday") and trader not in served and item in stock, deed
+            for other, (holder, last_day) in reservations.items():
+                if owners[other] == "Odile" and holder == trader and today <= last_day:
+                    assert other == item, deed
         holder, last_day = reservations.pop(item, (trader, today))
         assert holder == trader or today > last_day, deed
         if deed["reserved"]:
@@ -62,6 +79,9 @@ def audit(transcript):
         gives, resident = deed["gives"], deed["resident"]
         assert owners[gives] == trader and owners[item] == resident, deed
         assert worths[item] >= worths[gives], deed
+        if resident == "Odile":
+            assert gives not in stock and worths[item] <= worths[gives] + 2, deed
+            served.add(trader)
         owners[gives], owners[item] = resident, trader
         swaps.append((gives, item, resident))
     listed = re.findall(r"(?:morning|afternoon) +(.+?) \[\d+\] +-> +(.+?) \[\d+\] +(\w+)", ending)
@@ -90,6 +110,7 @@ def play(town, rivals):
 
 
 for rivals in (1, 2, 3):
-    wins = sum(play(town, rivals) for town in range(40))
-    print(f"a greedy player won {wins} of 40 games against {rivals}")
-    assert 0 < wins < 40, "the race should be neither hopeless nor a walkover"
+    with ThreadPoolExecutor(4) as pool:
+        wins = sum(pool.map(lambda town: play(town, rivals), range(120)))
+    print(f"a greedy player won {wins} of 120 games against {rivals}")
+    assert 3 <= wins <= 117, "the race should be neither hopeless nor a walkover"
