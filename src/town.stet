@@ -63,8 +63,10 @@ pub fn generate(seed: Int, rivals: RivalCount) -> Town {
     layout = draw_layout(edit rng)
     routes = layout.routes(trinkets)
     if layout.is_fair(routes, trinkets) {
+      shelves = with_cart(layout.shelves)
+      prove every start, route in routes { is_chain(shelves, layout.tastes, start, route) }
       return Town {
-        market: Market.new(trinkets, with_cart(layout.shelves), layout.tastes),
+        market: Market.new(trinkets, shelves, layout.tastes),
         shortcut: routes.get(:paper_clip) else panic("a fair town has a way to the house"),
       }
     }
@@ -74,6 +76,8 @@ pub fn generate(seed: Int, rivals: RivalCount) -> Town {
 // Gives the peddler what the residents have left. That takes no random draw and comes after the
 // routes are found, so she changes neither a town's residents nor its chains.
 fn with_cart(shelves: Map<Item, Keeper>) -> Map<Item, Keeper> {
+  claim every item, keeper in shelves { result.get(item) == keeper }
+
   var stocked = shelves
   for item in Item.all {
     if 2 <= item.worth <= 9 and not shelves.has(item) { stocked[item] = :peddler }
