@@ -141,11 +141,12 @@ test "you're warned when a rival takes what your visits point to" {
   expect reply.contains("Magpie has been watching your visits") == is_warned
 }
 
-// Two residents share six cheap objects, so the traders are always calling at the same doors.
+// Two residents share six cheap objects, so the traders are always calling at the same doors. The
+// peddler has two more.
 fn cramped_town(edit rng: Rng, rivals: RivalCount) -> Board {
   var shelves = Map<Item, Keeper>()
-  for at, item in rng.sample(Item.all.filter(item => 2 <= item.worth <= 5), 6) {
-    shelves[item] = :resident(Resident.all[at % 2])
+  for at, item in rng.sample(Item.all.filter(item => 2 <= item.worth <= 5), 8) {
+    shelves[item] = if at < 6 { :resident(Resident.all[at % 2]) } else { :peddler }
   }
 
   Board { hands: copy Item.all[..rivals + 1], shelves }
