@@ -209,6 +209,7 @@ fn Game.retire(edit self) -> Text {
 
   var text = "\nYou settle down by the fountain to watch.\n"
   while not @market.board.is_over() {
+    // So the turn that's spent on waiting is always yours.
     invariant @awaits_player()
     invariant rules.hand(@market.board, :you) == rules.hand(old @market.board, :you)
 
