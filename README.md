@@ -22,7 +22,9 @@ A barter race through a town of peculiar wants, played a line at a time in the t
 
 Each object has a [worth] and two qualities. A resident values it at its worth, +3 for the quality they adore, +2 for the one they like and -2 for the one they hate, and swaps only for a gain. You can never swap down in worth, so ask ahead to avoid a dead end. The game does the sums, and marks each swap from `YES` to `no` by what you've asked and seen. An object marked `(held)` is reserved for a rival.
 
-Your rivals see whom you visit, and guess your chain from it. **Magpie** makes offers on a hunch. **Fox** goes out of its way to take what you want, and reserves the house if another trader seems about to win. **Tortoise** checks where a swap leads before making it.
+**Odile the peddler** is your second chance. Her cart has the ten objects worth 2 to 9 that no resident starts with, and opens on Thursday morning. She values that stock at its worth less 3 and anything else at its worth, so a town object buys stock of the same worth or up to 2 more. Each trader may swap with her once. `trade` and `reserve` work as usual, though while she's holding one object for you, you can't deal for another. An offer that she would refuse costs no turn, and nor does `ask Odile` or `look Odile`. The notes mark her stock `(cart)`, and say `only Odile` where a swap leads nowhere else.
+
+Your rivals plan with the cart too. They see whom you visit, and guess your chain from it. **Magpie** makes offers on a hunch. **Fox** goes out of its way to take what you want, and reserves the house if another trader seems about to win. **Tortoise** checks where a swap leads before making it.
 
 ## What's proved
 
@@ -30,15 +32,16 @@ These hold for every town and every move. The claims cover calls that return, so
 
 **The referee** (src/market.stet, src/board.stet)
 - Every object has exactly one owner, and none appears or vanishes.
-- Tastes never change.
-- No trader ever gets something of less worth. A resident parts with an object only for one that they value more, and agrees to any allowed offer or reservation that they gain by.
-- A reservation runs to the end of the next day. Until then nobody else can take or reserve the object. While the race is on, its holder gets it by offering what they promised.
-- It allows exactly the moves that the rules do. Any other changes nothing, and the fact that it gives as the reason is true.
+- Tastes never change, and that includes Odile's.
+- No trader ever gets something of less worth. A resident or Odile parts with an object only for one that they value more, and agrees to any allowed offer or reservation that they gain by.
+- Nobody swaps with Odile before Thursday, or more than once. What she takes in stays with her.
+- A reservation, with a resident or with Odile, runs to the end of the next day, or through Sunday if it's made then. Until then nobody else can take or reserve the object. While the race is on, its holder gets it by offering what they promised.
+- It allows exactly the moves that the rules do, including Odile's rules on dealing, reserving and promising. An offer that she would refuse isn't allowed. Any other changes nothing, and the fact that it gives as the reason is true.
 - Traders move in order, for fourteen rounds or until someone has the house.
 - Each turn adds one event to the record, which is the move that was made and all that it did. A swap moves its two objects and no other. Asking, waiting, reserving and a refusal move none.
 
 **Who knows what** (src/main.stet, src/guarantees.stet)
-- A trader's view has the public board, and the tastes of just those residents whom that trader has spent a turn asking.
+- A trader's view has the public board, with Odile's taste, and the tastes of just those residents whom that trader has spent a turn asking.
 - In the game that you play, every rival's move is the one that it chose from its own view at that moment. Your screens are handed your view, and a rival's view is taken only to choose its move.
 - A turn's event shows nothing of anyone's tastes beyond one yes or no, and one remark at a swap. This doesn't cover what can be guessed from the moves that others choose, or from how towns are drawn.
 
@@ -47,23 +50,23 @@ These hold for every town and every move. The claims cover calls that return, so
 
 **The notes and the ending** (src/notebook.stet, src/ending.stet)
 - The notebook keeps exactly the tastes that fit what was asked and seen, and the true one is always among them.
-- A quality that it names is right. An offer that it calls certain suits the resident, and one that it calls hopeless doesn't. Once you have asked a resident, it's in no doubt about them. Putting all this on the screen is only tested.
+- A quality that it names is right. An offer that it calls certain suits the resident, and one that it calls hopeless doesn't. Once you have asked a resident, it's in no doubt about them, and it's always sure and right about Odile. Putting all this on the screen is only tested.
 - A trader's climb has each of their recorded swaps, once and in order, and nothing else. More worth always gets a better place. Ties, and printing the ending, are only tested.
 
 **The town and your turns** (src/town.stet, src/game.stet)
-- Every trinket starts with a chain of five swaps to the house, if no rival interferes. The chain that's kept for the ending is one.
+- Every trinket starts with a chain of five swaps with residents to the house, if no rival interferes. The chain that's kept for the ending is one.
 - A line costs you a turn only if it's read as `retire` or as an allowed move. Such a move is played as it was read, for one turn, unless it's an offer that would be refused, as you can tell from what you have asked and seen, which may be turned back for free. Reading the line is only tested.
 - No line leaves a race that's still on unless it's read as `quit`. After `retire` you end the race with what you held.
 - If you trade in time for what you reserved, holding what you promised, you get it.
 
 ## What's only tested
 
-- The screens. In generated games, a test holds each `YES`, `no`, `buys`, `goes for`, `dead end` and named taste against the real tastes, and each `(held)` against the reservations. `likely` and `maybe` have examples.
+- The screens. In generated games, a test holds each `YES`, `no`, `buys`, `goes for`, `dead end`, `only Odile` and named taste against the real tastes, each `(held)` against the reservations, and each `(cart)`, `Thursday` and offer of Odile's against her rules. That no chain shown needs two swaps with her has examples, as do `look Odile` and the advice when no resident will swap. `likely` and `maybe` have examples.
 - That all you're told comes from what you have asked and seen, apart from the chain in the ending. Pairs of generated games that differ in a hidden taste have to read the same, for as long as the same moves get the same answers.
 - The printed ending, with its places, ties and winner, against the swaps seen in generated games.
-- That a town is always found, that no chain is shorter than five swaps, that each trinket has three first steps, and that nobody starts with what they adore.
-- The rest of the rivals' plans and guesses, that none throws away the week's last move, and that the move which a rival chooses is allowed.
-- The reading of commands, and all the wording. test/player.py plays 120 games through the built program, and audits what it prints.
+- That a town is always found, that no chain is shorter than five swaps, that each trinket has three first steps, that nobody starts with what they adore, and that Odile starts with the right ten objects.
+- The rest of the rivals' plans and guesses, that none throws away the week's last move or sits idle with only the cart to turn to, and that the move which a rival chooses is allowed.
+- The reading of commands, and all the wording. test/player.py plays 360 games through the built program, and audits what it prints.
 
 ## What's checked at run time
 
