@@ -3,8 +3,8 @@ import ./board { Board, Deal, Deed, Event, Move, Reservation, View, last_day_hel
 import ./catalog { Item, Keeper, Resident, Trader, resident_count }
 import ./peddler { Peddler }
 import ./rules {
-  accounts_for, did_ask, fits_evidence, in_force, is_about, is_allowed, is_cart_swap,
-  is_free_at_cart, is_in_character, may_collect, value_to_peddler,
+  accounts_for, did_ask, did_swap_at_cart, fits_evidence, in_force, is_about, is_allowed,
+  is_cart_swap, is_free_at_cart, is_in_character, may_collect, value_to_peddler,
 }
 import ./taste { Remark, Taste, all_tastes }
 
@@ -242,6 +242,16 @@ pub fn Market.play(edit self, move: Move) -> Event {
   }
 
   event = Event { round: @board.round, trader: @board.mover, deed }
+
+  // Whoever has just swapped with the peddler was free to, and she now holds nothing for them.
+  prove if is_cart_swap(event, event.trader) {
+    @board.round >= 6 and not did_swap_at_cart(@board, event.trader) and every item: Item {
+      if @board.shelves.get(item) == Keeper.peddler and in_force(@board, item) is some(held) {
+        held.trader != event.trader
+      }
+    }
+  }
+
   @board.history.push(event)
   @pass_turn()
   event
