@@ -1,9 +1,8 @@
 # Notes
 
 ## Open questions about the spec
-- **Must Odile be willing to give me an object before I may promise it?** Taken as no. "Free to deal with her for it now" means that she's open, that I have my swap, and that she isn't holding another object for me. As with a resident's object, I needn't be able to pay for it.
-- **What do her other objects read while she's holding one for me?** In place of `YES`, the day after my reservation ends, just as they read `Thursday` before she opens. If it runs through Sunday I can never have them, so the screens treat them as they do after my swap.
-- **May `look` name her stock both as a payment for an object and as what it buys?** Only if the object has some other sure payment, and then it warns that a chain can use her cart on one side alone. Otherwise it leaves her stock out of what the object buys.
+- **May I collect a reservation from a resident whom I've offended since?** Taken as yes, with the payment that I promised. The ticket turns back every new offer, but a turn spent on asking could outlast the reservation, and rule 4 comes first. That swap isn't marked `(ask first)`, and doesn't end the offense. Any other payment is a new offer, and has to wait until I've asked.
+- **Where a screen names an offended resident's object with no verdict beside it, is it marked `(ask first)`?** Taken as yes, as in `goes for` and `look`, unless it's held for me, or it's `no` for what I hold and has no sure price.
 
 ## Rules that must always hold
 1. Every object has exactly one owner. None is ever copied or lost.
@@ -14,8 +13,10 @@
 6. The game never misleads me: what my notes call certain is true, and the ending lists the swaps that really happened.
 7. Every trinket starts with a chain to the house, and a line that the game can't understand or allow never costs me a turn.
 8. Nobody swaps with Odile before Thursday, or more than once.
+9. Only a refusal that used a turn gives offense, and only between that resident and that trader.
+10. Asking always ends an offense.
 
-Each of these covers Odile and her objects too.
+Each of these covers Odile and her objects too. She never takes offense.
 
 ## Other rules
 - One person plays, against computer traders.
@@ -29,7 +30,7 @@ Each of these covers Odile and her objects too.
 - A trader holds one object at a time. Traders don't deal with each other.
 - A trader may reserve each object only once, so that nobody can hold one all week.
 - A promised payment must be in the trader's hand, or with another resident or Odile, worth no less than what they hold and not held for someone else. It isn't itself reserved, so a rival can snatch it.
-- A reservation binds only the object's owner. Its holder may let it lapse, or pay with anything else that the owner prefers.
+- A reservation binds only the object's owner. Its holder may let it lapse, or, unless the owner is offended, pay with anything else that the owner prefers.
 - Asking a resident twice, or making an offer that your notes show would fail, is turned back and costs no turn.
 - `likely` is a chance of at least a half and `maybe` at least a fifth, counting alike all the tastes that fit the evidence. `dead end` and `no` speak of what's on the shelves now, so a rival's swap could reopen one.
 - `goes for nothing that you can get` holds for as long as that resident owns the object. With `yet`, a rival's swap could still bring a payment within reach.
@@ -41,14 +42,24 @@ Each of these covers Odile and her objects too.
 - A town's number gives the same town only with the same number of rivals. The same moves then give the same game.
 - The end of the input is the same as `quit`. Nothing is saved.
 
+### Offense
+- A resident who refuses a trader's offer or request for a reservation takes offense at that trader, unless that trader has asked them. It lasts until the trader spends a turn on asking them, however long that takes.
+- Until then, that trader's new offers and requests to that resident are turned back for free, and they're told to ask first. If the move is forbidden for another reason too, both are given.
+- An offended resident deals with the other traders as before, and anyone may still promise their objects to someone else.
+- One sentence after your refusal says that you'll have to ask, and `look NAME` says so while it lasts. What you could get from that resident keeps its verdict and, unless that's `no`, is marked `(ask first)`.
+- In your turn's table, a row's own mark follows the owner's name. If marks take a row of a table past 80 columns, its last part goes on the next line.
+- Rivals are bound too, and count the turn of asking in their own plans. Their guesses at another trader's chain don't count it.
+
 ### Odile
 - Her stock is the ten objects worth 2 to 9 that no resident starts with. She owns them from Monday, and opens on Thursday morning. The five-swap chains and the ending's way to the top don't use her cart.
 - She values her stock at its worth less 3, even if it's offered back to her, and anything else at its worth. So what she takes in stays with her.
 - Nobody may reserve from her before Thursday, or after their swap. While a reservation with her is in force, its holder may not take or reserve another of her objects. If it lapses, they still have their swap.
-- Only a trader who is free to deal with her now for an object on her cart may promise it to a resident.
+- Only a trader who is free to deal with her now for an object on her cart may promise it to a resident. That means that she's open, that they have their swap, and that she isn't holding another object for them. They needn't be able to pay for it.
 - A move that her rules forbid, or that she would refuse, is turned back with its reason and costs no turn. `ask Odile` is the same as `look Odile`, and no rival sees it.
 - Before she opens, what would be `YES` reads `Thursday`, in `town` and in `look`. After your swap, her objects get no verdict.
+- While she's holding one object for you, her others read the day after your reservation ends in place of `YES`. If it runs through Sunday, the screens treat them as they do after your swap.
 - While you can deal with her, your turn's screen lists what she would give you, beneath a table that has only residents' objects. It doesn't suggest retiring if she will swap with you now or on a later day.
 - While you have your swap, `only Odile` takes the place of `dead end` where a swap leads on only to her cart, and `goes for` and `look` count her stock, marked `(cart)`. No chain shown needs two swaps with her.
+- `look` names her stock both as a payment for an object and as what it buys only if the object has some other sure payment, and then it warns that a chain can use her cart on one side alone. Otherwise it leaves her stock out of what the object buys.
 - After your swap, her stock can still earn a `yet`, for as long as a rival could bring it into town.
 - Rivals plan with her cart, also before it opens. One with no other way up takes a better object from her rather than sit idle.
