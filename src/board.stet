@@ -112,6 +112,23 @@ pub fn Board.has_asked(self, trader: Trader, resident: Resident) -> Bool {
   @history.any(event => event.trader == trader and event.deed == :asked(resident))
 }
 
+// A resident takes offense at a trader whom they refuse, until that trader has asked them.
+pub fn Board.has_offended(self, trader: Trader, resident: Resident) -> Bool {
+  not @has_asked(trader, resident) and @history.any(event => {
+    event.trader == trader
+      and event.deed is :declined(deal) | :declined_to_hold(deal)
+      and deal.keeper == :resident(resident)
+  })
+}
+
+// Returns whether the trader has to ask this object's owner before offering that payment for it.
+// Collecting a reservation as it was agreed isn't haggling.
+pub fn Board.must_ask(self, trader: Trader, gives: Item, gets: Item) -> Bool {
+  some(:resident(owner)) = @shelves.get(gets) else return false
+  is_agreed = @reservation(gets) is some(held) and held.trader == trader and held.promised == gives
+  not is_agreed and @has_offended(trader, owner)
+}
+
 fn Board.has_reserved(self, trader: Trader, item: Item) -> Bool {
   @history.any(
     event => event.trader == trader and event.deed is :reserved(deal) and deal.gets == item

@@ -90,6 +90,10 @@ fn Mind.dares(self, odds: Odds) -> Bool {
   odds.chance() >= @temperament.nerve or @turns_left() == 1
 }
 
+fn Mind.must_ask(self, deal: Deal) -> Bool {
+  @view.board.must_ask(@view.trader, deal.gives, deal.gets)
+}
+
 // Returns the first round of the day after this one.
 fn round_after(day: Int) -> Int { (day + 1) * rounds_per_day }
 
@@ -128,13 +132,15 @@ fn Mind.reward(self, deal: Deal) -> F64 {
 fn Mind.plan(self) -> List<Link> {
   links = @prospects.filter(prospect => @counts_on(prospect.deal.gets)).map(prospect => {
     delay = @delay(prospect.deal.gets)
+    turns = delay + if @dares(prospect.odds) { 1 } else { 2 }
 
     // The root allows for the other doors that can be tried if this one stays shut.
     hope = prospect.odds.chance().sqrt()
     Link {
       deal: prospect.deal,
       hope: if delay > 0 { hope / 4.0 } else { hope },
-      turns: delay + if @dares(prospect.odds) { 1 } else { 2 },
+      // Asking an offended resident takes a turn, unless there's one to spare for it already.
+      turns: if @must_ask(prospect.deal) { max(turns, 2) } else { turns },
       reward: @reward(prospect.deal),
       opens_in: @opens_in(prospect.deal.gets),
     }
@@ -155,7 +161,10 @@ fn Mind.protect(self, chain: [Link]) -> Move? {
 
   board = @view.board
   turns_to_collect = min(round_after(board.day() + 1), round_count) - board.round - 1
-  for index, link in chain.first_items(turns_to_collect) {
+  var turns = 0
+  for index, link in chain {
+    turns += link.turns
+    if turns > turns_to_collect { break }
     if not @odds(link.deal).is_certain() or @must_wait_for(link.deal.gets) { break }
     if index > 0 and @is_contested(link.deal.gets) and @reservation_for(link.deal) is some(move) {
       return move
@@ -178,7 +187,7 @@ fn Mind.obstruct(self, chain: [Link]) -> Move? {
 }
 
 fn ask_about(doubt: Deal) -> Move {
-  :resident(resident) = doubt.keeper else panic("the peddler's taste is never in doubt")
+  :resident(resident) = doubt.keeper else panic("the peddler is never in doubt or offended")
   :ask(resident)
 }
 
@@ -186,13 +195,13 @@ fn ask_about(doubt: Deal) -> Move {
 fn Mind.pursue(self, chain: [Link]) -> Move {
   first = chain.first()?.deal else return :wait
 
-  // A link can only be in doubt if its resident hasn't been asked.
-  doubt = chain.first_where(link => not @odds(link.deal).is_certain())?.deal
+  // A link can only be in doubt, or its resident offended, if that resident hasn't been asked.
+  doubt = chain.first_where(link => not @odds(link.deal).is_certain() or @must_ask(link.deal))?.deal
   if @must_wait_for(first.gets) {
     return if doubt is some(deal) { ask_about(deal) } else { :wait }
   }
 
-  if not @dares(@odds(first)) { return ask_about(first) }
+  if @must_ask(first) or not @dares(@odds(first)) { return ask_about(first) }
   if @temperament.looks_ahead
       and not @is_contested(first.gets)
       and doubt is some(deal)

@@ -219,3 +219,40 @@ test "a rival doesn't sit idle while the cart has something better for it" (
     _ = market.play(random_move(board, edit rng))
   }
 }
+
+// Agatha has refused Magpie her tuba, and it knows that its skull buys her fruitcake, which she
+// agreed to hold for it through Tuesday. It's the start of this round.
+fn after_offense(round: Int, others: [(Item, Resident)] = [], yours: Item = :paper_clip) -> Market {
+  owners: List<(Item, Resident)> = [(:fruitcake, :agatha), (:tuba, :agatha)]
+  var tastes = village_tastes()
+  tastes[Int(Resident.agatha)] = Taste { adores: :spooky, likes: :shiny, hates: :antique }
+  start = Market.new([yours, :candy_skull], shelves_of(owners + others), tastes)
+  wait_until(after(start, [:wait, :reserve(:fruitcake, :candy_skull), :wait, :trade(:tuba)]), round)
+}
+
+test "a rival asks a resident whom it has offended, even about a sure swap" {
+  market = after_offense(each(4, round_count - 2))
+  expect magpie_move(market) == :ask(:agatha)
+  expect magpie_move(after(market, [:wait, :ask(:agatha)])) == :trade(:fruitcake)
+}
+
+test "a rival collects its reservation without asking" {
+  expect magpie_move(after_offense(each(2, 3))) == :trade(:fruitcake)
+}
+
+test "with no turn left for asking, a rival goes to another door" {
+  expect magpie_move(after_offense(round_count - 1)) == :wait
+  expect magpie_move(after_offense(round_count - 1, [(:doorknob, :dmitri)])) == :trade(:doorknob)
+}
+
+test "a rival asks an offended resident while it waits for their object" {
+  held_for_you = after(after_offense(4), [:reserve(:fruitcake, :paper_clip)])
+  expect next_move(held_for_you) == :ask(:agatha)
+}
+
+test "a rival doesn't reserve what the turn of asking would keep it from collecting" {
+  (round, move) = each((4, Move.reserve(:beehive, :fruitcake)), (5, Move.ask(:agatha)))
+  tuesday = after_offense(2, [(:beehive, :barnaby)], yours: :cheese_wheel)
+  market = wait_until(after(tuesday, [:wait, :ask(:barnaby)]), round)
+  expect next_move(after(market, [:ask(:barnaby)])) == move
+}
