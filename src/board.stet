@@ -48,6 +48,7 @@ pub type Objection =
   | had_swap
   | one_at_a_time(Item, Reservation)
   | no_gain(gives: Appraisal, gets: Appraisal)
+  | offended(Resident)
 
 pub data Board {
   // What each trader holds, in the order of `Trader.all`.
@@ -168,8 +169,10 @@ pub fn Board.objection(self, move: Move) -> Objection? {
     :ask(resident) => if @has_asked(@mover, resident) { :already_asked(resident) } else { none }
     :trade(wanted) => @objection_to_offer(@held_by(@mover), wanted)
       else @objection_to_price(@held_by(@mover), wanted)
-    :reserve(wanted, promised) =>
-      @objection_to_reserving(promised, wanted) else @objection_to_price(promised, wanted)
+      else @objection_to_haggling(@held_by(@mover), wanted)
+    :reserve(wanted, promised) => @objection_to_reserving(promised, wanted)
+      else @objection_to_price(promised, wanted)
+      else @objection_to_haggling(promised, wanted)
     :wait => none
   }
 }
@@ -205,4 +208,10 @@ fn Board.objection_to_price(self, gives: Item, gets: Item) -> Objection? {
     Appraisal { item: gives, value: @peddler.value(gives) },
     Appraisal { item: gets, value: @peddler.value(gets) },
   )
+}
+
+// Only the owner of what's wanted matters, so an offended resident's object may still be promised.
+pub fn Board.objection_to_haggling(self, gives: Item, gets: Item) -> Objection? {
+  some(:resident(owner)) = @shelves.get(gets) else return none
+  if @must_ask(@mover, gives, gets) { :offended(owner) } else { none }
 }

@@ -162,12 +162,21 @@ fn Game.take_turn(edit self, move: Move) -> Text {
 // Spares the player a turn on a move that's forbidden, or that their own notes show would fail.
 fn Game.reason_to_stay_home(self, move: Move) -> Text? {
   board = @market.board
-  if board.objection(move) is some(objection) { return story.explain_objection(objection) }
-
   (gives, gets) = match move {
     :trade(wanted) => (board.held_by(:you), wanted)
     :reserve(wanted, promised) => (promised, wanted)
-    :ask(_) | :wait => return none
+    :ask(_) | :wait => return story.explain_objection(try board.objection(move))
+  }
+
+  if board.objection(move) is some(objection) {
+    reason = story.explain_objection(objection)
+
+    // Asking wouldn't mend another objection, so the player hears of both.
+    if board.objection_to_haggling(gives, gets) is some(offense) and offense != objection {
+      return "{reason} {story.explain_objection(offense)}"
+    }
+
+    return reason
   }
 
   if not @reporter().odds(gives, gets).is_hopeless() { return none }

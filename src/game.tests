@@ -336,3 +336,62 @@ test "Agatha refuses to hold the house, and that uses your turn" {
   expect reply.contains("Agatha refuses to hold the house [13] against the zeppelin [11].")
   expect not reply.contains("You offer") and reply.contains("turn 2 of 14")
 }
+
+const ask_cordelia_first = "Cordelia is offended, and won't haggle with you: ask Cordelia first."
+
+test "after Cordelia's refusal, an offer or a request to her is turned back for free" {
+  var game = town_42(["trade camp stove"])
+  expect game.market.board.round == 1
+  line = each("trade roller", "reserve roller", "trade camp stove")
+  expect game.free_reply(line) == "{ask_cordelia_first} Your move?"
+}
+
+test "a move that asking wouldn't mend is turned back with both reasons" {
+  var game = town_42(["trade camp stove"])
+  expect game.free_reply("reserve camp stove with roller")
+    == "Cordelia owns the roller skate already. {ask_cordelia_first} Your move?"
+}
+
+test "once you've asked Cordelia, she swaps" {
+  var game = town_42(["trade camp stove"])
+  reply = game.respond("ask Cordelia")
+  expect reply.contains("Cordelia adores shiny, likes spooky, hates noisy.")
+  expect reply.contains("turn 3 of 14")
+  expect game.respond("trade roller").starts_with("\nYou swap the paper clip [1] for Cordelia's")
+}
+
+test "Cordelia's offense is nothing to Hugo, or to Dmitri, who takes her skate as a promise" {
+  (line, reply) = each(
+    ("trade fish pen", "You swap the paper clip [1] for Hugo's fish pen [2]."),
+    ("reserve cuckoo clock with roller skate", "You reserve Dmitri's cuckoo clock [4]"),
+  )
+  var game = town_42(["trade camp stove"])
+  expect unwrapped(game.respond(line)).starts_with(reply) and game.market.board.round == 2
+}
+
+test "after refusing to hold the house, Agatha has to be asked" {
+  var game = town_42(["reserve house with zeppelin"])
+  expect game.free_reply("reserve house with ice cream van").starts_with("Agatha is offended")
+  expect game.respond("ask Agatha").contains("turn 3 of 14")
+  expect unwrapped(game.respond("reserve house with ice cream van"))
+    .starts_with("You reserve Agatha's house [13] through Wednesday")
+}
+
+test "time doesn't mend Agatha's offense" {
+  var game = town_42(["reserve house with zeppelin", "wait", "wait", "wait"])
+  expect game.respond("wait").contains("== Wednesday afternoon")
+  expect game.free_reply("reserve house with ice cream van").starts_with("Agatha is offended")
+}
+
+test "a move that's turned back for free offends nobody" {
+  var game = town_42()
+  expect game.free_reply("trade house").starts_with("You know that Agatha won't give the house")
+  expect game.respond("reserve house with ice cream van")
+    .starts_with("\nYou reserve Agatha's house [13]")
+}
+
+test "an offense doesn't keep you from what you've reserved, even on its last turn" {
+  var game = town_42(["wait", "reserve roller", "trade camp stove"])
+  expect game.market.board.round == 3 and game.market.board.has_offended(:you, :cordelia)
+  expect game.respond("trade roller").starts_with("\nYou swap the paper clip [1] for Cordelia's")
+}

@@ -1,5 +1,5 @@
 import ./board { Appraisal, Objection, round_count }
-import ./samples { after, village, wait_until }
+import ./samples { after, shelves_of, village, village_tastes, wait_until }
 import ./taste { Remark }
 
 test "a swap changes the owners of both objects" {
@@ -161,4 +161,47 @@ test "a trader whose reservation with the peddler lapses still has their swap" {
 test "a reservation with a resident doesn't keep a trader from the cart" {
   market = after(on_thursday(), [:reserve(:honey_jar, :paper_clip), :wait])
   expect market.board.objection(:trade(:lantern)) is none
+}
+
+fn each_refusal_by_esme() -> Move { each(:trade(:tuba), :reserve(:tuba, :paper_clip)) }
+
+fn each_deal_for_tuba() -> Move { each(:trade(:tuba), :reserve(:tuba, :fruitcake)) }
+
+test "a resident who has refused a trader won't haggle with them, however long they wait" {
+  var market = wait_until(after(village(), [each_refusal_by_esme()]), each(1, round_count - 1))
+  expect market.play(each_deal_for_tuba()) fails :offended(:esme)
+}
+
+test "a rival gives offense too, and only its own question ends it" {
+  var market = after(village(), [:wait, :trade(:tuba), :ask(:esme), :ask(:agatha), :wait])
+  expect market.play(each_deal_for_tuba()) fails :offended(:esme)
+}
+
+test "a trader who has asked a resident, before or since, can't offend them" {
+  refusal = each_refusal_by_esme()
+  (first, second) = each((refusal, Move.ask(:esme)), (Move.ask(:esme), refusal))
+  market = after(village(), [first, :wait, second, :wait, refusal, :wait])
+  expect market.board.objection(each_deal_for_tuba()) is none
+}
+
+test "an offense is only between that resident and that trader" {
+  market = after(village(), [each_refusal_by_esme()])
+  expect market.board.objection(each_deal_for_tuba()) is none
+
+  again = after(market, [:wait])
+  expect again.board.objection(each(:trade(:fruitcake), :reserve(:beehive, :tuba))) is none
+}
+
+test "a reservation can be collected from an offended resident, but only as it was agreed" {
+  owners: List<(Item, Resident)> = [(:honey_jar, :agatha), (:tuba, :agatha), (:doorknob, :dmitri)]
+  start = Market.new([:paper_clip], shelves_of(owners), village_tastes())
+
+  var agreed = after(start, [:reserve(:honey_jar, :paper_clip), :trade(:tuba)])
+  expect wait_until(agreed, 4).board.objection(:trade(:honey_jar)) == Objection.offended(:agatha)
+  expect agreed.play(:trade(:honey_jar)).deed is :swapped(_, _)
+  expect agreed.play(:trade(:tuba)) fails :offended(:agatha)
+
+  var other = after(start, [:reserve(:honey_jar, :doorknob), :trade(:tuba)])
+  expect other.board.reservation(:honey_jar) is not none
+  expect other.play(:trade(:honey_jar)) fails :offended(:agatha)
 }

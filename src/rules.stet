@@ -13,6 +13,26 @@ pub spec fn did_ask(board: Board, trader: Trader, resident: Resident) -> Bool {
   any event in board.history { event.trader == trader and event.deed == :asked(resident) }
 }
 
+pub spec fn is_refusal(event: Event, trader: Trader, resident: Resident) -> Bool {
+  event.trader == trader and match event.deed {
+    :declined(deal) | :declined_to_hold(deal) => deal.keeper == :resident(resident)
+    :asked(_) | :swapped(_, _) | :reserved(_) | :waited => false
+  }
+}
+
+// The resident has refused the trader, who has asked them neither before nor since.
+pub spec fn is_offended(board: Board, resident: Resident, trader: Trader) -> Bool {
+  not did_ask(board, trader, resident)
+    and any event in board.history { is_refusal(event, trader, resident) }
+}
+
+// The object's owner isn't a resident who is offended at the mover.
+spec fn may_haggle(board: Board, item: Item) -> Bool {
+  if board.shelves.get(item) is some(:resident(owner)) {
+    not is_offended(board, owner, board.mover)
+  }
+}
+
 spec fn did_reserve(board: Board, trader: Trader, item: Item) -> Bool {
   any event in board.history {
     event.trader == trader and event.deed is :reserved(deal) and deal.gets == item
@@ -78,8 +98,11 @@ pub spec fn is_allowed(board: Board, move: Move) -> Bool {
   is_running(board) and match move {
     :wait => true
     :ask(resident) => not did_ask(board, board.mover, resident)
-    :trade(wanted) => is_available(board, wanted) and may_offer(board, held, wanted)
+    :trade(wanted) => is_available(board, wanted)
+      and may_offer(board, held, wanted)
+      and (may_haggle(board, wanted) or may_collect(board, wanted))
     :reserve(wanted, promised) => is_available(board, wanted)
+      and may_haggle(board, wanted)
       and in_force(board, wanted) is none
       and not did_reserve(board, board.mover, wanted)
       and may_offer(board, promised, wanted)
@@ -115,6 +138,7 @@ pub spec fn is_true_of(objection: Objection, board: Board) -> Bool {
       and gives.value == value_to_peddler(board, gives.item)
       and gets.value == value_to_peddler(board, gets.item)
       and gives.value <= gets.value
+    :offended(resident) => is_offended(board, resident, board.mover)
   }
 }
 

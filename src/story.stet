@@ -125,6 +125,8 @@ pub fn explain_objection(objection: Objection) -> Text {
     }
     :no_gain(gives, gets) =>
       "Odile values {appraised(gets)} and {appraised(gives)}, and swaps only for a gain."
+    :offended(resident) =>
+      "{resident.title} is offended, and won't haggle with you: ask {resident.title} first."
   }
 }
 
