@@ -185,6 +185,13 @@ fn Game.reason_to_stay_home(self, move: Move) -> Text? {
 
 fn Game.play(edit self, move: Move) -> Text {
   event = @market.play(move) catch _ { panic("only a move with no objection is played") }
+  if event.trader == :you
+      and event.deed is :declined(deal) | :declined_to_hold(deal)
+      and deal.keeper is :resident(resident)
+      and @market.board.has_offended(:you, resident) {
+    return story.tell(event) + story.offense(resident)
+  }
+
   story.tell(event)
 }
 

@@ -1,6 +1,6 @@
 import random { Rng }
 import ./board { Event }
-import ./catalog { Item, Keeper, Resident, resident_count }
+import ./catalog { Item, Keeper, Resident, Trader, resident_count }
 import ./market { Tastes }
 import ./samples { after, random_move, random_tastes, random_town, shelves_of, village }
 import ./taste { Taste, all_tastes }
@@ -208,6 +208,49 @@ test "a reservation that's made on Sunday runs through Sunday" {
   expect game.respond("look beehive").contains("held for Magpie through Sun,")
 }
 
+// Follows the ticket's words a turn at a time, where the game reads its record.
+type Grudges { offended: Set<(Trader, Resident)> = Set(), asked: Set<(Trader, Resident)> = Set() }
+
+fn Grudges.note(edit self, event: Event) {
+  match event.deed {
+    :asked(resident) => {
+      _ = @asked.add((event.trader, resident))
+      _ = @offended.swap_remove((event.trader, resident))
+    }
+    :declined(deal) | :declined_to_hold(deal) => {
+      :resident(resident) = deal.keeper else panic("Odile's refusals take no turn")
+      if not @asked.has((event.trader, resident)) { _ = @offended.add((event.trader, resident)) }
+    }
+    :swapped(_, _) | :reserved(_) | :waited => {}
+  }
+}
+
+test "you're told of an offense when you give it, and for as long as it lasts" (
+  seed: Int,
+  rivals: RivalCount,
+) {
+  var rng = random.new(seed), grudges = Grudges {}
+  var game = game_with(cramped_town(edit rng, rivals), random_tastes(edit rng))
+  while not game.is_finished() {
+    before = copy game.market.board
+    had_offended = grudges.offended.count(pair => pair.0 == :you)
+    reply = game.respond(as_typed(random_move(before, edit rng)))
+    for event in game.market.board.history[before.history.size..] { grudges.note(event) }
+    is_new = grudges.offended.count(pair => pair.0 == :you) > had_offended
+    expect reply.count("That gave offense") == if is_new { 1 } else { 0 }
+
+    screens = game.reporter()
+    for resident in Resident.all[..3] {
+      expect screens.resident(resident).contains("must ask {resident.title}")
+        == grudges.offended.has((:you, resident))
+      for trader in before.traders() {
+        expect game.market.board.has_offended(trader, resident)
+          == grudges.offended.has((trader, resident))
+      }
+    }
+  }
+}
+
 // The rest of the tests are in town 42, with two rivals.
 fn town_42(lines: [Text] = []) -> Game {
   var game = Game.new(town.generate(42, 2))
@@ -337,6 +380,17 @@ test "Agatha refuses to hold the house, and that uses your turn" {
   expect not reply.contains("You offer") and reply.contains("turn 2 of 14")
 }
 
+test "a refusal says that you'll have to ask, and so does looking at the resident" {
+  (line, name) = each(("trade camp stove", "Cordelia"), ("reserve house with zeppelin", "Agatha"))
+  var game = town_42()
+  expect game.respond(line)
+    .contains(".\n  That gave offense: you'll have to ask {name} before you haggle again.\n")
+  expect game.free_reply("look {name}")
+    .contains("You gave offense, and must ask {name} before you haggle again.")
+  expect not game.respond("ask {name}").contains("offense")
+  expect game.free_reply("help").contains("takes offense, and won't haggle with you again until")
+}
+
 const ask_cordelia_first = "Cordelia is offended, and won't haggle with you: ask Cordelia first."
 
 test "after Cordelia's refusal, an offer or a request to her is turned back for free" {
@@ -393,5 +447,6 @@ test "a move that's turned back for free offends nobody" {
 test "an offense doesn't keep you from what you've reserved, even on its last turn" {
   var game = town_42(["wait", "reserve roller", "trade camp stove"])
   expect game.market.board.round == 3 and game.market.board.has_offended(:you, :cordelia)
+  expect game.free_reply("look Cordelia").contains("but can collect a reservation with what you")
   expect game.respond("trade roller").starts_with("\nYou swap the paper clip [1] for Cordelia's")
 }

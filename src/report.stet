@@ -118,6 +118,10 @@ fn Reporter.reservation_note(self, item: Item) -> Text? {
   "held for {mention(reservation.trader)} through {day_name(reservation.last_day).first_bytes(3)}"
 }
 
+fn Reporter.is_held_for_player(self, item: Item) -> Bool {
+  @view.board.reservation(item)?.trader == @view.trader
+}
+
 // Names an object, with a warning if it's held for someone else.
 fn Reporter.name(self, item: Item) -> Text {
   is_held = @view.board.reservation(item) is some(held) and held.trader != @view.trader
@@ -221,7 +225,7 @@ pub fn Reporter.resident(self, resident: Resident) -> Text {
     "{feeling} {@notebook.known(resident, feeling)?.name else "?"}"
   })
 
-  var text = "{resident.title} {feelings.join(", ")}.\n"
+  var text = "{resident.title} {feelings.join(", ")}.\n{@offense(resident)}"
   for item in reverse @view.board.items() {
     if @view.board.shelves.get(item) == Keeper.resident(resident) and item.worth >= @held().worth {
       text += paragraph("The {@label(item)} {@price(item)}.", 2)
@@ -229,6 +233,27 @@ pub fn Reporter.resident(self, resident: Resident) -> Text {
   }
 
   text
+}
+
+// Says that the player has to ask this resident, if they do.
+fn Reporter.offense(self, resident: Resident) -> Text {
+  board = @view.board
+  if not board.has_offended(@view.trader, resident) { return "" }
+
+  has_reserved = board.shelves.any((item, keeper) => {
+    keeper == :resident(resident) and @is_held_for_player(item)
+  })
+
+  exception = if has_reserved {
+    ", but can collect a reservation with what you promised"
+  } else {
+    ""
+  }
+
+  paragraph(
+    "You gave offense, and must ask {resident.title} before you haggle again{exception}.",
+    2,
+  )
 }
 
 const peddler_terms = """

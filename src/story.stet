@@ -1,6 +1,6 @@
 // Tells what has just happened, or why it can't.
 import ./board { Appraisal, Deal, Event, Objection, last_day_held }
-import ./catalog { Quality, Trader }
+import ./catalog { Quality, Resident, Trader }
 import ./command { Confusion }
 import ./prose { day_name, does, mention, paragraph, with_worth }
 import ./taste { Remark }
@@ -25,6 +25,8 @@ pub const help = """
   for the one they like and -2 for the one they hate, and swaps only for a gain.
   You can never swap down in worth, so beware of dead ends. Your rivals see whom
   you visit and what you offer, but don't hear the answers to your questions.
+  A resident who refuses you before you've asked them takes offense, and won't
+  haggle with you again until you spend a turn on asking them.
 
   Odile the peddler is your second chance. From Thursday, each trader may swap
   with her once, for stock of the same worth or up to 2 more. Her stock is marked
@@ -92,6 +94,11 @@ pub fn tell(event: Event) -> Text {
 
   :swapped(deal, remark) = event.deed else return news
   news + paragraph("{deal.keeper.title()}: \"{exclamation(remark)}\"", 2)
+}
+
+// Follows a refusal that the player has met with.
+pub fn offense(resident: Resident) -> Text {
+  paragraph("That gave offense: you'll have to ask {resident.title} before you haggle again.", 2)
 }
 
 // Introduces a rival's move for an object that the player's visits point to.
