@@ -406,11 +406,36 @@ test "a move that asking wouldn't mend is turned back with both reasons" {
     == "Cordelia owns the roller skate already. {ask_cordelia_first} Your move?"
 }
 
-test "once you've asked Cordelia, she swaps" {
+test "after Cordelia's refusal, her skate keeps its verdict and is marked" {
+  var game = town_42()
+  screens: List<Text> = [
+    unwrapped(game.respond("trade camp stove")),
+    game.free_reply("town"),
+    game.free_reply("look paper clip"),
+    game.free_reply("look Cordelia"),
+  ]
+  for screen in screens { expect screen.count("(ask first)") == 1 }
+  expect screens[0].contains("maybe roller skate [3] Cordelia (ask first) long shot")
+  expect screens[1].contains("roller skate noisy, speedy Cordelia maybe (ask first)")
+  expect screens[1].contains("camp stove tasty, handy Cordelia no 3")
+  expect screens[2].contains("rubber bat [2], roller skate [3] (ask first). It buys (long shot)")
+  expect screens[3].contains("The roller skate [3] (ask first) has no price")
+
+  // The stove is `no` for the paper clip, but not for the skate.
+  skate = game.free_reply("look roller")
+  expect skate.starts_with("The roller skate [3] (ask first): noisy, speedy.")
+  expect skate.contains("camp stove [4] (ask first)") and skate.count("(ask first)") == 2
+}
+
+test "once you've asked Cordelia, nothing is marked, and she swaps" {
   var game = town_42(["trade camp stove"])
   reply = game.respond("ask Cordelia")
   expect reply.contains("Cordelia adores shiny, likes spooky, hates noisy.")
-  expect reply.contains("turn 3 of 14")
+  expect reply.contains("turn 3 of 14") and not reply.contains("(ask first)")
+  for line in ["town", "notes", "look paper clip", "look roller", "look Cordelia"] {
+    expect not game.free_reply(line).contains("(ask first)")
+  }
+
   expect game.respond("trade roller").starts_with("\nYou swap the paper clip [1] for Cordelia's")
 }
 

@@ -3,7 +3,8 @@ import unicode/wrapping
 import ./board { rounds_per_day }
 import ./catalog { Item, Trader }
 
-const width = 79.0
+const screen_width = 80
+const width = F64(screen_width - 1)
 const weekdays = ["Monday", "Tuesday", "Wednesday", "Thursday", "Friday", "Saturday", "Sunday"]
 
 pub fn day_name(day: Int) -> Text { weekdays[day] }
@@ -31,11 +32,26 @@ pub fn does(trader: Trader, verb: Str) -> Text {
 pub fn paragraph(text: Str, indent: Size = 0) -> Text {
   margin = " ".repeat(indent)
 
-  // A worth stays on the line of its object.
-  glued = text.replace(" [", "~[")
+  // A worth stays on the line of its object, and a mark stays whole.
+  glued = text.replace(" [", "~[").replace("(ask first)", "(ask~first)")
   rows = wrapping.at_spaces(glued, width - F64(indent + 2), word => F64(word.size))
-  "{margin}{rows.join("\n{margin}  ").replace("~[", " [")}\n"
+  "{margin}{rows.join("\n{margin}  ").replace("~", " ")}\n"
+}
+
+// Where a row of a table is too wide, moves what follows its last gap to a line of its own.
+pub fn fit_rows(rows: Str) -> Text {
+  var text = ""
+  for row in rows.lines() {
+    if row.size > screen_width and row.split_text("  ").last() is some(end) {
+      text += "{row.trim_suffix(end).trim_end()}\n{end.pad_start(screen_width)}\n"
+    } else {
+      text += "{row}\n"
+    }
+  }
+
+  text
 }
 
 expect round_name(0) == "Monday morning" and round_name(13) == "Sunday afternoon"
 expect paragraph("{"x".repeat(68)} tuba [5]", 2) == "  {"x".repeat(68)}\n    tuba [5]\n"
+expect paragraph("{"x".repeat(70)} (ask first)") == "{"x".repeat(70)}\n  (ask first)\n"

@@ -4,7 +4,7 @@ import ./board { View, day_count, round_count }
 import ./catalog { Item, Keeper, Resident }
 import ./notebook { Notebook, Odds }
 import ./peddler { opening_day }
-import ./prose { day_name, does, mention, paragraph, qualities, round_name, with_worth }
+import ./prose { day_name, does, fit_rows, mention, paragraph, qualities, round_name, with_worth }
 import ./snooping
 import ./taste { Feeling }
 
@@ -128,9 +128,31 @@ fn Reporter.name(self, item: Item) -> Text {
   if is_held { "{with_worth(item)} (held)" } else { with_worth(item) }
 }
 
-// Names an object as a link of a chain, with a warning if it would take the swap with the peddler.
-fn Reporter.label(self, item: Item) -> Text {
-  if @is_for_sale(item) { "{@name(item)} (cart)" } else { @name(item) }
+// Returns whether this swap might be had, but only once the player has asked its resident.
+fn Reporter.needs_asking(self, gives: Item, gets: Item) -> Bool {
+  @view.board.must_ask(@view.trader, gives, gets) and not @odds(gives, gets).is_hopeless()
+}
+
+// The same, for an object that's named apart from any one payment. What's held for the player can
+// be had without asking, for what they promised.
+fn Reporter.is_withheld(self, item: Item) -> Bool {
+  @view.board.must_ask(@view.trader, @held(), item)
+    and item.worth >= @held().worth
+    and not @is_held_for_player(item)
+    and (@needs_asking(@held(), item) or not @payments(item).is_empty())
+}
+
+const ask_first = "(ask first)"
+
+fn marked(text: Str, needs_asking: Bool) -> Text {
+  if needs_asking { "{text} {ask_first}" } else { text }
+}
+
+// Names an object as a link of a chain, with a warning if it would take the swap with the peddler,
+// or a turn of asking. `gives` is what the screen says that it would be had for, if it does.
+fn Reporter.label(self, item: Item, gives: Item? = none) -> Text {
+  if @is_for_sale(item) { return "{@name(item)} (cart)" }
+  marked(@name(item), gives.map(payment => @needs_asking(payment, item)) else @is_withheld(item))
 }
 
 // Says where a chain could go from this object.
@@ -138,7 +160,7 @@ fn Reporter.prospects(self, item: Item) -> Text {
   if item == :house { return "wins the race" }
   onward = @resident_targets(item)
   if onward.last_where(gets => @odds(item, gets).is_certain()) is some(best) {
-    return "buys {@label(best)}"
+    return "buys {@label(best, item)}"
   }
 
   if not onward.all(gets => @odds(item, gets).is_hopeless()) { return "" }
@@ -165,10 +187,11 @@ pub fn Reporter.briefing(self) -> Text {
   shown = max(options.count(gets => @odds(held, gets).is_certain()), briefing_rows)
   rows: List<List<Text>> = options.first_items(shown).map(gets => {
     note = @reservation_note(gets) else @prospects(gets)
-    ["", verdict(@odds(held, gets)).word, with_worth(gets), board.keeper(gets).title(), note]
+    notes = if @needs_asking(held, gets) { "{ask_first}  {note}".trim_end() } else { note }
+    ["", verdict(@odds(held, gets)).word, with_worth(gets), board.keeper(gets).title(), notes]
   })
 
-  "{text} What it might buy:\n{unicode.format_table(rows, [])}{@cart_briefing()}"
+  "{text} What it might buy:\n{fit_rows(unicode.format_table(rows, []))}{@cart_briefing()}"
 }
 
 // Says what's left to do when no resident will swap.
@@ -205,10 +228,11 @@ pub fn Reporter.town(self) -> Text {
 
     answer = if open.has(item) { @answer(@held(), item) } else { "" }
     note = board.reservation(item).map(held => "held for {mention(held.trader)}")
-    rows.push(["{item.worth}", item.title, qualities(item), owner, note else answer])
+    last = marked(note else answer, open.has(item) and @needs_asking(@held(), item))
+    rows.push(["{item.worth}", item.title, qualities(item), owner, last])
   }
 
-  unicode.format_table(rows, [:right])
+  fit_rows(unicode.format_table(rows, [:right]))
 }
 
 pub fn Reporter.notes(self) -> Text {
@@ -302,7 +326,7 @@ fn Reporter.price(self, item: Item) -> Text {
 
 pub fn Reporter.item(self, item: Item) -> Text {
   board = @view.board
-  var text = "The {with_worth(item)}: {qualities(item)}. "
+  var text = "The {marked(with_worth(item), @is_withheld(item))}: {qualities(item)}. "
   if board.holder(item) is some(trader) {
     text += "{does(trader, "hold")} it.\n"
   } else {
@@ -331,7 +355,7 @@ fn Reporter.purchases(self, item: Item) -> Text {
 
   var text = ""
   for matching in onward.chunks_by(gets => @answer(item, gets)) {
-    labels = matching.map(gets => @label(gets))
+    labels = matching.map(gets => @label(gets, item))
     text += paragraph("It buys ({@answer(item, matching[0])}): {labels.join(", ")}.", 2)
   }
 

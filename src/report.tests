@@ -2,7 +2,9 @@ import random
 import ./board { Board, Move }
 import ./catalog { Trader, resident_count }
 import ./market { Market, Tastes }
-import ./samples { after, random_move, random_town, shelves_of, village, wait_until }
+import ./samples {
+  after, random_move, random_town, shelves_of, village, village_tastes, wait_until,
+}
 import ./taste { Taste }
 import ./town
 
@@ -171,6 +173,21 @@ fn Auditor.items_named(self, names: Str) -> List<Item> {
   names.split(',').map(name => @item_named(name.trim()))
 }
 
+// Puts back on its row any part of a table that was moved to the next line.
+fn unfolded(screen: Str) -> Text {
+  var text = ""
+  for line in screen.lines() {
+    expect line.size <= 80
+    text += if text.is_empty() or line.starts_with(" ".repeat(10)) { line } else { "\n{line}" }
+  }
+
+  text
+}
+
+fn table_rows(screen: Str) -> List<List<Text>> { unfolded(screen).lines().map(row => cells(row)) }
+
+fn unmarked(screen: Str) -> Text { unfolded(screen).replace(" (ask first)", "") }
+
 fn cells(row: Str) -> List<Text> {
   row.split_text("  ").filter(cell => not cell.is_blank()).map(cell => "{cell.trim()}")
 }
@@ -334,6 +351,105 @@ fn Auditor.check_cart_marks(self, screen: Str) -> Text {
   flat.replace(" (cart)", "")
 }
 
+// Returns whether the object's owner has refused you, and you've never asked them.
+fn Auditor.owner_is_offended(self, item: Item) -> Bool {
+  some(:resident(owner)) = @board.shelves.get(item) else return false
+  yours = @board.history.filter(event => event.trader == :you).map(event => event.deed)
+  not yours.has(:asked(owner)) and yours.any(deed => {
+    deed is :declined(deal) | :declined_to_hold(deal) and deal.keeper == :resident(owner)
+  })
+}
+
+// Returns the mark for a swap whose verdict isn't `no`.
+fn Auditor.mark(self, gives: Item, gets: Item) -> Text {
+  is_agreed =
+    @board.reservation(gets) is some(held) and held.trader == :you and held.promised == gives
+  if @owner_is_offended(gets) and not is_agreed { " (ask first)" } else { "" }
+}
+
+fn Auditor.check_town_marks(self, screens: Reporter) {
+  held = @board.held_by(:you)
+  for row in table_rows(screens.town())[1..] {
+    item = @item_named(row[1])
+    last = row.get(4) else ""
+    might_get = @board.shelves.has(item)
+      and item.worth >= held.worth
+      and not screens.odds(held, item).is_hopeless()
+    expect last.ends_with(" (ask first)") == (might_get and @mark(held, item) != "")
+    expect last != "no (ask first)"
+  }
+}
+
+fn Auditor.check_briefing_marks(self, screen: Str) {
+  (_, options) = screen.cut_text("Odile would give you: ").0.cut_text("What it might buy:\n")
+  for row in table_rows(options else "") {
+    item = @item_named(row[1])
+    expect row.has("(ask first)") == (@mark(@board.held_by(:you), item) != "")
+    if row[row.size - 1].strip_prefix("buys ") is some(name) { @check_link_mark(item, name) }
+  }
+}
+
+// `name` is as in "tuba [5] (held) (ask first)".
+fn Auditor.check_link_mark(self, gives: Item, name: Str) {
+  gets = @item_named(name.cut_text(" (").0)
+  expect name.ends_with(" (ask first)") == (@mark(gives, gets) != "")
+}
+
+// What an object buys is marked exactly. Elsewhere a mark has to be true, and can't be left off an
+// object that's said to go for something, unless it's held for you.
+fn Auditor.check_look_marks(self, subject: Item?, screen: Str) {
+  flat = sentences(screen).join(". ").replace(" (held)", "")
+  for item in @board.items() {
+    name = "{item.title} [{item.worth}]"
+    if not @owner_is_offended(item) {
+      expect not flat.contains(" {name} (ask first)")
+    } else if @board.reservation(item)?.trader != Trader.you {
+      expect not flat.contains("The {name} goes for:")
+      if subject == item and flat.contains("It goes for:") {
+        expect flat.starts_with("The {name} (ask first):")
+      }
+    }
+  }
+
+  for sentence in sentences(screen) {
+    if subject is some(gives) and sentence.cut_text("): ") is (start, some(names)) {
+      if start.starts_with("It buys") {
+        for name in names.split(',') { @check_link_mark(gives, name.trim()) }
+      }
+    }
+  }
+}
+
+fn Auditor.check_screens(self, screens: Reporter) {
+  @check_town_marks(screens)
+  @check_town(unmarked(screens.town()))
+  @check_briefing_marks(screens.briefing())
+  @check_briefing(@check_holds(unmarked(screens.briefing())))
+  for resident in Resident.all {
+    screen = screens.resident(resident)
+    @check_look_marks(none, screen)
+    @check_resident(resident, @check_cart_marks(@check_holds(unmarked(screen))))
+  }
+
+  for item in @board.items() {
+    screen = screens.item(item)
+    @check_look_marks(item, screen)
+    @check_item(item, @check_cart_marks(@check_holds(unmarked(screen))))
+  }
+}
+
+test "the screens stay true for a player who seldom asks" (seed: Int, rivals: town.RivalCount) {
+  var rng = random.new(seed)
+  (start, tastes) = random_town(edit rng, rivals)
+  stock = start.board.items().filter(item => start.board.is_on_cart(item))
+  var market = start
+  for _ in 0..rng.below(round_count * (rivals + 1)) {
+    if not market.board.is_over() { _ = market.play(random_move(market.board, edit rng)) }
+  }
+
+  Auditor { board: market.board, tastes, stock }.check_screens(Reporter.new(market.view(:you)))
+}
+
 test "whatever a screen calls certain is true" (seed: Int, rivals: town.RivalCount) {
   var rng = random.new(seed)
   (start, tastes) = random_town(edit rng, rivals)
@@ -348,18 +464,7 @@ test "whatever a screen calls certain is true" (seed: Int, rivals: town.RivalCou
     _ = market.play(if is_asking { question } else { random_move(market.board, edit rng) })
   }
 
-  screens = Reporter.new(market.view(:you))
-  auditor = Auditor { board: market.board, tastes, stock }
-  auditor.check_town(screens.town())
-  auditor.check_briefing(auditor.check_holds(screens.briefing()))
-  for resident in Resident.all {
-    screen = auditor.check_holds(screens.resident(resident))
-    auditor.check_resident(resident, auditor.check_cart_marks(screen))
-  }
-
-  for item in market.board.items() {
-    auditor.check_item(item, auditor.check_cart_marks(auditor.check_holds(screens.item(item))))
-  }
+  Auditor { board: market.board, tastes, stock }.check_screens(Reporter.new(market.view(:you)))
 }
 
 test "a chain isn't offered without a word of the link that's held for a rival" {
@@ -511,4 +616,50 @@ test "the peddler is shown with her terms, her cart and who has had their swap" 
         Who has had their swap: you.
 
       """
+}
+
+test "a row with many marks goes on to a second line" {
+  owners: List<(Item, Resident)> = [
+    (:suit_of_armor, :gertrude),
+    (:mummy, :gertrude),
+    (:espresso_machine, :cordelia),
+    (:alpaca_herd, :cordelia),
+  ]
+  start = Market.new(
+    [:hammock, :doorknob, :teapot, :stuffed_raven],
+    shelves_of(owners),
+    [Taste { adores: :antique, likes: :cozy, hates: :noisy }; resident_count],
+  )
+  refusals = after(wait_until(after(start, [:trade(:mummy)]), 1), [:trade(:alpaca_herd)])
+  market = after(refusals, [:wait, :wait, :reserve(:espresso_machine, :suit_of_armor)])
+  screens = Reporter.new(market.view(:you))
+  expect screens.briefing().ends_with("""
+    What it might buy:
+      maybe  espresso machine [7]  Cordelia  (ask first)
+                                                       held for Tortoise through Tue
+      maybe  suit of armor [6]     Gertrude  (ask first)
+                                        buys espresso machine [7] (held) (ask first)
+
+    """)
+  expect unmarked(screens.town()).contains("held for Tortoise")
+  expect screens.town().contains("held for Tortoise (ask first)\n")
+}
+
+test "what's held for you is marked only for a payment that you didn't promise" {
+  owners: List<(Item, Resident)> = [(:honey_jar, :agatha), (:tuba, :agatha), (:doorknob, :dmitri)]
+  start = Market.new([:paper_clip], shelves_of(owners), village_tastes())
+  (promised, mark) = each((Item.paper_clip, ""), (Item.doorknob, " (ask first)"))
+  screens = Reporter.new(after(start, [:reserve(:honey_jar, promised), :trade(:tuba)]).view(:you))
+  expect screens.town().contains("held for you{mark}\n")
+  expect screens.briefing().contains("(ask first)  held for you") == (mark != "")
+  expect not screens.item(promised).contains("honey jar [2] (ask first)")
+  expect not screens.resident(:agatha).contains("honey jar [2] (ask first)")
+}
+
+test "a payment is marked if you would have to ask for it" {
+  owners: List<(Item, Resident)> = [(:fruitcake, :agatha), (:tuba, :agatha), (:beehive, :barnaby)]
+  start = Market.new([:paper_clip], shelves_of(owners), village_tastes())
+  screens = Reporter.new(after(start, [:trade(:tuba), :ask(:barnaby)]).view(:you))
+  expect screens.resident(:barnaby).contains("goes for: fruitcake [3] (ask first).")
+  expect screens.briefing().contains("Agatha  (ask first)  buys beehive [6]\n")
 }
