@@ -16,6 +16,14 @@ DEED = (
     r"|(?P<trader>\w+) swaps? the (?P<gives>[\w -]+) \[\d+\] for (?P<resident>\w+)'s (?P<gets>[\w -]+) \["
     r"|(?P<holder>\w+) reserves? \w+'s (?P<reserved>[\w -]+) \["
 )
+VISIT = (
+    r"(?P<asker>\w+) (?:find|calls on) (?P<asked>\w+)"
+    r"|(?P<trader>\w+) (?P<verb>swap|offer)s? the (?P<gives>[\w -]+) \[\d+\]"
+    r" for (?P<owner>\w+)'s (?P<gets>[\w -]+) \["
+    r"|(?P<holder>\w+) reserves? (?P<host>\w+)'s (?P<reserved>[\w -]+) \[\d+\]"
+    r" through \w+, promising the (?P<promised>[\w -]+) \["
+    r"|(?P<suitor>\w+) asks? for a reservation, but (?P<refuser>\w+) refuses"
+)
 
 
 def read_reply(game):
@@ -53,8 +61,38 @@ def choose(screen, asked):
     return "wait", False
 
 
+def guess(screen, _asked):
+    """Offers for the first row of the table, and asks only when it's marked. Returns as `choose`."""
+    for verdict, item, _, owner, note in re.findall(OPTION, re.sub(r"\n {10,}", "  ", screen), re.M):
+        if "held for" in note or "dead end" in note:
+            continue
+        if note.startswith("(ask first)"):
+            return "ask " + owner, False
+        return "trade " + item, verdict == "YES"
+    stock = stock_on_offer(screen)
+    return ("trade " + stock[-1], True) if stock else ("wait", False)
+
+
+def audit_offenses(story):
+    """Nobody haggles with a resident who has refused them, until they've asked."""
+    asked, refused, agreed = set(), set(), set()
+    for visit in re.finditer(VISIT, " ".join(story.split())):
+        if visit["asker"]:
+            asked.add((visit["asker"], visit["asked"]))
+            continue
+        trader = visit["trader"] or visit["holder"] or visit["suitor"]
+        pair = (trader, visit["owner"] or visit["host"] or visit["refuser"])
+        is_collecting = visit["verb"] == "swap" and (pair, visit["gives"], visit["gets"]) in agreed
+        assert pair in asked or pair not in refused or is_collecting, visit
+        if visit["holder"]:
+            agreed.add((pair, visit["promised"], visit["reserved"]))
+        elif visit["verb"] != "swap":
+            refused.add(pair)
+
+
 def audit(transcript):
     story, ending = transcript.split("== The end ==")
+    audit_offenses(story)
     rows = re.findall(TOWN_ROW, story, re.M)
     owners = {item: owner for _, item, owner in rows}
     worths = {item: int(worth) for worth, item, _ in rows}
@@ -88,17 +126,18 @@ def audit(transcript):
     assert sorted(listed) == sorted(swaps), ending
 
 
-def play(town, rivals):
+def play(town, rivals, player=choose):
     """Returns whether the player won."""
     arguments = [os.environ["PROGRAM"], "--town", str(town), "--rivals", str(rivals)]
     with subprocess.Popen(arguments, stdin=subprocess.PIPE, stdout=subprocess.PIPE, text=True) as game:
         transcript = screen = read_reply(game)
         asked = set()
         for _ in range(14):
-            command, is_certain = choose(screen, asked)
+            command, is_certain = player(screen, asked)
             print(command, file=game.stdin, flush=True)
             screen = read_reply(game)
             transcript += screen
+            assert screen.startswith("\n"), "the move was turned back: " + screen
             assert not is_certain or screen.startswith("\nYou swap"), screen
             if "== The end ==" in screen:
                 break
@@ -114,3 +153,7 @@ for rivals in (1, 2, 3):
         wins = sum(pool.map(lambda town: play(town, rivals), range(120)))
     print(f"a greedy player won {wins} of 120 games against {rivals}")
     assert 3 <= wins <= 117, "the race should be neither hopeless nor a walkover"
+
+with ThreadPoolExecutor(4) as pool:
+    wins = sum(pool.map(lambda town: play(town, 1 + town % 3, guess), range(120)))
+print(f"a player who guesses won {wins} of 120 games")
