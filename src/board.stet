@@ -115,6 +115,8 @@ pub fn Board.has_asked(self, trader: Trader, resident: Resident) -> Bool {
 
 // A resident takes offense at a trader whom they refuse, until that trader has asked them.
 pub fn Board.has_offended(self, trader: Trader, resident: Resident) -> Bool {
+  claim result == rules.is_offended(self, resident, trader)
+
   not @has_asked(trader, resident) and @history.any(event => {
     event.trader == trader
       and event.deed is :declined(deal) | :declined_to_hold(deal)

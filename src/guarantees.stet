@@ -4,7 +4,7 @@ import ./board { Event, Move }
 import ./catalog { Item, Resident, Trader }
 import ./market { Market }
 import ./notebook { Notebook }
-import ./rules { did_ask, hand }
+import ./rules { did_ask, hand, is_offended, is_refusal, is_running }
 import ./taste { Feeling }
 
 // A quality that the notes name is the one that the resident really feels that way about.
@@ -77,4 +77,42 @@ spec fn answer_alike(one: Market, other: Market, move: Move) -> Bool {
     and if move is :trade(_) and first.accepts(gives, gets) {
       first.remark(gives, gets) == second.remark(gives, gets)
     }
+}
+
+// Only a refusal that used a turn gives offense, and only between that resident and that trader,
+// who hasn't asked them. Nothing ends it but that trader's question.
+pub fn only_a_refusal_offends(
+  take market: Market,
+  move: Move,
+  resident: Resident,
+  trader: Trader,
+) -> ProofOnly<Bool> fails nothing {
+  claim result
+
+  spec before = market.board
+  played: Event? = market.play(move) catch _ { none }
+  spec is_refused = played is some(event) and is_refusal(event, trader, resident)
+  spec is_asking = played is not none and before.mover == trader and move == :ask(resident)
+  proof_only(
+    is_offended(market.board, resident, trader)
+      == if is_offended(before, resident, trader) {
+        not is_asking
+      } else {
+        is_refused and not did_ask(before, trader, resident)
+      }
+  )
+}
+
+// Nobody is shut out: while the race is on, a trader may always ask a resident whom they have
+// offended, and that ends it.
+pub fn asking_ends_an_offense(take market: Market, resident: Resident) -> ProofOnly<Bool>
+    fails nothing {
+  claim result
+
+  spec trader = market.board.mover
+  spec is_shut_out = is_running(market.board) and is_offended(market.board, resident, trader)
+  played: Event? = market.play(:ask(resident)) catch _ { none }
+  proof_only(
+    not is_shut_out or (played is not none and not is_offended(market.board, resident, trader))
+  )
 }
