@@ -234,6 +234,12 @@ pub fn Market.play(edit self, move: Move) -> Event {
 
   if @board.objection(move) is some(objection) { fail objection }
 
+  // Of all that the rules ask of an offer, this is what the claims on the cart rest on.
+  spec before = @board
+  prove if move is :trade(wanted) and before.is_on_cart(wanted) {
+    is_free_at_cart(before, before.mover, wanted)
+  }
+
   deed: Deed = match move {
     :ask(resident) => :asked(resident)
     :trade(wanted) => @offer(wanted)
@@ -242,6 +248,15 @@ pub fn Market.play(edit self, move: Move) -> Event {
   }
 
   event = Event { round: @board.round, trader: @board.mover, deed }
+
+  // A swap with the peddler ends its own reservation, and leaves the others on her cart.
+  prove if event.deed is :swapped(deal, _) and deal.keeper == :peddler {
+    is_free_at_cart(before, event.trader, deal.gets) and every item: Item {
+      if @board.is_on_cart(item) and in_force(@board, item) is some(held) {
+        item != deal.gets and before.is_on_cart(item) and in_force(before, item) == held
+      }
+    }
+  }
 
   // Whoever has just swapped with the peddler was free to, and she now holds nothing for them.
   prove if is_cart_swap(event, event.trader) {
