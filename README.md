@@ -22,6 +22,8 @@ A barter race through a town of peculiar wants, played a line at a time in the t
 
 Each object has a [worth] and two qualities. A resident values it at its worth, +3 for the quality they adore, +2 for the one they like and -2 for the one they hate, and swaps only for a gain. You can never swap down in worth, so ask ahead to avoid a dead end. The game does the sums, and marks each swap from `YES` to `no` by what you've asked and seen. An object marked `(held)` is reserved for a rival.
 
+**A wrong guess gives offense.** A resident who refuses your offer or your request for a reservation won't haggle with you again until you spend a turn on `ask` with them, and time doesn't mend it. Until then your offers and requests there are turned back for free, and what you might get there is marked `(ask first)`. You can still collect a reservation with the payment that you promised, and promise their objects to someone else. Nobody whom you've asked takes offense, and nor does Odile. Your rivals are bound by the same rule.
+
 **Odile the peddler** is your second chance. Her cart has the ten objects worth 2 to 9 that no resident starts with, and opens on Thursday morning. She values that stock at its worth less 3 and anything else at its worth, so a town object buys stock of the same worth or up to 2 more. Each trader may swap with her once. `trade` and `reserve` work as usual, though while she's holding one object for you, you can't deal for another. An offer that she would refuse costs no turn, and nor does `ask Odile` or `look Odile`. The notes mark her stock `(cart)`, and say `only Odile` where a swap leads nowhere else.
 
 Your rivals plan with the cart too. They see whom you visit, and guess your chain from it. **Magpie** makes offers on a hunch. **Fox** goes out of its way to take what you want, and reserves the house if another trader seems about to win. **Tortoise** checks where a swap leads before making it.
@@ -30,12 +32,13 @@ Your rivals plan with the cart too. They see whom you visit, and guess your chai
 
 These hold for every town and every move. The claims cover calls that return, so they don't rule out a crash or a hang. src/rules.stet states the rules apart from the code, and src/guarantees.stet has the lemmas that span modules.
 
-**The referee** (src/market.stet, src/board.stet)
+**The referee** (src/market.stet, src/board.stet, src/guarantees.stet)
 - Every object has exactly one owner, and none appears or vanishes.
 - Tastes never change, and that includes Odile's.
 - No trader ever gets something of less worth. A resident or Odile parts with an object only for one that they value more, and agrees to any allowed offer or reservation that they gain by.
 - Nobody swaps with Odile before Thursday, or more than once. What she takes in stays with her.
-- A reservation, with a resident or with Odile, runs to the end of the next day, or through Sunday if it's made then. Until then nobody else can take or reserve the object. While the race is on, its holder gets it by offering what they promised.
+- A reservation, with a resident or with Odile, runs to the end of the next day, or through Sunday if it's made then. Until then nobody else can take or reserve the object. While the race is on, its holder gets it by offering what they promised, even from a resident whom they have offended.
+- A resident takes offense exactly when they refuse a trader who hasn't asked them, in a move that uses a turn, and only at that trader. It lasts until that trader asks them, which is always allowed while the race is on, and always ends it. Meanwhile that trader can make them no offer or request, except to collect a reservation as it was agreed.
 - It allows exactly the moves that the rules do, including Odile's rules on dealing, reserving and promising. An offer that she would refuse isn't allowed. Any other changes nothing, and the fact that it gives as the reason is true.
 - Traders move in order, for fourteen rounds or until someone has the house.
 - Each turn adds one event to the record, which is the move that was made and all that it did. A swap moves its two objects and no other. Asking, waiting, reserving and a refusal move none.
@@ -61,12 +64,12 @@ These hold for every town and every move. The claims cover calls that return, so
 
 ## What's only tested
 
-- The screens. In generated games, a test holds each `YES`, `no`, `buys`, `goes for`, `dead end`, `only Odile` and named taste against the real tastes, each `(held)` against the reservations, and each `(cart)`, `Thursday` and offer of Odile's against her rules. That no chain shown needs two swaps with her has examples, as do `look Odile` and the advice when no resident will swap. `likely` and `maybe` have examples.
+- The screens. In generated games, a test holds each `YES`, `no`, `buys`, `goes for`, `dead end`, `only Odile` and named taste against the real tastes, each `(held)` against the reservations, each `(ask first)` beside a swap against the refusals and questions, and each `(cart)`, `Thursday` and offer of Odile's against her rules. That no chain shown needs two swaps with her has examples, as do `look Odile` and the advice when no resident will swap. `likely` and `maybe` have examples, and so does `(ask first)` on a payment. Generated games also test that you're told of an offense when you give it, and by `look` while it lasts.
 - That all you're told comes from what you have asked and seen, apart from the chain in the ending. Pairs of generated games that differ in a hidden taste have to read the same, for as long as the same moves get the same answers.
 - The printed ending, with its places, ties and winner, against the swaps seen in generated games.
 - That a town is always found, that no chain is shorter than five swaps, that each trinket has three first steps, that nobody starts with what they adore, and that Odile starts with the right ten objects.
-- The rest of the rivals' plans and guesses, that none throws away the week's last move or sits idle with only the cart to turn to, and that the move which a rival chooses is allowed.
-- The reading of commands, and all the wording. test/player.py plays 360 games through the built program, and audits what it prints.
+- The rest of the rivals' plans and guesses, including the turn that they allow for asking an offended resident, that none throws away the week's last move or sits idle with only the cart to turn to, and that the move which a rival chooses is allowed.
+- The reading of commands, and all the wording. test/player.py plays 480 games through the built program, and audits what it prints.
 
 ## What's checked at run time
 
