@@ -30,36 +30,39 @@ Your rivals plan with the cart too. They see whom you visit, and guess your chai
 
 ## What's proved
 
-These hold for every town and every move. The claims cover calls that return, so they don't rule out a crash or a hang. src/rules.stet states the rules apart from the code, and src/guarantees.stet has the lemmas that span modules.
+These hold for every town and every move, but they don't rule out a crash or a hang. They're about what the game does and knows. That it reads your line rightly, and prints what it knows rightly, is only tested. src/rules.stet states the rules apart from the code, and src/guarantees.stet has the lemmas that span modules.
 
 **The referee** (src/market.stet, src/board.stet, src/guarantees.stet)
 - Every object has exactly one owner, and none appears or vanishes.
 - Tastes never change, and that includes Odile's.
 - No trader ever gets something of less worth. A resident or Odile parts with an object only for one that they value more, and agrees to any allowed offer or reservation that they gain by.
 - Nobody swaps with Odile before Thursday, or more than once. What she takes in stays with her.
-- A reservation, with a resident or with Odile, runs to the end of the next day, or through Sunday if it's made then. Until then nobody else can take or reserve the object. While the race is on, its holder gets it by offering what they promised, even from a resident whom they have offended.
-- A resident takes offense exactly when they refuse a trader who hasn't asked them, in a move that uses a turn, and only at that trader. It lasts until that trader asks them, which is always allowed while the race is on, and always ends it. Meanwhile that trader can make them no offer or request, except to collect a reservation as it was agreed.
-- It allows exactly the moves that the rules do, including Odile's rules on dealing, reserving and promising. An offer that she would refuse isn't allowed. Any other changes nothing, and the fact that it gives as the reason is true.
+- A reservation, with a resident or with Odile, runs to the end of the next day, or through Sunday if it's made then. Until then nobody else can take or reserve the object. While the race is on, its holder gets it by offering what they promised, even from a resident whom they have offended. The payment isn't held, so a rival may take that first.
+- A resident who refuses a trader takes offense at that trader alone, unless the trader has already asked them. Nothing else gives offense, not even a move that's turned back for free.
+- An offense lasts until the trader asks that resident, which they may do on any of their turns. Until then they can make that resident no offer or request, except to collect a reservation with the promised payment.
+- The referee allows exactly the moves that the rules do. That includes Odile's rules on dealing, reserving and promising, and that she's never made an offer that she would refuse.
+- A move that isn't allowed changes nothing. The referee's reason is a true fact, but that it's the one that stopped the move is only tested.
 - Traders move in order, for fourteen rounds or until someone has the house.
-- Each turn adds one event to the record, which is the move that was made and all that it did. A swap moves its two objects and no other. Asking, waiting, reserving and a refusal move none.
+- Each turn is recorded once, with the move that was made and all that it did. A swap moves its two objects and no other. Asking, waiting, reserving and a refusal move none.
 
 **Who knows what** (src/main.stet, src/guarantees.stet)
-- A trader's view has the public board, with Odile's taste, and the tastes of just those residents whom that trader has spent a turn asking.
-- In the game that you play, every rival's move is the one that it chose from its own view at that moment. Your screens are handed your view, and a rival's view is taken only to choose its move.
-- A turn's event shows nothing of anyone's tastes beyond one yes or no, and one remark at a swap. This doesn't cover what can be guessed from the moves that others choose, or from how towns are drawn.
+- Each trader has a view of the town. It shows what's public, including Odile's taste, and the tastes of just those residents whom that trader has spent a turn asking.
+- Every rival chooses its move from its own view at that moment, and that view is used for nothing else. Your turn's table, `town`, `notes` and `look` are made from your view.
+- The public record of a turn shows nothing of anyone's tastes beyond one yes or no, and one remark at a swap. This doesn't cover what can be guessed from the moves that others choose, or from how towns are drawn.
 
 **The rivals** (src/rival.stet)
 - If a rival may offer for the house, and knows from what it has asked and seen that the offer will be taken, it makes that offer.
 
 **The notes and the ending** (src/notebook.stet, src/ending.stet)
-- The notebook keeps exactly the tastes that fit what was asked and seen, and the true one is always among them.
-- A quality that it names is right. An offer that it calls certain suits the resident, and one that it calls hopeless doesn't. Once you have asked a resident, it's in no doubt about them, and it's always sure and right about Odile. Putting all this on the screen is only tested.
-- A trader's climb has each of their recorded swaps, once and in order, and nothing else. More worth always gets a better place. Ties, and printing the ending, are only tested.
+- Your notes keep exactly the tastes that fit what you have asked and seen, and the true one is always among them.
+- When they name a quality that a resident adores, likes or hates, they're right. An offer that they call certain suits the resident, and one that they call hopeless doesn't. They're never in doubt about a resident whom you have asked, and are always sure and right about Odile.
+- A trader's climb has each of their recorded swaps, once and in order, and nothing else. More worth always gets a better place. Ties are only tested.
 
 **The town and your turns** (src/town.stet, src/game.stet)
-- Every trinket starts with a chain of five swaps with residents to the house, if no rival interferes. The chain that's kept for the ending is one.
-- A line costs you a turn only if it's read as `retire` or as an allowed move. Such a move is played as it was read, for one turn, unless it's an offer that would be refused, as you can tell from what you have asked and seen, which may be turned back for free. Reading the line is only tested.
-- No line leaves a race that's still on unless it's read as `quit`. After `retire` you end the race with what you held.
+- Every trinket starts with a chain of five swaps with residents to the house, if no rival interferes. The ending's way to the top is such a chain.
+- Only `retire` or an allowed move costs you a turn, and such a move costs just one.
+- An allowed move is always played, unless it's an offer or request that your notes show would be refused. That those are always turned back for free is only tested.
+- Only `quit` gives up a race that's still on. After `retire` you end the race with what you held.
 - If you trade in time for what you reserved, holding what you promised, you get it.
 
 ## What's only tested
