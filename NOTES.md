@@ -1,8 +1,7 @@
 # Notes
 
 ## Open questions about the spec
-- **May I collect a reservation from a resident whom I've offended since?** Taken as yes, with the payment that I promised. The ticket turns back every new offer, but a turn spent on asking could outlast the reservation, and rule 4 comes first. That swap isn't marked `(ask first)`, and doesn't end the offense. Any other payment is a new offer, and has to wait until I've asked.
-- **Where a screen names an offended resident's object with no verdict beside it, is it marked `(ask first)`?** Taken as yes, as in `goes for` and `look`, unless it's held for me, or it's `no` for what I hold and has no sure price.
+None.
 
 ## Rules that must always hold
 1. Every object has exactly one owner. None is ever copied or lost.
@@ -45,8 +44,10 @@ Each of these covers Odile and her objects too. She never takes offense.
 ### Offense
 - A resident who refuses a trader's offer or request for a reservation takes offense at that trader, unless that trader has asked them. It lasts until the trader spends a turn on asking them, however long that takes.
 - Until then, that trader's new offers and requests to that resident are turned back for free, and they're told to ask first. If the move is forbidden for another reason too, both are given.
+- A reservation may still be collected from an offended resident, with the promised payment. That swap isn't marked `(ask first)`, and doesn't end the offense. Any other payment is a new offer.
 - An offended resident deals with the other traders as before, and anyone may still promise their objects to someone else.
 - One sentence after your refusal says that you'll have to ask, and `look NAME` says so while it lasts. What you could get from that resident keeps its verdict and, unless that's `no`, is marked `(ask first)`.
+- Where a screen names an offended resident's object with no verdict beside it, as in `goes for` and `look`, it's marked `(ask first)`, unless it's held for you, or it's `no` for what you hold and has no sure price.
 - In your turn's table, a row's own mark follows the owner's name. If marks take a row of a table past 80 columns, its last part goes on the next line.
 - Rivals are bound too, and count the turn of asking in their own plans. Their guesses at another trader's chain don't count it.
 
@@ -54,7 +55,7 @@ Each of these covers Odile and her objects too. She never takes offense.
 - Her stock is the ten objects worth 2 to 9 that no resident starts with. She owns them from Monday, and opens on Thursday morning. The five-swap chains and the ending's way to the top don't use her cart.
 - She values her stock at its worth less 3, even if it's offered back to her, and anything else at its worth. So what she takes in stays with her.
 - Nobody may reserve from her before Thursday, or after their swap. While a reservation with her is in force, its holder may not take or reserve another of her objects. If it lapses, they still have their swap.
-- Only a trader who is free to deal with her now for an object on her cart may promise it to a resident. That means that she's open, that they have their swap, and that she isn't holding another object for them. They needn't be able to pay for it.
+- Only a trader who is free to deal with her now for an object on her cart may promise it to a resident. That means that she's open, that they have their swap, and that she isn't holding another object for them. They needn't be able to pay for it, and it may be something that she has taken in.
 - A move that her rules forbid, or that she would refuse, is turned back with its reason and costs no turn. `ask Odile` is the same as `look Odile`, and no rival sees it.
 - Before she opens, what would be `YES` reads `Thursday`, in `town` and in `look`. After your swap, her objects get no verdict.
 - While she's holding one object for you, her others read the day after your reservation ends in place of `YES`. If it runs through Sunday, the screens treat them as they do after your swap.
