@@ -396,8 +396,24 @@ const ask_cordelia_first = "Cordelia is offended, and won't haggle with you: ask
 test "after Cordelia's refusal, an offer or a request to her is turned back for free" {
   var game = town_42(["trade camp stove"])
   expect game.market.board.round == 1
-  line = each("trade roller", "reserve roller", "trade camp stove")
+  line = each("trade roller", "reserve roller")
   expect game.free_reply(line) == "{ask_cordelia_first} Your move?"
+}
+
+test "an offer that Cordelia has refused is turned back as hopeless too" {
+  var game = town_42(["trade camp stove"])
+  hopeless = "You know that Cordelia won't give the camp stove for the paper clip."
+  expect game.free_reply("trade camp stove") == "{ask_cordelia_first} {hopeless} Your move?"
+}
+
+test "a request that Agatha has refused is turned back as hopeless too, and no other is" {
+  var game = town_42(["reserve house with zeppelin"])
+  ask_first = "Agatha is offended, and won't haggle with you: ask Agatha first."
+  expect game.free_reply("reserve house with zeppelin")
+    == "{ask_first} You know that Agatha won't give the house for the zeppelin. Your move?"
+  for wanted in ["house", "steam tractor"] {
+    expect game.free_reply("reserve {wanted} with ice cream van") == "{ask_first} Your move?"
+  }
 }
 
 test "a move that asking wouldn't mend is turned back with both reasons" {
