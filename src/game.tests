@@ -165,12 +165,24 @@ fn as_typed(move: Move) -> Text {
   }
 }
 
+// Picks an offer or a request that the referee would turn back, for any reason.
+fn forbidden_move(board: Board, edit rng: Rng) -> Move {
+  items = board.items()
+  loop {
+    wanted = items[rng.below(items.size)]
+    promised = items[rng.below(items.size)]
+    move: Move = if rng.below(2) == 0 { :trade(wanted) } else { :reserve(wanted, promised) }
+    if board.objection(move) is not none { return move }
+  }
+}
+
 // Types the same lines into both games, for as long as you have asked and seen the same in each.
 fn expect_same_replies(take one: Game, take twin: Game, edit rng: Rng) {
   while not one.is_finished() {
     board = copy one.market.board
     look = "look {board.held_by(:you).title}"
-    for line in ["town", "notes", look, as_typed(random_move(board, edit rng))] {
+    forbidden = as_typed(forbidden_move(board, edit rng))
+    for line in ["town", "notes", look, forbidden, as_typed(random_move(board, edit rng))] {
       (reply, twin_reply) = (one.respond(line), twin.respond(line))
 
       // Being turned back for free would be an answer too.
@@ -248,6 +260,28 @@ test "you're told of an offense when you give it, and for as long as it lasts" (
           == grudges.offended.has((trader, resident))
       }
     }
+  }
+}
+
+test "when you're told to ask first, you're also told if your notes show that it's no use" (
+  seed: Int,
+  rivals: RivalCount,
+) {
+  var rng = random.new(seed)
+  var game = game_with(cramped_town(edit rng, rivals), random_tastes(edit rng))
+  while not game.is_finished() {
+    board = copy game.market.board
+    notes = game.reporter()
+    for _ in 0..10 {
+      move = forbidden_move(board, edit rng)
+      :trade(gets) | :reserve(gets, _) = move else panic("it's an offer or a request")
+      gives = if move is :reserve(_, promised) { promised } else { board.held_by(:you) }
+      reply = game.free_reply(as_typed(move))
+      expect reply.contains("won't give the {gets.title} for the {gives.title}.")
+        == (reply.contains("is offended") and notes.odds(gives, gets).is_hopeless())
+    }
+
+    _ = game.respond(as_typed(random_move(board, edit rng)))
   }
 }
 
