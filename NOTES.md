@@ -8,12 +8,13 @@ None.
 2. A resident's tastes never change, and nor does Odile's.
 3. Nobody trades for something they like less, and a resident or Odile swaps only for something they like more.
 4. What I have reserved stays mine to collect until the reservation expires.
-5. My rivals know only the tastes that they have asked about or seen, and Odile's, which is public. Until the ending, the same goes for me.
+5. My rivals know only the tastes that they have asked about or seen, and Odile's, which is public. Until the ending, the same goes for me. Nothing that I'm told, and no rival's move, draws on any other.
 6. The game never misleads me: what my notes call certain is true, and the ending lists the swaps that really happened.
 7. Every trinket starts with a chain to the house, and a line that the game can't understand or allow never costs me a turn.
 8. Nobody swaps with Odile before Thursday, or more than once.
 9. Only a refusal that used a turn gives offense, and only between that resident and that trader.
 10. Asking always ends an offense.
+11. If the game turns my move back and my notes show that it would be refused anyway, it never tells me only to ask first.
 
 Each of these covers Odile and her objects too. She never takes offense.
 
@@ -43,7 +44,7 @@ Each of these covers Odile and her objects too. She never takes offense.
 
 ### Offense
 - A resident who refuses a trader's offer or request for a reservation takes offense at that trader, unless that trader has asked them. It lasts until the trader spends a turn on asking them, however long that takes.
-- Until then, that trader's new offers and requests to that resident are turned back for free, and they're told to ask first. If the move is forbidden for another reason too, both are given.
+- Until then, that trader's new offers and requests to that resident are turned back for free, and they're told to ask first. If the move is forbidden for another reason too, or your notes show that it would be refused, those reasons are given as well.
 - A reservation may still be collected from an offended resident, with the promised payment. That swap isn't marked `(ask first)`, and doesn't end the offense. Any other payment is a new offer.
 - An offended resident deals with the other traders as before, and anyone may still promise their objects to someone else.
 - One sentence after your refusal says that you'll have to ask, and `look NAME` says so while it lasts. What you could get from that resident keeps its verdict and, unless that's `no`, is marked `(ask first)`.

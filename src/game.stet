@@ -1,6 +1,6 @@
 // One game, as a conversation: a line comes in, and whole lines go out.
 import ./board { Board, Deal, Move }
-import ./catalog { Resident }
+import ./catalog { Item, Resident }
 import ./command
 import ./ending
 import ./market { Market }
@@ -170,17 +170,23 @@ fn Game.reason_to_stay_home(self, move: Move) -> Text? {
 
   if board.objection(move) is some(objection) {
     reason = story.explain_objection(objection)
+    offense = board.objection_to_haggling(gives, gets) else return reason
 
-    // Asking wouldn't mend another objection, so the player hears of both.
-    if board.objection_to_haggling(gives, gets) is some(offense) and offense != objection {
-      return "{reason} {story.explain_objection(offense)}"
-    }
-
-    return reason
+    // Asking would mend neither another objection nor a hopeless offer, so the player hears of all.
+    var reasons: List<Text> = [reason]
+    if offense != objection { reasons.push(story.explain_objection(offense)) }
+    if @known_refusal(gives, gets) is some(refusal) { reasons.push(refusal) }
+    return reasons.join(" ")
   }
 
+  @known_refusal(gives, gets)
+}
+
+// Says that this offer would be refused, if the player's own notes show it.
+fn Game.known_refusal(self, gives: Item, gets: Item) -> Text? {
   if not @reporter().odds(gives, gets).is_hopeless() { return none }
-  "You know that {board.keeper(gets).title()} won't give the {gets.title} for the {gives.title}."
+  owner = @market.board.keeper(gets).title()
+  "You know that {owner} won't give the {gets.title} for the {gives.title}."
 }
 
 fn Game.play(edit self, move: Move) -> Text {
