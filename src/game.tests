@@ -285,12 +285,14 @@ test "when you're told to ask first, you're also told if your notes show that it
   }
 }
 
-// The rest of the tests are in town 42, with two rivals.
-fn town_42(lines: [Text] = []) -> Game {
-  var game = Game.new(town.generate(42, 2))
+// The rest of the tests are in numbered towns.
+fn in_town(number: Int, lines: [Text], rivals: RivalCount = 2) -> Game {
+  var game = Game.new(town.generate(number, rivals))
   for line in lines { _ = game.respond(line) }
   game
 }
+
+fn town_42(lines: [Text] = []) -> Game { in_town(42, lines) }
 
 // It's Thursday morning, and no rival has had a chance at the cart.
 fn with_the_skate(lines: [Text] = []) -> Game {
@@ -524,4 +526,27 @@ test "an offense doesn't keep you from what you've reserved, even on its last tu
   expect game.market.board.round == 3 and game.market.board.has_offended(:you, :cordelia)
   expect game.free_reply("look Cordelia").contains("but can collect a reservation with what you")
   expect game.respond("trade roller").starts_with("\nYou swap the paper clip [1] for Cordelia's")
+}
+
+test "an offended resident's clock is held for the lantern, and any other payment is marked" {
+  lines: List<Text> = [
+    "reserve cuckoo clock with lantern",
+    "trade cuckoo clock",
+    "trade rubber bat",
+  ]
+  var game = in_town(1922, lines, rivals: 3)
+  expect game.free_reply(each("look cuckoo", "look Esme", "notes"))
+    .contains("goes for: YOUR rubber bat (ask first), lantern [3], crystal ball [4] (ask first).")
+  expect game.free_reply("look lantern").contains("It buys (YES): cuckoo clock [4]. ")
+}
+
+test "looking at Odile's stock names the day when she'll deal for it, unless that's today" {
+  var monday = town_42()
+  expect monday.free_reply("look fruitcake").contains("It goes for (Thursday): YOUR paper clip,")
+
+  var game = with_the_skate()
+  expect game.free_reply("look toboggan").contains("It goes for: YOUR roller skate,")
+  _ = game.respond("reserve tuba")
+  expect game.free_reply("look toboggan").contains("It goes for (Saturday): YOUR roller skate,")
+  expect game.free_reply("look tuba").contains("It goes for: YOUR roller skate,")
 }
