@@ -2,7 +2,7 @@ import random { Rng }
 import ./board { Event }
 import ./catalog { Item, Keeper, Resident, Trader, resident_count }
 import ./market { Tastes }
-import ./samples { after, random_move, random_tastes, random_town, shelves_of, village }
+import ./samples { after, cramped_town, random_move, random_tastes, random_town, shelves_of, village }
 import ./taste { Taste, all_tastes }
 import ./town { RivalCount }
 
@@ -139,17 +139,6 @@ test "you're warned when a rival takes what your visits point to" {
   reply = game.respond("wait")
   expect reply.contains("Magpie swaps the candy skull [1] for Agatha's fruitcake [3].")
   expect reply.contains("Magpie has been watching your visits") == is_warned
-}
-
-// Two residents share six cheap objects, so the traders are always calling at the same doors. The
-// peddler has two more.
-fn cramped_town(edit rng: Rng, rivals: RivalCount) -> Board {
-  var shelves = Map<Item, Keeper>()
-  for at, item in rng.sample(Item.all.filter(item => 2 <= item.worth <= 5), 8) {
-    shelves[item] = if at < 6 { :resident(Resident.all[at % 2]) } else { :peddler }
-  }
-
-  Board { hands: copy Item.all[..rivals + 1], shelves }
 }
 
 fn game_with(start: Board, tastes: Tastes) -> Game {

@@ -3,7 +3,8 @@ import ./board { Board, Move }
 import ./catalog { Trader, resident_count }
 import ./market { Market, Tastes }
 import ./samples {
-  after, random_move, random_town, shelves_of, village, village_tastes, wait_until,
+  after, cramped_town, random_move, random_tastes, random_town, shelves_of, village, village_tastes,
+  wait_until,
 }
 import ./taste { Taste }
 import ./town
@@ -248,7 +249,7 @@ fn Auditor.check_briefing(self, screen: Str) {
 
 // `price` is what's said of the object, as in "goes for: tuba [5]".
 fn Auditor.check_price(self, item: Item, price: Str) {
-  if price.strip_prefix("goes for: ") is some(names) {
+  if price.starts_with("goes for") and price.cut_text(": ").1 is some(names) {
     for gives in @items_named(names) {
       expect @would_swap(gives, item)
       if @is_odiles(gives) { expect @is_for_sale(gives) and not @is_odiles(item) }
@@ -396,9 +397,14 @@ fn Auditor.check_link_mark(self, gives: Item, name: Str) {
 }
 
 // What an object buys is marked exactly. Elsewhere a mark has to be true, and can't be left off an
-// object that's said to go for something, unless it's held for you.
+// object that's said to go for something, unless it's held for you. The marks on payments are left
+// to `check_obstacles`.
 fn Auditor.check_look_marks(self, subject: Item?, screen: Str) {
-  flat = sentences(screen).join(". ").replace(" (held)", "")
+  unpriced: List<Text> = sentences(screen).map(sentence => {
+    if sentence.cut_text("goes for:") is (start, some(_)) { "{start}goes for:" } else { sentence }
+  })
+
+  flat = unpriced.join(". ").replace(" (held)", "")
   for item in @board.items() {
     name = "{item.title} [{item.worth}]"
     if not @owner_is_offended(item) {
@@ -420,6 +426,33 @@ fn Auditor.check_look_marks(self, subject: Item?, screen: Str) {
   }
 }
 
+// `said` is what a screen says of one object, apart from what it buys. It has to show whatever
+// stands between that object and each payment that it lists, and nothing that doesn't.
+fn Auditor.check_obstacles(self, said: Str) {
+  (subject, some(price)) = said.cut_text(" goes for") else return
+  (when, some(names)) = price.cut_text(": ") else return
+  item = @item_named(subject.trim_prefix("The ").cut_text(" [").0)
+  day = @first_day(item)
+  expect when == if day == @board.day() { "" } else { " ({day_name(day)})" }
+
+  is_held = subject.contains("(held)")
+    or (price.contains("It's held for") and not price.contains("It's held for you"))
+  for name in names.cut('.').0.split(',') {
+    gives = @item_named(name.cut_text(" (").0.trim())
+    is_marked = subject.contains("(ask first)") or name.ends_with("(ask first)")
+    expect name.count("(ask first)") <= 1
+
+    // A payment may also be marked because its own resident has to be asked.
+    expect is_marked == (@mark(gives, item) != "") or (is_marked and @owner_is_offended(gives))
+
+    // The referee has the last word, in case a new rule can stop a swap.
+    if gives == @board.held_by(:you) and not @board.is_over() {
+      is_allowed = Board { ..@board, mover: :you }.objection(:trade(item)) is none
+      expect is_allowed == (when == "" and not is_marked and not is_held)
+    }
+  }
+}
+
 fn Auditor.check_screens(self, screens: Reporter) {
   @check_town_marks(screens)
   @check_town(unmarked(screens.town()))
@@ -428,12 +461,14 @@ fn Auditor.check_screens(self, screens: Reporter) {
   for resident in Resident.all {
     screen = screens.resident(resident)
     @check_look_marks(none, screen)
+    for sentence in sentences(screen) { @check_obstacles(sentence) }
     @check_resident(resident, @check_cart_marks(@check_holds(unmarked(screen))))
   }
 
   for item in @board.items() {
     screen = screens.item(item)
     @check_look_marks(item, screen)
+    @check_obstacles(sentences(screen).join(". ").cut_text("It buys").0)
     @check_item(item, @check_cart_marks(@check_holds(unmarked(screen))))
   }
 }
@@ -465,6 +500,38 @@ test "whatever a screen calls certain is true" (seed: Int, rivals: town.RivalCou
   }
 
   Auditor { board: market.board, tastes, stock }.check_screens(Reporter.new(market.view(:you)))
+}
+
+// Plays at random in cramped towns until a game reaches such a board, and audits its screens.
+fn audit_a_game_where(seed: Int, rivals: town.RivalCount, is_reached: fn(Board) -> Bool) {
+  var rng = random.new(seed)
+  loop {
+    start = cramped_town(edit rng, rivals)
+    tastes = random_tastes(edit rng)
+    stock = start.items().filter(item => start.is_on_cart(item))
+    var market = Market.new(start.hands, start.shelves, tastes)
+    while not market.board.is_over() {
+      if is_reached(market.board) {
+        screens = Reporter.new(market.view(:you))
+        return Auditor { board: market.board, tastes, stock }.check_screens(screens)
+      }
+
+      _ = market.play(random_move(market.board, edit rng))
+    }
+  }
+}
+
+test "the screens stay true while an offended resident holds something for you" (
+  seed: Int,
+  rivals: town.RivalCount,
+) {
+  audit_a_game_where(seed, rivals, board => {
+    board.shelves.any((item, keeper) => {
+      board.reservation(item)?.trader == Trader.you
+        and keeper is :resident(owner)
+        and board.has_offended(:you, owner)
+    })
+  })
 }
 
 test "a chain isn't offered without a word of the link that's held for a rival" {

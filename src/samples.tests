@@ -49,6 +49,17 @@ pub fn random_town(edit rng: Rng, rivals: town.RivalCount) -> (Market, Tastes) {
   (Market.new(start.hands, start.shelves, tastes), tastes)
 }
 
+// Two residents share six cheap objects, so the traders are always calling at the same doors. The
+// peddler has two more.
+pub fn cramped_town(edit rng: Rng, rivals: town.RivalCount) -> Board {
+  var shelves = Map<Item, Keeper>()
+  for at, item in rng.sample(Item.all.filter(item => 2 <= item.worth <= 5), 8) {
+    shelves[item] = if at < 6 { :resident(Resident.all[at % 2]) } else { :peddler }
+  }
+
+  Board { hands: copy Item.all[..rivals + 1], shelves }
+}
+
 pub fn after(take market: Market, moves: [Move]) -> Market {
   for move in moves { _ = market.play(move) }
   market
