@@ -15,6 +15,7 @@ None.
 9. Only a refusal that used a turn gives offense, and only between that resident and that trader.
 10. Asking always ends an offense.
 11. If the game turns my move back and my notes show that it would be refused anyway, it never tells me only to ask first.
+12. No screen says that an object goes for what I hold without showing what stops me from making that swap now.
 
 Each of these covers Odile and her objects too. She never takes offense.
 
@@ -49,6 +50,7 @@ Each of these covers Odile and her objects too. She never takes offense.
 - An offended resident deals with the other traders as before, and anyone may still promise their objects to someone else.
 - One sentence after your refusal says that you'll have to ask, and `look NAME` says so while it lasts. What you could get from that resident keeps its verdict and, unless that's `no`, is marked `(ask first)`.
 - Where a screen names an offended resident's object with no verdict beside it, as in `goes for` and `look`, it's marked `(ask first)`, unless it's held for you, or it's `no` for what you hold and has no sure price.
+- If an offended resident is holding an object for you, its `goes for` marks every payment but the promised one `(ask first)`. The promised one is marked only if you have to ask its own resident to get it.
 - In your turn's table, a row's own mark follows the owner's name. If marks take a row of a table past 80 columns, its last part goes on the next line.
 - Rivals are bound too, and count the turn of asking in their own plans. Their guesses at another trader's chain don't count it.
 
@@ -60,6 +62,7 @@ Each of these covers Odile and her objects too. She never takes offense.
 - A move that her rules forbid, or that she would refuse, is turned back with its reason and costs no turn. `ask Odile` is the same as `look Odile`, and no rival sees it.
 - Before she opens, what would be `YES` reads `Thursday`, in `town` and in `look`. After your swap, her objects get no verdict.
 - While she's holding one object for you, her others read the day after your reservation ends in place of `YES`. If it runs through Sunday, the screens treat them as they do after your swap.
+- If she won't deal with you for an object until a later day, `look` lists its payments after `goes for (Thursday)`, or whichever day it is. It names no day for an object that has no payment to list.
 - While you can deal with her, your turn's screen lists what she would give you, beneath a table that has only residents' objects. It doesn't suggest retiring if she will swap with you now or on a later day.
 - While you have your swap, `only Odile` takes the place of `dead end` where a swap leads on only to her cart, and `goes for` and `look` count her stock, marked `(cart)`. No chain shown needs two swaps with her.
 - `look` names her stock both as a payment for an object and as what it buys only if the object has some other sure payment, and then it warns that a chain can use her cart on one side alone. Otherwise it leaves her stock out of what the object buys.

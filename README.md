@@ -22,9 +22,9 @@ A barter race through a town of peculiar wants, played a line at a time in the t
 
 Each object has a [worth] and two qualities. A resident values it at its worth, +3 for the quality they adore, +2 for the one they like and -2 for the one they hate, and swaps only for a gain. You can never swap down in worth, so ask ahead to avoid a dead end. The game does the sums, and marks each swap from `YES` to `no` by what you've asked and seen. An object marked `(held)` is reserved for a rival.
 
-**A wrong guess gives offense.** A resident who refuses your offer or your request for a reservation won't haggle with you again until you spend a turn on `ask` with them, and time doesn't mend it. Until then your offers and requests there are turned back for free, with a warning if your notes show that they'd fail anyway, and what you might get there is marked `(ask first)`. You can still collect a reservation with the payment that you promised, and promise their objects to someone else. Nobody whom you've asked takes offense, and nor does Odile. Your rivals are bound by the same rule.
+**A wrong guess gives offense.** A resident who refuses your offer or your request for a reservation won't haggle with you again until you spend a turn on `ask` with them, and time doesn't mend it. Until then your offers and requests there are turned back for free, with a warning if your notes show that they'd fail anyway, and what you might get there is marked `(ask first)`. You can still collect a reservation with the payment that you promised, though any other is marked, and promise their objects to someone else. Nobody whom you've asked takes offense, and nor does Odile. Your rivals are bound by the same rule.
 
-**Odile the peddler** is your second chance. Her cart has the ten objects worth 2 to 9 that no resident starts with, and opens on Thursday morning. She values that stock at its worth less 3 and anything else at its worth, so a town object buys stock of the same worth or up to 2 more. Each trader may swap with her once. `trade` and `reserve` work as usual, though while she's holding one object for you, you can't deal for another. An offer that she would refuse costs no turn, and nor does `ask Odile` or `look Odile`. The notes mark her stock `(cart)`, and say `only Odile` where a swap leads nowhere else.
+**Odile the peddler** is your second chance. Her cart has the ten objects worth 2 to 9 that no resident starts with, and opens on Thursday morning. She values that stock at its worth less 3 and anything else at its worth, so a town object buys stock of the same worth or up to 2 more. Each trader may swap with her once. `trade` and `reserve` work as usual, though while she's holding one object for you, you can't deal for another. An offer that she would refuse costs no turn, and nor does `ask Odile` or `look Odile`. The notes mark her stock `(cart)`, name the day if you have to wait for it, and say `only Odile` where a swap leads nowhere else.
 
 Your rivals plan with the cart too. They see whom you visit, and guess your chain from it. **Magpie** makes offers on a hunch. **Fox** goes out of its way to take what you want, and reserves the house if another trader seems about to win. **Tortoise** checks where a swap leads before making it.
 
@@ -67,7 +67,7 @@ These hold for every town and every move, but they don't rule out a crash or a h
 
 ## What's only tested
 
-- The screens. In generated games, a test holds each `YES`, `no`, `buys`, `goes for`, `dead end`, `only Odile` and named taste against the real tastes, each `(held)` against the reservations, each `(ask first)` beside a swap against the refusals and questions, and each `(cart)`, `Thursday` and offer of Odile's against her rules. That no chain shown needs two swaps with her has examples, as do `look Odile` and the advice when no resident will swap. `likely` and `maybe` have examples, and so does `(ask first)` on a payment. Generated games also test that you're told of an offense when you give it, and by `look` while it lasts, and that being told to ask first never hides a hopeless offer.
+- The screens. In generated games, a test holds each `YES`, `no`, `buys`, `goes for`, `dead end`, `only Odile` and named taste against the real tastes, each `(held)` against the reservations, each `(ask first)` beside a swap against the refusals and questions, and each `(cart)`, `Thursday` and offer of Odile's against her rules. Where an object goes for what you hold, the referee has to allow that swap exactly when the screen shows nothing in its way. That no chain shown needs two swaps with her has examples, as do `look Odile` and the advice when no resident will swap. `likely` and `maybe` have examples, and so does `(ask first)` on a payment whose own resident is offended. Generated games also test that you're told of an offense when you give it, and by `look` while it lasts, and that being told to ask first never hides a hopeless offer.
 - That all you're told comes from what you have asked and seen, apart from the chain in the ending. Pairs of generated games that differ in a hidden taste have to read the same, for as long as the same moves get the same answers.
 - The printed ending, with its places, ties and winner, against the swaps seen in generated games.
 - That a town is always found, that no chain is shorter than five swaps, that each trinket has three first steps, that nobody starts with what they adore, and that Odile starts with the right ten objects.

@@ -2,7 +2,9 @@ import random { Rng }
 import ./board { Event }
 import ./catalog { Item, Keeper, Resident, Trader, resident_count }
 import ./market { Tastes }
-import ./samples { after, cramped_town, random_move, random_tastes, random_town, shelves_of, village }
+import ./samples {
+  after, cramped_town, random_move, random_tastes, random_town, shelves_of, village,
+}
 import ./taste { Taste, all_tastes }
 import ./town { RivalCount }
 

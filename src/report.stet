@@ -40,6 +40,12 @@ fn Reporter.first_day(self, item: Item) -> Int? {
   }
 }
 
+// Returns the name of that day, if the player has to wait for it.
+fn Reporter.later_day(self, item: Item) -> Text? {
+  day = try @first_day(item)
+  if day > @view.board.day() { day_name(day) } else { none }
+}
+
 // Returns the objects on the shelves that the player could offer this one for, sooner or later.
 fn Reporter.targets(self, gives: Item) -> List<Item> {
   board = @view.board
@@ -106,10 +112,7 @@ fn verdict(odds: Odds) -> Verdict {
 // Returns the verdict's word, or in place of YES, the day that the player has to wait for.
 fn Reporter.answer(self, gives: Item, gets: Item) -> Text {
   odds = @odds(gives, gets)
-  if odds.is_certain() and @first_day(gets) is some(day) and day > @view.board.day() {
-    return day_name(day)
-  }
-
+  if odds.is_certain() and @later_day(gets) is some(day) { return day }
   verdict(odds).word
 }
 
@@ -302,12 +305,20 @@ pub fn Reporter.peddler(self) -> Text {
   text + paragraph("Who has had their swap: {names}.", 2)
 }
 
-fn Reporter.price(self, item: Item) -> Text {
-  payments = @payments(item).map(gives => {
-    if gives == @held() { "YOUR {gives.title}" } else { @label(gives) }
-  })
+// Names one of an object's payments. What's held for the player isn't marked itself, so if its
+// owner is offended, the mark goes on each payment that wasn't promised and doesn't have one
+// already.
+fn Reporter.payment_label(self, gives: Item, gets: Item) -> Text {
+  name = if gives == @held() { "YOUR {gives.title}" } else { @label(gives) }
+  marked(name, @is_held_for_player(gets) and @needs_asking(gives, gets) and not @is_withheld(gives))
+}
 
-  if not payments.is_empty() { return "goes for: {payments.join(", ")}" }
+fn Reporter.price(self, item: Item) -> Text {
+  payments = @payments(item).map(gives => @payment_label(gives, item))
+  if not payments.is_empty() {
+    when = if @later_day(item) is some(day) { " ({day})" } else { "" }
+    return "goes for{when}: {payments.join(", ")}"
+  }
 
   board = @view.board
   if board.keeper(item) is :resident(owner) and not board.has_asked(@view.trader, owner) {

@@ -632,7 +632,7 @@ test "a chain counts the peddler's stock until you've had your swap" {
   expect before.item(:paper_clip)
     .contains("It buys (Thursday): doorknob [2] (cart), teapot [3] (cart).")
   expect before.item(:teapot)
-    .contains("It goes for: YOUR paper clip, honey jar [2], fruitcake [3].")
+    .contains("It goes for (Thursday): YOUR paper clip, honey jar [2], fruitcake [3].")
 
   spent = Reporter.new(after(wait_until(monday, 6), [:trade(:doorknob), :wait]).view(:you))
   expect spent.item(:beehive).contains("It goes for: fruitcake [3].")
