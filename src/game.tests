@@ -541,3 +541,16 @@ test "looking at Odile's stock names the day when she'll deal for it, unless tha
   expect game.free_reply("look toboggan").contains("It goes for (Saturday): YOUR roller skate,")
   expect game.free_reply("look tuba").contains("It goes for: YOUR roller skate,")
 }
+
+test "with the week's last move, Fox takes a sure win and doesn't gamble on the house" {
+  var game = in_town(403, [])
+  story = unwrapped(game.respond("retire"))
+  expect story.contains(unwrapped("""
+    Fox calls on Gertrude for a private word.
+    == Sunday afternoon ==
+    Magpie sits by the fountain.
+    Fox swaps the snowmobile [8] for Leopold's speedboat [9].
+    """))
+  expect story.contains("Sunday night falls. Fox wins with the speedboat.")
+  expect story.contains("2. Magpie: from spinning top to truffle pig")
+}
