@@ -59,8 +59,14 @@ pub proof fn more_worth_ranks_higher(board: Board, richer: Trader, poorer: Trade
   }
 }
 
+// Returns who would win if the race ended now, or none if it would be a draw.
+pub fn leader(board: Board) -> Trader? {
+  [first] = board.traders().filter(trader => place(board, trader) == 1) else return none
+  first
+}
+
 fn headline(board: Board) -> Text {
-  [winner] = board.traders().filter(trader => place(board, trader) == 1)
+  winner = leader(board)
     else return "Sunday night falls on a town where nobody got anywhere. It's a draw."
 
   prize = board.held_by(winner)

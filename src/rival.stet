@@ -2,6 +2,7 @@
 import ./board { Board, Deal, Move, View, round_count, rounds_per_day }
 import ./catalog { Item, Trader }
 import ./chains { Link, best_chain }
+import ./ending
 import ./notebook { Notebook, Odds, Prospect }
 import ./peddler { opening_day }
 import ./rules
@@ -39,14 +40,24 @@ type Mind {
   suspicions: List<List<Link>>,
 }
 
-// The house may be asked for, and its owner would say yes with any taste that fits the evidence.
-spec fn is_sure_to_win(view: View) -> Bool {
-  rules.is_allowed(view.board, :trade(:house))
+// The object may be asked for, and its owner would say yes with any taste that fits the evidence.
+// An offer that the peddler would refuse isn't allowed.
+spec fn is_sure_of(view: View, item: Item) -> Bool {
+  rules.is_allowed(view.board, :trade(item))
     and rules.hand(view.board, view.trader) is some(held)
-    and view.board.shelves.get(:house) is some(:resident(owner))
-    and every taste: Taste {
-      if rules.fits_evidence(view, owner, taste) { taste.accepts(held, :house) }
+    and if view.board.shelves.get(item) is some(:resident(owner)) {
+      every taste: Taste {
+        if rules.fits_evidence(view, owner, taste) { taste.accepts(held, item) }
+      }
     }
+}
+
+// It's the week's very last move, and the rival is sure of an object that beats all the others'.
+spec fn is_last_sure_win(view: View, item: Item) -> Bool {
+  view.board.round == 13
+    and Int(view.trader) == view.board.hands.size - 1
+    and is_sure_of(view, item)
+    and every other in view.board.hands[..Int(view.trader)] { other.worth < item.worth }
 }
 
 // Only the move comes out, since the reasons for it rest on private answers.
@@ -54,7 +65,14 @@ pub fn decide(take view: View) -> Move {
   require view.trader == view.board.mover and not view.board.is_over()
 
   // Whatever its temperament, a rival that knows it can win does so.
-  claim if view.board.round >= 0 and is_sure_to_win(view) { result == :trade(:house) }
+  claim if view.board.round >= 0 and is_sure_of(view, :house) { result == :trade(:house) }
+
+  // Nor does it gamble away the week's last move, unless it would win anyway.
+  claim if ending.leader(view.board) returns leader and leader != view.trader {
+    if any item: Item { is_last_sure_win(view, item) } {
+      result is :trade(wanted) and is_last_sure_win(view, wanted)
+    }
+  }
 
   notebook = Notebook.new(view)
   if can_win_now(view.board, notebook) { return :trade(:house) }

@@ -2,7 +2,8 @@ import random { Rng }
 import ./catalog { Resident, resident_count }
 import ./market { Market }
 import ./samples {
-  after, random_move, random_tastes, random_town, shelves_of, village, village_tastes, wait_until,
+  after, cramped_town, random_move, random_tastes, random_town, shelves_of, village, village_tastes,
+  wait_until,
 }
 import ./taste { Taste, all_tastes }
 import ./town
@@ -155,6 +156,33 @@ test "on the week's last move, a rival aims at least as high as it's sure to get
   for item, _ in board.shelves {
     if item.worth > held.worth and notebook.odds_on(board, held, item).is_certain() {
       expect aim.worth >= item.worth
+    }
+  }
+}
+
+// Returns a race just before its last move, after a week of ties, offenses and reservations.
+fn scrappy_finish(edit rng: Rng, rivals: town.RivalCount) -> Market {
+  start = cramped_town(edit rng, rivals)
+  var market = Market.new(start.hands, start.shelves, random_tastes(edit rng))
+  for _ in 1..round_count * (rivals + 1) { _ = market.play(random_move(market.board, edit rng)) }
+  market
+}
+
+test "a rival that can be sure of winning with the week's last move does win" (
+  seed: Int,
+  rivals: town.RivalCount,
+) {
+  var rng = random.new(seed)
+  for market in [photo_finish(edit rng, rivals), scrappy_finish(edit rng, rivals)] {
+    board = market.board
+    notebook = Notebook.new(market.view(board.mover))
+    winner = ending.leader(after(market, [next_move(market)]).board)
+    for item, _ in board.shelves {
+      if board.objection(:trade(item)) is none
+          and notebook.odds_on(board, board.held_by(board.mover), item).is_certain()
+          and ending.leader(after(market, [:trade(item)]).board) == board.mover {
+        expect winner == board.mover
+      }
     }
   }
 }
