@@ -1,7 +1,7 @@
 # Notes
 
 ## Open questions about the spec
-None.
+- **Is a rival "in first place" if the week would end in a draw?** Taken as no. That happens only if nobody ever rose, and then the ending numbers everyone 1 but names no winner. So with the week's last move it takes a sure win.
 
 ## Rules that must always hold
 1. Every object has exactly one owner. None is ever copied or lost.
@@ -38,6 +38,7 @@ Each of these covers Odile and her objects too. She never takes offense.
 - `YES`, `buys` and `goes for` say that the owner would take that payment. If the object or the payment is held for a rival, the screen says so beside it.
 - A rival is said to hurry ahead of you when it goes for an object that your visits point to, going by your own notes. What the rival itself guessed is never shown.
 - A rival doesn't guess more swaps for a trader than they have turns left, so it never blocks one who has made their last move.
+- A rival that's sure of the house takes it. Otherwise, one that has the week's very last move and isn't in first place makes a swap that puts it first, if it's sure of one, and picks the one of most worth. On any other move, or if no sure swap would win, it may gamble.
 - No resident starts out owning something that they adore. Neither your notes nor your rivals count on that.
 - Each trinket starts with at least three swaps that lead toward the house. Rivals can still cut every chain, and then all that's left is to wait or retire.
 - A town's number gives the same town only with the same number of rivals. The same moves then give the same game.

@@ -52,6 +52,7 @@ These hold for every town and every move, but they don't rule out a crash or a h
 
 **The rivals** (src/rival.stet)
 - If a rival may offer for the house, and knows from what it has asked and seen that the offer will be taken, it makes that offer.
+- If a rival has the week's very last move, isn't the leader, and is as sure of an object that's worth more than any other trader's, it makes a sure offer for such an object. Who leads on a tie is only tested.
 
 **The notes and the ending** (src/notebook.stet, src/ending.stet)
 - Your notes keep exactly the tastes that fit what you have asked and seen, and the true one is always among them.
@@ -71,7 +72,7 @@ These hold for every town and every move, but they don't rule out a crash or a h
 - That all you're told comes from what you have asked and seen, apart from the chain in the ending. Pairs of generated games that differ in a hidden taste have to read the same, for as long as the same moves get the same answers.
 - The printed ending, with its places, ties and winner, against the swaps seen in generated games.
 - That a town is always found, that no chain is shorter than five swaps, that each trinket has three first steps, that nobody starts with what they adore, and that Odile starts with the right ten objects.
-- The rest of the rivals' plans and guesses, including the turn that they allow for asking an offended resident, that none throws away the week's last move or sits idle with only the cart to turn to, and that the move which a rival chooses is allowed.
+- The rest of the rivals' plans and guesses, including the turn that they allow for asking an offended resident, that none spends the week's last move on asking or reserving, or sits idle with only the cart to turn to, and that the move which a rival chooses is allowed.
 - The reading of commands, and all the wording. test/player.py plays 480 games through the built program, and audits what it prints.
 
 ## What's checked at run time

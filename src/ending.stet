@@ -66,8 +66,8 @@ pub fn leader(board: Board) -> Trader? {
 }
 
 fn headline(board: Board) -> Text {
-  winner = leader(board)
-    else return "Sunday night falls on a town where nobody got anywhere. It's a draw."
+  winner =
+    leader(board) else return "Sunday night falls on a town where nobody got anywhere. It's a draw."
 
   prize = board.held_by(winner)
   if prize == :house { return "{does(winner, "win")}, with the keys to the house!" }

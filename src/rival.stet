@@ -75,16 +75,45 @@ pub fn decide(take view: View) -> Move {
   }
 
   notebook = Notebook.new(view)
-  if can_win_now(view.board, notebook) { return :trade(:house) }
+  prove every item: Item {
+    if view.board.round >= 0 and view.board.shelves.has(item) {
+      if can_count_on(view.board, notebook, item) returns is_sure {
+        is_sure == is_sure_of(view, item)
+      }
+    }
+  }
+
+  if can_count_on(view.board, notebook, :house) { return :trade(:house) }
+  if last_winning_swap(view.board, notebook) is some(wanted) { return :trade(wanted) }
+  prove if ending.leader(view.board) returns leader and leader != view.trader {
+    every item: Item { not is_last_sure_win(view, item) }
+  }
 
   mind = Mind.new(view, notebook)
   chain = mind.plan()
   mind.protect(chain) else mind.obstruct(chain) else mind.pursue(chain)
 }
 
-fn can_win_now(board: Board, notebook: Notebook) -> Bool {
-  board.objection(:trade(:house)) is none
-    and notebook.odds_on(board, board.held_by(board.mover), :house).is_certain()
+// Returns whether the mover may offer for this object now, and is sure to get it.
+fn can_count_on(board: Board, notebook: Notebook, item: Item) -> Bool {
+  board.objection(:trade(item)) is none
+    and notebook.odds_on(board, board.held_by(board.mover), item).is_certain()
+}
+
+// Returns the best object that's sure to put the mover in the lead, if nobody has a move after
+// this.
+fn last_winning_swap(board: Board, notebook: Notebook) -> Item? {
+  seat = Int(board.mover)
+  is_last_move = board.round == round_count - 1 and seat == board.hands.size - 1
+  if not is_last_move or ending.leader(board) == board.mover { return none }
+
+  // Drawing level isn't enough, since a tie goes to whoever got there first.
+  wins = board.shelves.keys().filter(item => {
+    board.hands[..seat].all(other => other.worth < item.worth)
+      and can_count_on(board, notebook, item)
+  })
+
+  wins.max_by(item => item.worth)
 }
 
 fn Mind.new(take view: View, take notebook: Notebook) -> Mind {

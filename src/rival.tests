@@ -187,6 +187,23 @@ test "a rival that can be sure of winning with the week's last move does win" (
   }
 }
 
+// Returns Magpie's move in this round. Its mummy is sure to buy the organ, and might buy the house.
+fn with_the_mummy(round: Int, yours: Item, later: [Item] = []) -> Move {
+  shelves = shelves_of([(:pipe_organ, :agatha), (:house, :dmitri)])
+  var tastes = village_tastes()
+  tastes[Int(Resident.agatha)] = Taste { adores: :antique, likes: :shiny, hates: :cozy }
+  start = Market.new([yours, :mummy] + later, shelves, tastes)
+  magpie_move(wait_until(after(start, [:wait, :ask(:agatha)]), round))
+}
+
+test "a rival gives up its gamble only on the very last move, and only for a win that it needs" {
+  last = round_count - 1
+  expect with_the_mummy(last, yours: :truffle_pig) == :trade(:pipe_organ)
+  expect with_the_mummy(last, yours: :loom) == :trade(:house)
+  expect with_the_mummy(last, yours: :speedboat) == :trade(:house)
+  expect with_the_mummy(last, yours: :truffle_pig, later: [:doorknob]) == :trade(:house)
+}
+
 // Returns Magpie's next move, after you have waited.
 fn magpie_move(take market: Market) -> Move { next_move(after(market, [:wait])) }
 
