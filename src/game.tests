@@ -554,3 +554,29 @@ test "with the week's last move, Fox takes a sure win and doesn't gamble on the 
   expect story.contains("Sunday night falls. Fox wins with the speedboat.")
   expect story.contains("2. Magpie: from spinning top to truffle pig")
 }
+
+test "what's held for a rival against Odile's stock isn't said to buy more of it" {
+  var game = in_town(73, [
+    "trade rubber bat", "trade cheese wheel", "trade hammock", "ask Agatha", "trade truffle pig",
+    "trade roller skate", "trade cuckoo clock",
+  ])
+  reply = game.free_reply("look suit")
+  expect reply.contains("It's held for Fox through Fri, against the lantern [3] (cart).")
+  expect reply.count("(cart)") == 1 and reply.contains("It buys (maybe): generator [6]")
+}
+
+test "what's held for you against Odile's stock isn't said to buy more of it" {
+  var game = in_town(2461, [
+    "trade fish pen",
+    "trade lantern",
+    "trade generator",
+    "reserve tuba with crystal ball",
+    "trade teapot",
+    "trade fruitcake",
+    "reserve beehive with hammock",
+    "trade loom",
+  ])
+  reply = game.free_reply("look beehive")
+  expect reply.contains("It's held for you through Fri, against the hammock [5] (cart).")
+  expect reply.count("(cart)") == 1 and reply.contains("It buys (maybe): suit of armor [6]")
+}
