@@ -453,6 +453,22 @@ fn Auditor.check_obstacles(self, said: Str) {
   }
 }
 
+// Wherever `look` names her stock ahead of what an object buys, it's a way to get that object. If
+// it names more as what the object buys, it has to warn, and to list some other way.
+fn Auditor.check_one_swap(self, screen: Str) {
+  flat = sentences(screen).join(". ")
+  (before, after) = flat.cut_text("It buys")
+  is_on_both_sides = [before, after else ""].all(side => {
+    @stock.any(item => @is_odiles(item) and side.contains(" {with_worth(item)}"))
+  })
+
+  expect flat.contains("You have one swap with Odile") == is_on_both_sides
+  if is_on_both_sides {
+    payments = before.cut_text("goes for: ").1 else ""
+    expect payments.cut('.').0.split(',').any(name => name != "" and not name.contains("(cart)"))
+  }
+}
+
 fn Auditor.check_screens(self, screens: Reporter) {
   @check_town_marks(screens)
   @check_town(unmarked(screens.town()))
@@ -468,6 +484,7 @@ fn Auditor.check_screens(self, screens: Reporter) {
   for item in @board.items() {
     screen = screens.item(item)
     @check_look_marks(item, screen)
+    @check_one_swap(screen)
     @check_obstacles(sentences(screen).join(". ").cut_text("It buys").0)
     @check_item(item, @check_cart_marks(@check_holds(unmarked(screen))))
   }
@@ -531,6 +548,16 @@ test "the screens stay true while an offended resident holds something for you" 
         and keeper is :resident(owner)
         and board.has_offended(:you, owner)
     })
+  })
+}
+
+test "the screens stay true while Odile's stock is promised to a resident" (
+  seed: Int,
+  rivals: town.RivalCount,
+) {
+  audit_a_game_where(seed, rivals, board => {
+    board.items()
+      .any(item => board.reservation(item) is some(held) and board.is_on_cart(held.promised))
   })
 }
 
