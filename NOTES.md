@@ -66,6 +66,6 @@ Each of these covers Odile and her objects too. She never takes offense.
 - If she won't deal with you for an object until a later day, `look` lists its payments after `goes for (Thursday)`, or whichever day it is. It names no day for an object that has no payment to list.
 - While you can deal with her, your turn's screen lists what she would give you, beneath a table that has only residents' objects. It doesn't suggest retiring if she will swap with you now or on a later day.
 - While you have your swap, `only Odile` takes the place of `dead end` where a swap leads on only to her cart, and `goes for` and `look` count her stock, marked `(cart)`. No chain shown needs two swaps with her.
-- `look` names her stock both as a payment for an object and as what it buys only if the object has some other sure payment, and then it warns that a chain can use her cart on one side alone. Otherwise it leaves her stock out of what the object buys.
+- `look` names her stock both as a payment for an object and as what it buys only if the object has some other sure payment, and then it warns that a chain can use her cart on one side alone. Otherwise it leaves her stock out of what the object buys. Stock that's promised in anyone's reservation of the object counts as a payment.
 - After your swap, her stock can still earn a `yet`, for as long as a rival could bring it into town.
 - Rivals plan with her cart, also before it opens. One with no other way up takes a better object from her rather than sit idle.

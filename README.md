@@ -68,7 +68,7 @@ These hold for every town and every move, but they don't rule out a crash or a h
 
 ## What's only tested
 
-- The screens. In generated games, a test holds each `YES`, `no`, `buys`, `goes for`, `dead end`, `only Odile` and named taste against the real tastes, each `(held)` against the reservations, each `(ask first)` beside a swap against the refusals and questions, and each `(cart)`, `Thursday` and offer of Odile's against her rules. Where an object goes for what you hold, the referee has to allow that swap exactly when the screen shows nothing in its way. That no chain shown needs two swaps with her has examples, as do `look Odile` and the advice when no resident will swap. `likely` and `maybe` have examples, and so does `(ask first)` on a payment whose own resident is offended. Generated games also test that you're told of an offense when you give it, and by `look` while it lasts, and that being told to ask first never hides a hopeless offer.
+- The screens. In generated games, a test holds each `YES`, `no`, `buys`, `goes for`, `dead end`, `only Odile` and named taste against the real tastes, each `(held)` against the reservations, each `(ask first)` beside a swap against the refusals and questions, and each `(cart)`, `Thursday` and offer of Odile's against her rules. Where an object goes for what you hold, the referee has to allow that swap exactly when the screen shows nothing in its way. It also checks that `look` never has her stock on both sides of an object without a warning. `look Odile` and the advice when no resident will swap have examples. `likely` and `maybe` have examples, and so does `(ask first)` on a payment whose own resident is offended. Generated games also test that you're told of an offense when you give it, and by `look` while it lasts, and that being told to ask first never hides a hopeless offer.
 - That all you're told comes from what you have asked and seen, apart from the chain in the ending. Pairs of generated games that differ in a hidden taste have to read the same, for as long as the same moves get the same answers.
 - The printed ending, with its places, ties and winner, against the swaps seen in generated games.
 - That a town is always found, that no chain is shorter than five swaps, that each trinket has three first steps, that nobody starts with what they adore, and that Odile starts with the right ten objects.

@@ -66,10 +66,13 @@ fn Reporter.cart_offers(self, gives: Item) -> List<Item> {
   @targets(gives).filter(gets => @view.board.is_on_cart(gets) and @odds(gives, gets).is_certain())
 }
 
+fn Reporter.is_in_stock(self, item: Item) -> Bool {
+  @view.board.is_on_cart(item) and @view.board.peddler.stock.has(item)
+}
+
 // Returns whether this is some of the peddler's stock that the player could spend their swap on.
 fn Reporter.is_for_sale(self, item: Item) -> Bool {
-  board = @view.board
-  board.is_on_cart(item) and board.peddler.stock.has(item) and @first_day(item) is not none
+  @is_in_stock(item) and @first_day(item) is not none
 }
 
 // Returns whether this object is on the cart, and no trader could ever get it off.
@@ -357,7 +360,13 @@ pub fn Reporter.item(self, item: Item) -> Text {
 // Says what this object buys, without leading on to a second swap with the peddler.
 fn Reporter.purchases(self, item: Item) -> Text {
   board = @view.board
-  payments = if board.shelves.has(item) { @payments(item) } else { [] }
+  var payments = if board.shelves.has(item) { @payments(item) } else { [] }
+
+  // The screen names a promised payment too, even one that's worth less than what the player holds.
+  if board.reservation(item) is some(held) and @is_in_stock(held.promised) {
+    payments.push_unique(held.promised)
+  }
+
   from_cart = payments.count(gives => board.is_on_cart(gives))
   takes_the_swap = board.is_on_cart(item) or (from_cart > 0 and from_cart == payments.size)
   onward = (if takes_the_swap { @resident_targets(item) } else { @targets(item) })
