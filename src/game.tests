@@ -580,3 +580,13 @@ test "what's held for you against Odile's stock isn't said to buy more of it" {
   expect reply.contains("It's held for you through Fri, against the hammock [5] (cart).")
   expect reply.count("(cart)") == 1 and reply.contains("It buys (maybe): suit of armor [6]")
 }
+
+test "looking at a rival says what they hold, for free" {
+  var game = town_42()
+  expect game.free_reply("look Fox")
+    == "Fox is your rival, and holds the spinning top [1]. Your move?"
+  expect game.free_reply("look mag")
+    == "Magpie is your rival, and holds the darned sock [1]. Your move?"
+  expect game.free_reply("look ma").starts_with("The espresso machine [7]")
+  expect game.free_reply("look Tortoise").starts_with("Nothing and nobody in town has that name.")
+}
