@@ -1,9 +1,9 @@
 import random { Rng }
-import ./board { Event }
+import ./board { Event, round_count }
 import ./catalog { Item, Keeper, Resident, Trader, resident_count }
 import ./market { Tastes }
 import ./samples {
-  after, cramped_town, random_move, random_tastes, random_town, shelves_of, village,
+  after, cells, cramped_town, random_move, random_tastes, random_town, shelves_of, village,
 }
 import ./taste { Taste, all_tastes }
 import ./town { RivalCount }
@@ -276,6 +276,27 @@ test "when you're told to ask first, you're also told if your notes show that it
   }
 }
 
+test "whatever and whoever else `town` lists can be looked at" (seed: Int, rivals: RivalCount) {
+  var rng = random.new(seed)
+  var (market, _) = random_town(edit rng, rivals)
+  for _ in 0..rng.below(round_count) * (rivals + 1) {
+    if not market.board.is_over() { _ = market.play(random_move(market.board, edit rng)) }
+  }
+
+  if market.board.is_over() { return }
+  var game = Game.new(Town { market, shortcut: [] })
+  for row in game.reporter().town().lines()[1..].map(line => cells(line)) {
+    [_, object, _, owner, ..] = row else continue
+    expect game.free_reply("look {object}").starts_with("The {object} [")
+    if owner == "You" { continue }
+
+    reply = game.free_reply("look {owner}")
+    expect reply.starts_with("{owner} ")
+    is_rival = Trader.all.any(trader => trader.title == owner)
+    expect reply.contains("your rival, and holds the {object} [") == is_rival
+  }
+}
+
 // The rest of the tests are in numbered towns.
 fn in_town(number: Int, lines: [Text], rivals: RivalCount = 2) -> Game {
   var game = Game.new(town.generate(number, rivals))
@@ -310,10 +331,7 @@ fn Game.stock_left(self, low: Int, high: Int) -> List<Item> {
 
 test "town 42 is as it was before the peddler came, with her ten objects besides" {
   var game = town_42()
-  rows = game.respond("town").lines()[1..38].map(row => {
-    row.split_text("  ").filter(cell => not cell.is_blank()).map(cell => "{cell.trim()}")
-  })
-
+  rows = game.respond("town").lines()[1..38].map(row => cells(row))
   others = rows.filter(row => row[3] != "Odile").map(row => "{row[1]}: {row[3]}")
   expect others.join(", ") == unwrapped("""
     house: Agatha, zeppelin: Hugo, bakery: Barnaby, steam tractor: Agatha,

@@ -3,8 +3,8 @@ import ./board { Board, Move }
 import ./catalog { Trader, resident_count }
 import ./market { Market, Tastes }
 import ./samples {
-  after, cramped_town, random_move, random_tastes, random_town, shelves_of, village, village_tastes,
-  wait_until,
+  after, cells, cramped_town, random_move, random_tastes, random_town, shelves_of, village,
+  village_tastes, wait_until,
 }
 import ./taste { Taste }
 import ./town
@@ -188,10 +188,6 @@ fn unfolded(screen: Str) -> Text {
 fn table_rows(screen: Str) -> List<List<Text>> { unfolded(screen).lines().map(row => cells(row)) }
 
 fn unmarked(screen: Str) -> Text { unfolded(screen).replace(" (ask first)", "") }
-
-fn cells(row: Str) -> List<Text> {
-  row.split_text("  ").filter(cell => not cell.is_blank()).map(cell => "{cell.trim()}")
-}
 
 fn sentences(screen: Str) -> List<Text> {
   screen.words().list().join(" ").split('.').map(sentence => "{sentence.trim()}")

@@ -88,3 +88,8 @@ pub fn random_move(board: Board, edit rng: Rng) -> Move {
     if board.objection(move) is none { return move }
   }
 }
+
+// Splits a row of a printed table.
+pub fn cells(row: Str) -> List<Text> {
+  row.split_text("  ").filter(cell => not cell.is_blank()).map(cell => "{cell.trim()}")
+}
