@@ -42,6 +42,7 @@ Each of these covers Odile and her objects too. She never takes offense.
 - No resident starts out owning something that they adore. Neither your notes nor your rivals count on that.
 - Each trinket starts with at least three swaps that lead toward the house. Rivals can still cut every chain, and then all that's left is to wait or retire.
 - A town's number gives the same town only with the same number of rivals. The same moves then give the same game.
+- `look` tries the rivals' names last, so a name that fits any object, resident or Odile never means a rival, and `Which one` doesn't list them.
 - The end of the input is the same as `quit`. Nothing is saved.
 
 ### Offense

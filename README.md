@@ -15,7 +15,7 @@ A barter race through a town of peculiar wants, played a line at a time in the t
 | `reserve OBJECT with PAYMENT` | has it held through tomorrow, if its owner would take that payment. You needn't have the payment yet |
 | `wait` | lets the turn go |
 
-`town`, `notes`, `look OBJECT`, `look NAME` and `help` are free. `retire` waits out the week and shows the ending, and `quit` just leaves. The start of a name is enough. In `tmp/main --town 42`, try `ask cordelia` and then `trade roller`:
+`town`, `notes`, `look OBJECT`, `look NAME` and `help` are free, and `look` at a rival says what they hold. `retire` waits out the week and shows the ending, and `quit` just leaves. The start of a name is enough. In `tmp/main --town 42`, try `ask cordelia` and then `trade roller`:
 
     You swap the paper clip [1] for Cordelia's roller skate [3].
       Cordelia: "I adore shiny things. I can see my face in it!"
@@ -73,7 +73,7 @@ These hold for every town and every move, but they don't rule out a crash or a h
 - The printed ending, with its places, ties and winner, against the swaps seen in generated games.
 - That a town is always found, that no chain is shorter than five swaps, that each trinket has three first steps, that nobody starts with what they adore, and that Odile starts with the right ten objects.
 - The rest of the rivals' plans and guesses, including the turn that they allow for asking an offended resident, that none spends the week's last move on asking or reserving, or sits idle with only the cart to turn to, and that the move which a rival chooses is allowed.
-- The reading of commands, and all the wording. test/player.py plays 480 games through the built program, and audits what it prints.
+- The reading of commands, including that every object, resident and rival in `town` can be looked at, and all the wording. test/player.py plays 480 games through the built program, and audits what it prints.
 
 ## What's checked at run time
 

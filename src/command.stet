@@ -1,12 +1,13 @@
 // Reads a line that the player typed.
 import ./board { Board, Move }
-import ./catalog { Item, Keeper, Resident, keepers }
+import ./catalog { Item, Keeper, Resident, Trader, keepers }
 
 pub type Command =
   | play(Move)
   | look_at_item(Item)
   | look_at_resident(Resident)
   | look_at_peddler
+  | look_at_rival(Trader)
   | town
   | notes
   | help
@@ -90,13 +91,20 @@ fn parse_look(words: [Text], board: Board) -> Command {
 
   items = board.items()
   titles = items.map(item => "{item.title}") + keepers.map(keeper => keeper.title())
-  at = pick(name, titles) else fail Confusion.no_such_name
+
+  // The rivals are tried last, so that "ma" is the espresso machine and doesn't clash with Magpie.
+  at = pick(name, titles) else return :look_at_rival(parse_rival(name, board))
   if at < items.size { return :look_at_item(items[at]) }
 
   match keepers[at - items.size] {
     :resident(resident) => :look_at_resident(resident)
     :peddler => :look_at_peddler
   }
+}
+
+fn parse_rival(name: [Text], board: Board) -> Trader {
+  rivals = board.traders().filter(trader => trader != :you)
+  rivals[pick(name, rivals.map(rival => "{rival.title}")) else fail Confusion.no_such_name]
 }
 
 fn parse_ask(name: [Text]) -> Command {

@@ -42,6 +42,21 @@ test "any object or resident can be named in full, whatever else is in town" {
   }
 }
 
+test "the start of a rival's name is enough, unless it starts another name too" {
+  var board = village([:paper_clip, :candy_skull, :darned_sock, :spinning_top]).board
+  for item in Item.all[4..] { board.shelves[item] = :resident(:agatha) }
+  expect parse(each("look mag", "look at MAGPIE"), board) == :look_at_rival(:magpie)
+  expect parse("l fo", board) == :look_at_rival(:fox)
+  expect parse("look tor", board) == :look_at_rival(:tortoise)
+  expect parse("look ma", board) == :look_at_item(:espresso_machine)
+  expect parse("look m", board) fails Confusion.ambiguous(["espresso machine", "mummy"])
+
+  // Only Magpie is in the village.
+  expect typed("look m") == :look_at_rival(:magpie)
+  expect typed(each("look fox", "look you")) fails :no_such_name
+  expect typed("ask magpie") fails :no_such_resident
+}
+
 test "any move can be typed in full, whatever else is in town" {
   var board = village().board
   for item in Item.all { board.shelves[item] = :resident(:agatha) }

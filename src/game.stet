@@ -122,6 +122,7 @@ pub fn Game.respond(edit self, line: Str) -> Text {
     :look_at_item(item) => @reporter().item(item) + prompt
     :look_at_resident(resident) => @reporter().resident(resident) + prompt
     :look_at_peddler => @reporter().peddler() + prompt
+    :look_at_rival(trader) => @reporter().rival(trader) + prompt
     :town => @reporter().town() + prompt
     :notes => @reporter().notes() + prompt
     :help => story.help + prompt

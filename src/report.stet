@@ -1,7 +1,7 @@
 // What the player can look up. It's all made from their own view, so it can give nothing away.
 import unicode
 import ./board { View, day_count, round_count }
-import ./catalog { Item, Keeper, Resident }
+import ./catalog { Item, Keeper, Resident, Trader }
 import ./notebook { Notebook, Odds }
 import ./peddler { opening_day }
 import ./prose { day_name, does, fit_rows, mention, paragraph, qualities, round_name, with_worth }
@@ -284,6 +284,10 @@ fn Reporter.offense(self, resident: Resident) -> Text {
     "You gave offense, and must ask {resident.title} before you haggle again{exception}.",
     2,
   )
+}
+
+pub fn Reporter.rival(self, trader: Trader) -> Text {
+  "{trader.title} is your rival, and holds the {with_worth(@view.board.held_by(trader))}.\n"
 }
 
 const peddler_terms = """

@@ -1,6 +1,6 @@
 import random
 import ./board { Board, Move }
-import ./catalog { Trader, resident_count }
+import ./catalog { resident_count }
 import ./market { Market, Tastes }
 import ./samples {
   after, cells, cramped_town, random_move, random_tastes, random_town, shelves_of, village,
