@@ -52,7 +52,7 @@ These hold for every town and every move, but they don't rule out a crash or a h
 
 **The rivals** (src/rival.stet)
 - If a rival may offer for the house, and knows from what it has asked and seen that the offer will be taken, it makes that offer.
-- If a rival has the week's very last move, isn't the leader, and is as sure of an object that's worth more than any other trader's, it makes a sure offer for such an object. Who leads on a tie is only tested.
+- If a rival has the week's very last move, isn't in the lead, and knows that it can have an object that's worth more than any other trader's, it makes a sure offer for such an object. Working out who is in the lead is only tested.
 
 **The notes and the ending** (src/notebook.stet, src/ending.stet)
 - Your notes keep exactly the tastes that fit what you have asked and seen, and the true one is always among them.
@@ -68,7 +68,7 @@ These hold for every town and every move, but they don't rule out a crash or a h
 
 ## What's only tested
 
-- The screens. In generated games, a test holds each `YES`, `no`, `buys`, `goes for`, `dead end`, `only Odile` and named taste against the real tastes, each `(held)` against the reservations, each `(ask first)` beside a swap against the refusals and questions, and each `(cart)`, `Thursday` and offer of Odile's against her rules. Where an object goes for what you hold, the referee has to allow that swap exactly when the screen shows nothing in its way. It also checks that `look` never has her stock on both sides of an object without a warning. `look Odile` and the advice when no resident will swap have examples. `likely` and `maybe` have examples, and so does `(ask first)` on a payment whose own resident is offended. Generated games also test that you're told of an offense when you give it, and by `look` while it lasts, and that being told to ask first never hides a hopeless offer.
+- The screens. In generated games, a test holds each `YES`, `no`, `buys`, `goes for`, `dead end`, `only Odile` and named taste against the real tastes, each `(held)` against the reservations, each `(ask first)` beside a swap against the refusals and questions, and each `(cart)`, `Thursday` and offer of Odile's against her rules. Where an object goes for what you hold, the referee has to allow that swap exactly when the screen shows nothing in its way. And `look` may not have her stock on both sides of an object without a warning. `look Odile` and the advice when no resident will swap have examples. `likely` and `maybe` have examples, and so does `(ask first)` on a payment whose own resident is offended. Generated games also test that you're told of an offense when you give it, and by `look` while it lasts, and that being told to ask first never hides a hopeless offer.
 - That all you're told comes from what you have asked and seen, apart from the chain in the ending. Pairs of generated games that differ in a hidden taste have to read the same, for as long as the same moves get the same answers.
 - The printed ending, with its places, ties and winner, against the swaps seen in generated games.
 - That a town is always found, that no chain is shorter than five swaps, that each trinket has three first steps, that nobody starts with what they adore, and that Odile starts with the right ten objects.
