@@ -1,7 +1,8 @@
 import random { Rng }
-import ./board { Event, round_count }
+import ./board { Event, View, round_count }
 import ./catalog { Item, Keeper, Resident, Trader, resident_count }
 import ./market { Tastes }
+import ./notebook { Notebook }
 import ./samples {
   after, cells, cramped_town, random_move, random_tastes, random_town, shelves_of, village,
 }
@@ -607,4 +608,133 @@ test "looking at a rival says what they hold, for free" {
     == "Magpie is your rival, and holds the darned sock [1]. Your move?"
   expect game.free_reply("look ma").starts_with("The espresso machine [7]")
   expect game.free_reply("look Tortoise").starts_with("Nothing and nobody in town has that name.")
+}
+
+test "a move is turned back with the rule that forbids it, then the offense, then the refusal" {
+  var game = town_42(["reserve house with zeppelin"])
+  expect game.free_reply("reserve house with darned sock") == unwrapped("""
+    Magpie holds the darned sock, and won't deal with you.
+    Agatha is offended, and won't haggle with you: ask Agatha first.
+    You know that Agatha won't give the house for the darned sock.
+    Your move?
+    """)
+  expect game.market.board.round == 1
+}
+
+test "a promised payment has one mark, though both its owner and the object's are offended" {
+  lines: List<Text> = [
+    "trade cheese wheel",
+    "reserve crystal ball with toboggan",
+    "trade crystal ball",
+  ]
+  var game = in_town(1, lines, rivals: 1)
+  expect game.market.board.has_offended(:you, each(:ingrid, :cordelia))
+  expect game.free_reply("look crystal").starts_with(unwrapped("""
+    The crystal ball [4]: shiny, spooky. Cordelia owns it.
+    It goes for: toboggan [4] (ask first).
+    It's held for you through Tue, against the toboggan [4] (ask first).
+    """))
+}
+
+test "an object with another sure payment has the cart on both sides, and a warning" {
+  var game = in_town(6, [
+    "ask Agatha",
+    "ask Barnaby",
+    "wait",
+    "wait",
+    "wait",
+    "wait",
+    "reserve mummy with snowmobile",
+  ])
+  reply = game.free_reply("look mummy")
+  expect reply.contains(unwrapped("""
+    It goes for: beehive [6], espresso machine [7], snowmobile [8] (cart).
+    It's held for you through Fri, against the snowmobile [8] (cart).
+    It buys (YES): snowmobile [8] (cart), speedboat [9] (cart).
+    """))
+  expect reply.ends_with(
+    "You have one swap with Odile: before this object or after it, not both. Your move?"
+  )
+}
+
+test "what Odile has taken in may be promised, and isn't marked as her stock" {
+  lines: List<Text> = [
+    "trade cuckoo clock", "ask Gertrude", "trade crystal ball", "ask Leopold", "ask Agatha",
+    "ask Kiki", "ask Barnaby",
+  ]
+  var game = in_town(10211, lines, rivals: 3)
+  expect game.free_reply("look Odile")
+    .contains("Taken in: loom [7], mummy [8]. Who has had their swap: Magpie, Tortoise.")
+  expect game.respond("reserve pipe organ with mummy").starts_with("\nYou reserve")
+  expect game.free_reply("look pipe organ")
+    .contains("It's held for you through Fri, against the mummy [8].")
+}
+
+test "with the week's last move, Fox takes the better of two sure wins" {
+  var game = in_town(1158, [])
+  story = unwrapped(game.respond("retire"))
+  expect story.contains("Fox swaps the truffle pig [8] for Dmitri's zeppelin [11].")
+  expect story.contains("Sunday night falls. Fox wins with the zeppelin.")
+  expect story.contains("2. Magpie: from darned sock to speedboat")
+
+  // Fox was just as sure of the tractor.
+  history = game.market.board.history
+  moves_before = history[..history.size - 1]
+  view = game.market.view(:fox)
+  notebook = Notebook.new(View { ..view, board: Board { ..view.board, history: moves_before } })
+  expect view.board.keeper(:steam_tractor) == :resident(:fitz)
+  expect notebook.odds(:fitz, :truffle_pig, :steam_tractor).is_certain()
+  expect notebook.odds(:dmitri, :truffle_pig, :zeppelin).is_certain()
+}
+
+test "once you have the house, no rival moves, and the ending gives no way to the top" {
+  lines: List<Text> = [
+    "trade rubber bat",
+    "trade suit of armor",
+    "trade loom",
+    "trade ice cream van",
+  ]
+  var game = in_town(42, lines, rivals: 1)
+  expect game.respond("trade house") == """
+
+    You swap the ice cream van [10] for Kiki's house [13].
+      Kiki: "I adore tasty things. I'll fetch a spoon!"
+
+    == The end ==
+    You win, with the keys to the house!
+
+    1. You: from paper clip to house in 5 swaps
+      Monday morning     paper clip [1]      ->  rubber bat [2]      Agatha
+      Monday afternoon   rubber bat [2]      ->  suit of armor [6]   Dmitri
+      Tuesday morning    suit of armor [6]   ->  loom [7]            Esme
+      Tuesday afternoon  loom [7]            ->  ice cream van [10]  Jasper
+      Wednesday morning  ice cream van [10]  ->  house [13]          Kiki
+
+    2. Magpie: from darned sock to lantern in 1 swap
+      Monday morning  darned sock [1]  ->  lantern [3]  Agatha
+
+    """
+}
+
+test "what a rival holds has no price, but is shown with what it buys" {
+  var game = town_42()
+  reply = game.free_reply("look spinning")
+  expect reply.starts_with("The spinning top [1]: noisy, speedy. Fox holds it.")
+  expect not reply.contains("goes for")
+  expect reply.contains("It buys (Thursday): honey jar [2] (cart), fruitcake [3] (cart).")
+}
+
+test "a name needs no hyphen, and `Which one` leaves out the rivals" {
+  var game = town_42()
+  expect game.free_reply("look penny farthing").starts_with("The penny-farthing [7]:")
+  expect game.free_reply("look f")
+    == "Which one: fish pen, fruitcake, penny-farthing, Fitz? Your move?"
+}
+
+test "looking at a rival says what they have swapped for" {
+  var game = in_town(42, ["wait", "wait", "wait", "wait"], rivals: 3)
+  expect game.free_reply("look tort")
+    == "Tortoise is your rival, and holds the roller skate [3]. Your move?"
+  expect game.free_reply("look fox") == "Fox is your rival, and holds the teapot [3]. Your move?"
+  expect game.market.board.round == 4
 }
