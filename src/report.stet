@@ -1,4 +1,8 @@
 // What the player can look up. It's all made from their own view, so it can give nothing away.
+// This file has the screens. reach.stet works out what the player can get, and marks.stet how an
+// object is marked.
+part marks, reach
+
 import unicode
 import ./board { View, day_count, round_count }
 import ./catalog { Item, Keeper, Resident, Trader }
@@ -14,85 +18,6 @@ const briefing_rows = 6
 pub type Reporter { view: View, notebook: Notebook }
 
 pub fn Reporter.new(take view: View) -> Reporter { Reporter { notebook: Notebook.new(view), view } }
-
-fn Reporter.held(self) -> Item { @view.board.held_by(@view.trader) }
-
-// Returns the odds that an object on a shelf can be had for another.
-pub fn Reporter.odds(self, gives: Item, gets: Item) -> Odds {
-  @notebook.odds_on(@view.board, gives, gets)
-}
-
-// Returns whether the player's visits point to this object, as far as their own notes can tell.
-pub fn Reporter.seems_wanted(self, item: Item) -> Bool {
-  chain = snooping.guess_chain(@view.board, @notebook.prospects(@view.board), @view.trader)
-  chain.any(link => link.deal.gets == item)
-}
-
-// Returns the first day on which this object's keeper will deal with the player for it, or none if
-// that day won't come. A resident always will today.
-fn Reporter.first_day(self, item: Item) -> Int? {
-  board = @view.board
-  objection = board.objection_at_cart(@view.trader, item) else return board.day()
-  match objection {
-    :cart_not_open => opening_day
-    :one_at_a_time(_, held) if held.last_day + 1 < day_count => held.last_day + 1
-    else => none
-  }
-}
-
-// Returns the name of that day, if the player has to wait for it.
-fn Reporter.later_day(self, item: Item) -> Text? {
-  day = try @first_day(item)
-  if day > @view.board.day() { day_name(day) } else { none }
-}
-
-// Returns the objects on the shelves that the player could offer this one for, sooner or later.
-fn Reporter.targets(self, gives: Item) -> List<Item> {
-  board = @view.board
-  board.items().filter(gets => {
-    board.shelves.has(gets)
-      and gets != gives
-      and gets.worth >= gives.worth
-      and @first_day(gets) is not none
-  })
-}
-
-fn Reporter.resident_targets(self, gives: Item) -> List<Item> {
-  @targets(gives).filter(gets => not @view.board.is_on_cart(gets))
-}
-
-// Returns the stock that the peddler would give the player for this object, sooner or later.
-fn Reporter.cart_offers(self, gives: Item) -> List<Item> {
-  @targets(gives).filter(gets => @view.board.is_on_cart(gets) and @odds(gives, gets).is_certain())
-}
-
-fn Reporter.is_in_stock(self, item: Item) -> Bool {
-  @view.board.is_on_cart(item) and @view.board.peddler.stock.has(item)
-}
-
-// Returns whether this is some of the peddler's stock that the player could spend their swap on.
-fn Reporter.is_for_sale(self, item: Item) -> Bool {
-  @is_in_stock(item) and @first_day(item) is not none
-}
-
-// Returns whether this object is on the cart, and no trader could ever get it off.
-fn Reporter.is_stuck_on_cart(self, item: Item) -> Bool {
-  board = @view.board
-  board.is_on_cart(item)
-    and (not board.peddler.stock.has(item) or board.traders().all(each => board.has_had_swap(each)))
-}
-
-// Returns the objects that are certain to buy this one, among those the player has or could get.
-// Its owner's other object is left out, since whatever buys that would buy this one directly.
-fn Reporter.payments(self, gets: Item) -> List<Item> {
-  shelves = @view.board.shelves
-  ([@held()] + @targets(@held())).filter(gives => {
-    shelves.get(gives) != shelves.get(gets)
-      and not @is_stuck_on_cart(gives)
-      and gives.worth <= gets.worth
-      and @odds(gives, gets).is_certain()
-  })
-}
 
 table Verdict | word: Str {
   certain     | "YES"
@@ -122,43 +47,6 @@ fn Reporter.answer(self, gives: Item, gets: Item) -> Text {
 fn Reporter.reservation_note(self, item: Item) -> Text? {
   reservation = try @view.board.reservation(item)
   "held for {mention(reservation.trader)} through {day_name(reservation.last_day).first_bytes(3)}"
-}
-
-fn Reporter.is_held_for_player(self, item: Item) -> Bool {
-  @view.board.reservation(item)?.trader == @view.trader
-}
-
-// Names an object, with a warning if it's held for someone else.
-fn Reporter.name(self, item: Item) -> Text {
-  is_held = @view.board.reservation(item) is some(held) and held.trader != @view.trader
-  if is_held { "{with_worth(item)} (held)" } else { with_worth(item) }
-}
-
-// Returns whether this swap might be had, but only once the player has asked its resident.
-fn Reporter.needs_asking(self, gives: Item, gets: Item) -> Bool {
-  @view.board.must_ask(@view.trader, gives, gets) and not @odds(gives, gets).is_hopeless()
-}
-
-// The same, for an object that's named apart from any one payment. What's held for the player can
-// be had without asking, for what they promised.
-fn Reporter.is_withheld(self, item: Item) -> Bool {
-  @view.board.must_ask(@view.trader, @held(), item)
-    and item.worth >= @held().worth
-    and not @is_held_for_player(item)
-    and (@needs_asking(@held(), item) or not @payments(item).is_empty())
-}
-
-const ask_first = "(ask first)"
-
-fn marked(text: Str, needs_asking: Bool) -> Text {
-  if needs_asking { "{text} {ask_first}" } else { text }
-}
-
-// Names an object as a link of a chain, with a warning if it would take the swap with the peddler,
-// or a turn of asking. `gives` is what the screen says that it would be had for, if it does.
-fn Reporter.label(self, item: Item, gives: Item? = none) -> Text {
-  if @is_for_sale(item) { return "{@name(item)} (cart)" }
-  marked(@name(item), gives.map(payment => @needs_asking(payment, item)) else @is_withheld(item))
 }
 
 // Says where a chain could go from this object.
@@ -310,14 +198,6 @@ pub fn Reporter.peddler(self) -> Text {
   if not kept.is_empty() { text += paragraph("Taken in: {kept.join(", ")}.", 2) }
   names = if served.is_empty() { "nobody yet" } else { served.join(", ") }
   text + paragraph("Who has had their swap: {names}.", 2)
-}
-
-// Names one of an object's payments. What's held for the player isn't marked itself, so if its
-// owner is offended, the mark goes on each payment that wasn't promised and doesn't have one
-// already.
-fn Reporter.payment_label(self, gives: Item, gets: Item) -> Text {
-  name = if gives == @held() { "YOUR {gives.title}" } else { @label(gives) }
-  marked(name, @is_held_for_player(gets) and @needs_asking(gives, gets) and not @is_withheld(gives))
 }
 
 fn Reporter.price(self, item: Item) -> Text {
