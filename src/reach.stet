@@ -8,6 +8,15 @@ pub fn Reporter.odds(self, gives: Item, gets: Item) -> Odds {
   @notebook.odds_on(@view.board, gives, gets)
 }
 
+// Returns whether this swap is no trade down, and the notes don't rule it out.
+fn Reporter.might_buy(self, gives: Item, gets: Item) -> Bool {
+  gets.worth >= gives.worth and not @odds(gives, gets).is_hopeless()
+}
+
+fn Reporter.is_held_for_player(self, item: Item) -> Bool {
+  @view.board.reservation(item)?.trader == @view.trader
+}
+
 // Returns whether the player's visits point to this object, as far as their own notes can tell.
 pub fn Reporter.seems_wanted(self, item: Item) -> Bool {
   chain = snooping.guess_chain(@view.board, @notebook.prospects(@view.board), @view.trader)

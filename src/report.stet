@@ -54,10 +54,10 @@ fn Reporter.prospects(self, item: Item) -> Text {
   if item == :house { return "wins the race" }
   onward = @resident_targets(item)
   if onward.last_where(gets => @odds(item, gets).is_certain()) is some(best) {
-    return "buys {@label(best, item)}"
+    return "buys {@label(best, :bought_with(item))}"
   }
 
-  if not onward.all(gets => @odds(item, gets).is_hopeless()) { return "" }
+  if onward.any(gets => @might_buy(item, gets)) { return "" }
   if @cart_offers(item).is_empty() { "dead end" } else { "only Odile" }
 }
 
@@ -72,7 +72,7 @@ pub fn Reporter.briefing(self) -> Text {
   text += "You hold the {with_worth(held)}: {qualities(held)}."
 
   options = @resident_targets(held)
-    .filter(gets => not @odds(held, gets).is_hopeless())
+    .filter(gets => @might_buy(held, gets))
     .sorted_by(gets => (-@odds(held, gets).chance(), -gets.worth))
   if options.is_empty() {
     return "{text}\n{paragraph(@last_resort())}{@cart_briefing()}"
@@ -81,7 +81,8 @@ pub fn Reporter.briefing(self) -> Text {
   shown = max(options.count(gets => @odds(held, gets).is_certain()), briefing_rows)
   rows: List<List<Text>> = options.first_items(shown).map(gets => {
     note = @reservation_note(gets) else @prospects(gets)
-    notes = if @needs_asking(held, gets) { "{ask_first}  {note}".trim_end() } else { note }
+    is_marked = @needs_asking(gets, :bought_with(held))
+    notes = if is_marked { "{ask_first}  {note}".trim_end() } else { note }
     ["", verdict(@odds(held, gets)).word, with_worth(gets), board.keeper(gets).title(), notes]
   })
 
@@ -122,7 +123,7 @@ pub fn Reporter.town(self) -> Text {
 
     answer = if open.has(item) { @answer(@held(), item) } else { "" }
     note = board.reservation(item).map(held => "held for {mention(held.trader)}")
-    last = marked(note else answer, open.has(item) and @needs_asking(@held(), item))
+    last = @marked(note else answer, item, :bought_with(@held()))
     rows.push(["{item.worth}", item.title, qualities(item), owner, last])
   }
 
@@ -146,7 +147,7 @@ pub fn Reporter.resident(self, resident: Resident) -> Text {
   var text = "{resident.title} {feelings.join(", ")}.\n{@offense(resident)}"
   for item in reverse @view.board.items() {
     if @view.board.shelves.get(item) == Keeper.resident(resident) and item.worth >= @held().worth {
-      text += paragraph("The {@label(item)} {@price(item)}.", 2)
+      text += paragraph("The {@label(item, :alone)} {@price(item)}.", 2)
     }
   }
 
@@ -201,7 +202,7 @@ pub fn Reporter.peddler(self) -> Text {
 }
 
 fn Reporter.price(self, item: Item) -> Text {
-  payments = @payments(item).map(gives => @payment_label(gives, item))
+  payments = @payments(item).map(gives => @label(gives, :payment_for(item)))
   if not payments.is_empty() {
     when = if @later_day(item) is some(day) { " ({day})" } else { "" }
     return "goes for{when}: {payments.join(", ")}"
@@ -224,7 +225,7 @@ fn Reporter.price(self, item: Item) -> Text {
 
 pub fn Reporter.item(self, item: Item) -> Text {
   board = @view.board
-  var text = "The {marked(with_worth(item), @is_withheld(item))}: {qualities(item)}. "
+  var text = "The {@marked(with_worth(item), item, :alone)}: {qualities(item)}. "
   if board.holder(item) is some(trader) {
     text += "{does(trader, "hold")} it.\n"
   } else {
@@ -235,7 +236,7 @@ pub fn Reporter.item(self, item: Item) -> Text {
   }
 
   if board.reservation(item) is some(reservation) and @reservation_note(item) is some(note) {
-    text += paragraph("It's {note}, against the {@label(reservation.promised)}.", 2)
+    text += paragraph("It's {note}, against the {@label(reservation.promised, :alone)}.", 2)
   }
 
   text + @purchases(item)
@@ -254,12 +255,12 @@ fn Reporter.purchases(self, item: Item) -> Text {
   from_cart = payments.count(gives => board.is_on_cart(gives))
   takes_the_swap = board.is_on_cart(item) or (from_cart > 0 and from_cart == payments.size)
   onward = (if takes_the_swap { @resident_targets(item) } else { @targets(item) })
-    .filter(gets => not @odds(item, gets).is_hopeless())
+    .filter(gets => @might_buy(item, gets))
     .sorted_by(gets => (Int(verdict(@odds(item, gets))), @first_day(gets) != board.day()))
 
   var text = ""
   for matching in onward.chunks_by(gets => @answer(item, gets)) {
-    labels = matching.map(gets => @label(gets, item))
+    labels = matching.map(gets => @label(gets, :bought_with(item)))
     text += paragraph("It buys ({@answer(item, matching[0])}): {labels.join(", ")}.", 2)
   }
 
