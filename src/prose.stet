@@ -31,18 +31,32 @@ pub fn does(trader: Trader, verb: Str) -> Text {
 // Wraps the text into whole lines. Those after the first hang two spaces further in.
 pub fn paragraph(text: Str, indent: Size = 0) -> Text {
   margin = " ".repeat(indent)
-
-  // A worth stays on the line of its object, and a mark stays whole.
-  glued = text.replace(" [", "~[").replace("(ask first)", "(ask~first)")
-  rows = wrapping.at_spaces(glued, width - F64(indent + 2), word => F64(word.size))
+  rows = wrapping.at_spaces(glued(text), width - F64(indent + 2), word => F64(word.size))
   "{margin}{rows.join("\n{margin}  ").replace("~", " ")}\n"
 }
+
+// Puts a ~ for each space where a line mustn't break. A worth stays on the line of its object, and
+// what's in parentheses stays whole.
+fn glued(text: Str) -> Text {
+  pieces: List<Text> = text.replace(" [", "~[").split('(').map(piece => {
+    (inside, some(rest)) = piece.cut(')') else return piece
+    "{inside.replace(" ", "~")}){rest}"
+  })
+
+  pieces.join("(")
+}
+
+// The columns of a table are at least this far apart, and `fit_rows` breaks a row only at a gap.
+const gap = "  "
+
+// Makes one cell of a table from parts that `fit_rows` may put on different lines.
+pub fn breakable_cell(parts: [Str]) -> Text { parts.filter(each => not each.is_empty()).join(gap) }
 
 // Where a row of a table is too wide, moves what follows its last gap to a line of its own.
 pub fn fit_rows(rows: Str) -> Text {
   var text = ""
   for row in rows.lines() {
-    if row.size > screen_width and row.split_text("  ").last() is some(end) {
+    if row.size > screen_width and row.split_text(gap).last() is some(end) {
       text += "{row.trim_suffix(end).trim_end()}\n{end.pad_start(screen_width)}\n"
     } else {
       text += "{row}\n"
@@ -55,3 +69,7 @@ pub fn fit_rows(rows: Str) -> Text {
 expect round_name(0) == "Monday morning" and round_name(13) == "Sunday afternoon"
 expect paragraph("{"x".repeat(68)} tuba [5]", 2) == "  {"x".repeat(68)}\n    tuba [5]\n"
 expect paragraph("{"x".repeat(70)} (ask first)") == "{"x".repeat(70)}\n  (ask first)\n"
+expect paragraph("(a b) {"x".repeat(68)} y z") == "(a b) {"x".repeat(68)} y\n  z\n"
+
+expect fit_rows(breakable_cell(["x".repeat(78), "", "a b"]))
+  == "{"x".repeat(78)}\n{" ".repeat(77)}a b\n"

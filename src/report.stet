@@ -8,7 +8,9 @@ import ./board { View, day_count, round_count }
 import ./catalog { Item, Keeper, Resident, Trader }
 import ./notebook { Notebook, Odds }
 import ./peddler { opening_day }
-import ./prose { day_name, does, fit_rows, mention, paragraph, qualities, round_name, with_worth }
+import ./prose {
+  breakable_cell, day_name, does, fit_rows, mention, paragraph, qualities, round_name, with_worth,
+}
 import ./snooping
 import ./taste { Feeling }
 
@@ -80,9 +82,8 @@ pub fn Reporter.briefing(self) -> Text {
 
   shown = max(options.count(gets => @odds(held, gets).is_certain()), briefing_rows)
   rows: List<List<Text>> = options.first_items(shown).map(gets => {
-    note = @reservation_note(gets) else @prospects(gets)
-    is_marked = @needs_asking(gets, :bought_with(held))
-    notes = if is_marked { "{ask_first}  {note}".trim_end() } else { note }
+    mark = if @needs_asking(gets, :bought_with(held)) { ask_first } else { "" }
+    notes = breakable_cell([mark, @reservation_note(gets) else @prospects(gets)])
     ["", verdict(@odds(held, gets)).word, with_worth(gets), board.keeper(gets).title(), notes]
   })
 
