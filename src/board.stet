@@ -89,6 +89,14 @@ pub fn Board.keeper(self, item: Item) -> Keeper {
 
 pub fn Board.is_on_cart(self, item: Item) -> Bool { @shelves.get(item) == Keeper.peddler }
 
+// Returns whether this is some of the peddler's stock that's still on her cart.
+pub fn Board.is_in_stock(self, item: Item) -> Bool {
+  @is_on_cart(item) and @peddler.stock.has(item)
+}
+
+// Returns whether the peddler got this object in a swap. She never parts with one of those.
+pub fn Board.is_taken_in(self, item: Item) -> Bool { @is_on_cart(item) and not @is_in_stock(item) }
+
 pub fn Board.day(self) -> Int { @round / rounds_per_day }
 
 // The mover's count includes the turn that they're about to take.

@@ -61,20 +61,16 @@ fn Reporter.cart_offers(self, gives: Item) -> List<Item> {
   @targets(gives).filter(gets => @view.board.is_on_cart(gets) and @odds(gives, gets).is_certain())
 }
 
-fn Reporter.is_in_stock(self, item: Item) -> Bool {
-  @view.board.is_on_cart(item) and @view.board.peddler.stock.has(item)
-}
-
 // Returns whether this is some of the peddler's stock that the player could spend their swap on.
 fn Reporter.is_for_sale(self, item: Item) -> Bool {
-  @is_in_stock(item) and @first_day(item) is not none
+  @view.board.is_in_stock(item) and @first_day(item) is not none
 }
 
 // Returns whether this object is on the cart, and no trader could ever get it off.
 fn Reporter.is_stuck_on_cart(self, item: Item) -> Bool {
   board = @view.board
-  board.is_on_cart(item)
-    and (not board.peddler.stock.has(item) or board.traders().all(each => board.has_had_swap(each)))
+  board.is_taken_in(item)
+    or (board.is_in_stock(item) and board.traders().all(each => board.has_had_swap(each)))
 }
 
 // Returns the objects that are certain to buy this one, among those the player has or could get.

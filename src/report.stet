@@ -191,13 +191,13 @@ const peddler_terms = """
 
 pub fn Reporter.peddler(self) -> Text {
   board = @view.board
-  cart = board.items().filter(item => board.is_on_cart(item))
-  stock = cart.filter(item => board.peddler.stock.has(item)).map(item => @name(item))
-  kept = cart.filter(item => not board.peddler.stock.has(item)).map(item => @name(item))
+  items = board.items()
+  stock = items.filter(item => board.is_in_stock(item)).map(item => @name(item))
+  taken_in = items.filter(item => board.is_taken_in(item)).map(item => @name(item))
   served = board.traders().filter(trader => board.has_had_swap(trader)).map(each => mention(each))
 
   var text = peddler_terms + paragraph("For sale: {stock.join(", ")}.", 2)
-  if not kept.is_empty() { text += paragraph("Taken in: {kept.join(", ")}.", 2) }
+  if not taken_in.is_empty() { text += paragraph("Taken in: {taken_in.join(", ")}.", 2) }
   names = if served.is_empty() { "nobody yet" } else { served.join(", ") }
   text + paragraph("Who has had their swap: {names}.", 2)
 }
@@ -249,7 +249,7 @@ fn Reporter.purchases(self, item: Item) -> Text {
   var payments = if board.shelves.has(item) { @payments(item) } else { [] }
 
   // The screen names a promised payment too, even one that's worth less than what the player holds.
-  if board.reservation(item) is some(held) and @is_in_stock(held.promised) {
+  if board.reservation(item) is some(held) and board.is_in_stock(held.promised) {
     payments.push_unique(held.promised)
   }
 
