@@ -84,3 +84,20 @@ fn Reporter.payments(self, gets: Item) -> List<Item> {
       and @odds(gives, gets).is_certain()
   })
 }
+
+// How the swap with the peddler figures among the ways to get an object.
+type CartUse = unneeded | one_of_several | only_way
+
+// Goes by the ways to get the object that `look` shows. Those are its payments, and any stock
+// that's promised for it, even if that's worth less than what the player holds.
+fn Reporter.cart_use(self, item: Item) -> CartUse {
+  board = @view.board
+  if board.is_on_cart(item) { return :only_way }
+  if not board.shelves.has(item) { return :unneeded }
+
+  payments = @payments(item)
+  has_way_by_cart = payments.any(gives => board.is_on_cart(gives))
+    or (board.reservation(item) is some(reservation) and board.is_in_stock(reservation.promised))
+  if not has_way_by_cart { return :unneeded }
+  if payments.all(gives => board.is_on_cart(gives)) { :only_way } else { :one_of_several }
+}

@@ -246,16 +246,8 @@ pub fn Reporter.item(self, item: Item) -> Text {
 // Says what this object buys, without leading on to a second swap with the peddler.
 fn Reporter.purchases(self, item: Item) -> Text {
   board = @view.board
-  var payments = if board.shelves.has(item) { @payments(item) } else { [] }
-
-  // The screen names a promised payment too, even one that's worth less than what the player holds.
-  if board.reservation(item) is some(held) and board.is_in_stock(held.promised) {
-    payments.push_unique(held.promised)
-  }
-
-  from_cart = payments.count(gives => board.is_on_cart(gives))
-  takes_the_swap = board.is_on_cart(item) or (from_cart > 0 and from_cart == payments.size)
-  onward = (if takes_the_swap { @resident_targets(item) } else { @targets(item) })
+  cart_use = @cart_use(item)
+  onward = (if cart_use == :only_way { @resident_targets(item) } else { @targets(item) })
     .filter(gets => @might_buy(item, gets))
     .sorted_by(gets => (Int(verdict(@odds(item, gets))), @first_day(gets) != board.day()))
 
@@ -265,7 +257,7 @@ fn Reporter.purchases(self, item: Item) -> Text {
     text += paragraph("It buys ({@answer(item, matching[0])}): {labels.join(", ")}.", 2)
   }
 
-  if from_cart > 0 and onward.any(gets => board.is_on_cart(gets)) {
+  if cart_use == :one_of_several and onward.any(gets => board.is_on_cart(gets)) {
     text += paragraph("You have one swap with Odile: before this object or after it, not both.", 2)
   }
 
