@@ -173,18 +173,32 @@ pub fn Board.objection(self, move: Move) -> Objection? {
       and if result is some(objection) { rules.is_true_of(objection, self) }
   }
 
+  @obstacle(move) else @objection_to_haggling(move)
+}
+
+// Returns what forbids the mover's move, apart from an offense. Asking wouldn't mend it.
+pub fn Board.obstacle(self, move: Move) -> Objection? {
   if @is_over() { return :game_over }
 
   match move {
     :ask(resident) => if @has_asked(@mover, resident) { :already_asked(resident) } else { none }
     :trade(wanted) => @objection_to_offer(@held_by(@mover), wanted)
       else @objection_to_price(@held_by(@mover), wanted)
-      else @objection_to_haggling(@held_by(@mover), wanted)
-    :reserve(wanted, promised) => @objection_to_reserving(promised, wanted)
-      else @objection_to_price(promised, wanted)
-      else @objection_to_haggling(promised, wanted)
+    :reserve(wanted, promised) =>
+      @objection_to_reserving(promised, wanted) else @objection_to_price(promised, wanted)
     :wait => none
   }
+}
+
+// Returns the deal that the mover would propose, if the move is for an object on a shelf.
+pub fn Board.proposal(self, move: Move) -> Deal? {
+  (gives, gets) = match move {
+    :trade(wanted) => (@held_by(@mover), wanted)
+    :reserve(wanted, promised) => (promised, wanted)
+    :ask(_) | :wait => return none
+  }
+
+  Deal { keeper: try @shelves.get(gets), gives, gets }
 }
 
 fn Board.objection_to_offer(self, gives: Item, gets: Item) -> Objection? {
@@ -221,7 +235,8 @@ fn Board.objection_to_price(self, gives: Item, gets: Item) -> Objection? {
 }
 
 // Only the owner of what's wanted matters, so an offended resident's object may still be promised.
-pub fn Board.objection_to_haggling(self, gives: Item, gets: Item) -> Objection? {
-  some(:resident(owner)) = @shelves.get(gets) else return none
-  if @must_ask(@mover, gives, gets) { :offended(owner) } else { none }
+pub fn Board.objection_to_haggling(self, move: Move) -> Objection? {
+  deal = try @proposal(move)
+  :resident(owner) = deal.keeper else return none
+  if @must_ask(@mover, deal.gives, deal.gets) { :offended(owner) } else { none }
 }

@@ -1,6 +1,6 @@
 // One game, as a conversation: a line comes in, and whole lines go out.
 import ./board { Board, Deal, Move }
-import ./catalog { Item, Resident }
+import ./catalog { Resident }
 import ./command
 import ./ending
 import ./market { Market }
@@ -148,7 +148,8 @@ fn Game.take_turn(edit self, move: Move) -> Text {
     rules.hand(@market.board, :you) == wanted
   }
 
-  if @reason_to_stay_home(move) is some(reason) { return paragraph(reason) + prompt }
+  reasons = @reasons_to_stay_home(move)
+  if not reasons.is_empty() { return paragraph(reasons.join(" ")) + prompt }
 
   var text = "\n{@play(move)}"
   if move is :ask(resident) { text += @reporter().resident(resident) }
@@ -161,33 +162,25 @@ fn Game.take_turn(edit self, move: Move) -> Text {
 }
 
 // Spares the player a turn on a move that's forbidden, or that their own notes show would fail.
-fn Game.reason_to_stay_home(self, move: Move) -> Text? {
-  board = @market.board
-  (gives, gets) = match move {
-    :trade(wanted) => (board.held_by(:you), wanted)
-    :reserve(wanted, promised) => (promised, wanted)
-    :ask(_) | :wait => return story.explain_objection(try board.objection(move))
-  }
+// Returns the reasons in the order that they're told. A move that has none is played.
+fn Game.reasons_to_stay_home(self, move: Move) -> List<Text> {
+  obstacle = @market.board.obstacle(move)
+  offense = @market.board.objection_to_haggling(move)
 
-  if board.objection(move) is some(objection) {
-    reason = story.explain_objection(objection)
-    offense = board.objection_to_haggling(gives, gets) else return reason
+  // An obstacle alone is reason enough. But whoever is told to ask first must hear if it's no use.
+  refusal = if obstacle is none or offense is not none { @known_refusal(move) } else { none }
 
-    // Asking would mend neither another objection nor a hopeless offer, so the player hears of all.
-    var reasons: List<Text> = [reason]
-    if offense != objection { reasons.push(story.explain_objection(offense)) }
-    if @known_refusal(gives, gets) is some(refusal) { reasons.push(refusal) }
-    return reasons.join(" ")
-  }
-
-  @known_refusal(gives, gets)
+  var reasons = List<Text>()
+  if obstacle is some(objection) { reasons.push(story.explain_objection(objection)) }
+  if offense is some(objection) { reasons.push(story.explain_objection(objection)) }
+  if refusal is some(deal) { reasons.push(story.explain_known_refusal(deal)) }
+  reasons
 }
 
-// Says that this offer would be refused, if the player's own notes show it.
-fn Game.known_refusal(self, gives: Item, gets: Item) -> Text? {
-  if not @reporter().odds(gives, gets).is_hopeless() { return none }
-  owner = @market.board.keeper(gets).title()
-  "You know that {owner} won't give the {gets.title} for the {gives.title}."
+// Returns the deal that the move proposes, if the player's own notes show that it would be refused.
+fn Game.known_refusal(self, move: Move) -> Deal? {
+  deal = try @market.board.proposal(move)
+  if @reporter().odds(deal.gives, deal.gets).is_hopeless() { deal } else { none }
 }
 
 fn Game.play(edit self, move: Move) -> Text {

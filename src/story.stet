@@ -137,6 +137,11 @@ pub fn explain_objection(objection: Objection) -> Text {
   }
 }
 
+pub fn explain_known_refusal(deal: Deal) -> Text {
+  owner = deal.keeper.title()
+  "You know that {owner} won't give the {deal.gets.title} for the {deal.gives.title}."
+}
+
 pub fn explain_confusion(confusion: Confusion) -> Text {
   match confusion {
     :unknown_command => "That isn't a command. Type help to list them."
