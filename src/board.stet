@@ -25,6 +25,12 @@ pub type Deed =
 
 pub data Event { round: Int, trader: Trader, deed: Deed }
 
+// Returns the resident who refused this trader's offer or request, if that's what happened.
+pub fn Event.refuser_of(self, trader: Trader) -> Resident? {
+  :declined(deal) | :declined_to_hold(deal) = @deed else return none
+  if @trader == trader and deal.keeper is :resident(resident) { resident } else { none }
+}
+
 // A deal that a keeper has agreed to, and keeps open until `last_day` has ended.
 pub data Reservation { trader: Trader, promised: Item, last_day: Int }
 
@@ -125,11 +131,7 @@ pub fn Board.has_asked(self, trader: Trader, resident: Resident) -> Bool {
 pub fn Board.has_offended(self, trader: Trader, resident: Resident) -> Bool {
   claim result == rules.is_offended(self, resident, trader)
 
-  not @has_asked(trader, resident) and @history.any(event => {
-    event.trader == trader
-      and event.deed is :declined(deal) | :declined_to_hold(deal)
-      and deal.keeper == :resident(resident)
-  })
+  not @has_asked(trader, resident) and @history.any(event => event.refuser_of(trader) == resident)
 }
 
 // Returns whether the trader has to ask this object's owner before offering that payment for it.

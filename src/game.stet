@@ -185,10 +185,7 @@ fn Game.known_refusal(self, move: Move) -> Deal? {
 
 fn Game.play(edit self, move: Move) -> Text {
   event = @market.play(move) catch _ { panic("only a move with no objection is played") }
-  if event.trader == :you
-      and event.deed is :declined(deal) | :declined_to_hold(deal)
-      and deal.keeper is :resident(resident)
-      and @market.board.has_offended(:you, resident) {
+  if event.refuser_of(:you) is some(resident) and @market.board.has_offended(:you, resident) {
     return story.tell(event) + story.offense(resident)
   }
 
