@@ -35,7 +35,7 @@ pub fn Event.refuser_of(self, trader: Trader) -> Resident? {
 pub data Reservation { trader: Trader, promised: Item, last_day: Int }
 
 // Returns the last day of a reservation that's made in this round. None outlasts the week.
-pub fn last_day_held(round: Int) -> Int { min(round / rounds_per_day + 1, day_count - 1) }
+pub fn last_day_reserved(round: Int) -> Int { min(round / rounds_per_day + 1, day_count - 1) }
 
 // What an object is worth to the peddler.
 pub data Appraisal { item: Item, value: Int }
@@ -138,7 +138,9 @@ pub fn Board.has_offended(self, trader: Trader, resident: Resident) -> Bool {
 // Collecting a reservation as it was agreed isn't haggling.
 pub fn Board.must_ask(self, trader: Trader, gives: Item, gets: Item) -> Bool {
   some(:resident(owner)) = @shelves.get(gets) else return false
-  is_agreed = @reservation(gets) is some(held) and held.trader == trader and held.promised == gives
+  is_agreed = @reservation(gets) is some(reservation)
+    and reservation.trader == trader
+    and reservation.promised == gives
   not is_agreed and @has_offended(trader, owner)
 }
 
@@ -207,14 +209,17 @@ fn Board.objection_to_offer(self, gives: Item, gets: Item) -> Objection? {
   if @holder(gets) is some(trader) { return :held_by_trader(gets, trader) }
   if not @shelves.has(gets) { return :not_in_town(gets) }
   if @objection_at_cart(@mover, gets) is some(objection) { return objection }
-  if @reservation(gets) is some(held) and held.trader != @mover { return :is_reserved(gets, held) }
+  if @reservation(gets) is some(reservation) and reservation.trader != @mover {
+    return :is_reserved(gets, reservation)
+  }
+
   if gets.worth < gives.worth { return :trading_down(gives, gets) }
   none
 }
 
 fn Board.objection_to_reserving(self, gives: Item, gets: Item) -> Objection? {
   if @objection_to_offer(gives, gets) is some(objection) { return objection }
-  if @reservation(gets) is some(held) { return :is_reserved(gets, held) }
+  if @reservation(gets) is some(reservation) { return :is_reserved(gets, reservation) }
 
   // Otherwise one trader could keep an object from the others all week.
   if @has_reserved(@mover, gets) { return :reserved_before(gets) }

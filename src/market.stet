@@ -1,5 +1,7 @@
 // The referee. It alone knows the residents' tastes, and it alone changes the board.
-import ./board { Board, Deal, Deed, Event, Move, Reservation, View, last_day_held, rounds_per_day }
+import ./board {
+  Board, Deal, Deed, Event, Move, Reservation, View, last_day_reserved, rounds_per_day,
+}
 import ./catalog { Item, Keeper, Resident, Trader, resident_count }
 import ./peddler { Peddler }
 import ./rules {
@@ -252,8 +254,8 @@ pub fn Market.play(edit self, move: Move) -> Event {
   // A swap with the peddler ends its own reservation, and leaves the others on her cart.
   prove if event.deed is :swapped(deal, _) and deal.keeper == :peddler {
     is_free_at_cart(before, event.trader, deal.gets) and every item: Item {
-      if @board.is_on_cart(item) and in_force(@board, item) is some(held) {
-        item != deal.gets and before.is_on_cart(item) and in_force(before, item) == held
+      if @board.is_on_cart(item) and in_force(@board, item) is some(reservation) {
+        item != deal.gets and before.is_on_cart(item) and in_force(before, item) == reservation
       }
     }
   }
@@ -261,8 +263,9 @@ pub fn Market.play(edit self, move: Move) -> Event {
   // Whoever has just swapped with the peddler was free to, and she now holds nothing for them.
   prove if is_cart_swap(event, event.trader) {
     @board.round >= 6 and not did_swap_at_cart(@board, event.trader) and every item: Item {
-      if @board.shelves.get(item) == Keeper.peddler and in_force(@board, item) is some(held) {
-        held.trader != event.trader
+      if @board.shelves.get(item) == Keeper.peddler
+          and in_force(@board, item) is some(reservation) {
+        reservation.trader != event.trader
       }
     }
   }
@@ -287,7 +290,9 @@ fn Market.remark(self, deal: Deal) -> Remark? {
 
 fn Market.offer(edit self, wanted: Item) -> Deed {
   proved require wanted.worth >= @board.held_by(@board.mover).worth
-  proved require if @board.reservation(wanted) is some(held) { held.trader == @board.mover }
+  proved require if @board.reservation(wanted) is some(reservation) {
+    reservation.trader == @board.mover
+  }
 
   deal = Deal { keeper: @board.keeper(wanted), gives: @board.held_by(@board.mover), gets: wanted }
   if not @accepts(deal) { return :declined(deal) }
@@ -311,7 +316,7 @@ fn Market.reserve(edit self, wanted: Item, promised: Item) -> Deed {
   @board.reservations[wanted] = Reservation {
     trader: @board.mover,
     promised,
-    last_day: last_day_held(@board.round),
+    last_day: last_day_reserved(@board.round),
   }
 
   :reserved(deal)

@@ -99,9 +99,9 @@ test "a promise has to be one that could be kept" {
   expect market.play(:reserve(:tuba, :honey_jar)) fails :trading_down(:fruitcake, :honey_jar)
 }
 
-fn with_cart() -> Market { village(cart: [:doorknob, :teapot, :lantern, :toboggan]) }
+fn on_monday() -> Market { village(cart: [:doorknob, :teapot, :lantern, :toboggan]) }
 
-fn on_thursday() -> Market { wait_until(with_cart(), 6) }
+fn on_thursday() -> Market { wait_until(on_monday(), 6) }
 
 test "the peddler swaps her stock, and keeps what she takes in" {
   var market = on_thursday()
@@ -129,7 +129,7 @@ fn each_deal_for_lantern() -> Move {
 
 test "the cart opens on Thursday morning" {
   move = each_deal_for_lantern()
-  expect wait_until(with_cart(), each(0..6)).board.objection(move) == Objection.cart_not_open
+  expect wait_until(on_monday(), each(0..6)).board.objection(move) == Objection.cart_not_open
   expect on_thursday().board.objection(move) is none
 }
 

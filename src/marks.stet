@@ -18,12 +18,12 @@ fn Reporter.needs_asking(self, item: Item, role: Role) -> Bool {
 
     // What's reserved for the player can be had without asking, for what they promised.
     :alone => board.must_ask(@view.trader, @held(), item)
-      and not @is_held_for_player(item)
+      and not @is_reserved_for_player(item)
       and (@might_buy(@held(), item) or not @payments(item).is_empty())
 
     // So a reserved object has no mark of its own, and each payment that wasn't promised has it.
     :payment_for(gets) => @needs_asking(item, :alone)
-      or (@is_held_for_player(gets) and board.must_ask(@view.trader, item, gets))
+      or (@is_reserved_for_player(gets) and board.must_ask(@view.trader, item, gets))
   }
 }
 
@@ -32,10 +32,11 @@ fn Reporter.marked(self, text: Str, item: Item, role: Role) -> Text {
   if @needs_asking(item, role) { "{text} {ask_first}" } else { text }
 }
 
-// Names an object, with a warning if it's held for someone else.
+// Names an object, with a warning if it's reserved for a rival.
 fn Reporter.name(self, item: Item) -> Text {
-  is_held = @view.board.reservation(item) is some(held) and held.trader != @view.trader
-  if is_held { "{with_worth(item)} (held)" } else { with_worth(item) }
+  is_for_rival =
+    @view.board.reservation(item) is some(reservation) and reservation.trader != @view.trader
+  if is_for_rival { "{with_worth(item)} (held)" } else { with_worth(item) }
 }
 
 // Names an object as a link of a chain, with all of its marks.

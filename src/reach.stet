@@ -13,7 +13,7 @@ fn Reporter.might_buy(self, gives: Item, gets: Item) -> Bool {
   gets.worth >= gives.worth and not @odds(gives, gets).is_hopeless()
 }
 
-fn Reporter.is_held_for_player(self, item: Item) -> Bool {
+fn Reporter.is_reserved_for_player(self, item: Item) -> Bool {
   @view.board.reservation(item)?.trader == @view.trader
 }
 
@@ -30,7 +30,8 @@ fn Reporter.first_day(self, item: Item) -> Int? {
   objection = board.objection_at_cart(@view.trader, item) else return board.day()
   match objection {
     :cart_not_open => opening_day
-    :one_at_a_time(_, held) if held.last_day + 1 < day_count => held.last_day + 1
+    :one_at_a_time(_, reservation) if reservation.last_day + 1 < day_count =>
+      reservation.last_day + 1
     else => none
   }
 }

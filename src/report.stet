@@ -52,7 +52,7 @@ fn Reporter.reservation_note(self, item: Item) -> Text? {
 }
 
 // Says where a chain could go from this object.
-fn Reporter.prospects(self, item: Item) -> Text {
+fn Reporter.onward_note(self, item: Item) -> Text {
   if item == :house { return "wins the race" }
   onward = @resident_targets(item)
   if onward.last_where(gets => @odds(item, gets).is_certain()) is some(best) {
@@ -83,7 +83,7 @@ pub fn Reporter.briefing(self) -> Text {
   shown = max(options.count(gets => @odds(held, gets).is_certain()), briefing_rows)
   rows: List<List<Text>> = options.first_items(shown).map(gets => {
     mark = if @needs_asking(gets, :bought_with(held)) { ask_first } else { "" }
-    notes = breakable_cell([mark, @reservation_note(gets) else @prospects(gets)])
+    notes = breakable_cell([mark, @reservation_note(gets) else @onward_note(gets)])
     ["", verdict(@odds(held, gets)).word, with_worth(gets), board.keeper(gets).title(), notes]
   })
 
@@ -123,7 +123,7 @@ pub fn Reporter.town(self) -> Text {
     }
 
     answer = if open.has(item) { @answer(@held(), item) } else { "" }
-    note = board.reservation(item).map(held => "held for {mention(held.trader)}")
+    note = board.reservation(item).map(reservation => "held for {mention(reservation.trader)}")
     last = @marked(note else answer, item, :bought_with(@held()))
     rows.push(["{item.worth}", item.title, qualities(item), owner, last])
   }
@@ -161,7 +161,7 @@ fn Reporter.offense(self, resident: Resident) -> Text {
   if not board.has_offended(@view.trader, resident) { return "" }
 
   has_reserved = board.shelves.any((item, keeper) => {
-    keeper == :resident(resident) and @is_held_for_player(item)
+    keeper == :resident(resident) and @is_reserved_for_player(item)
   })
 
   exception = if has_reserved {

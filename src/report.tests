@@ -128,9 +128,9 @@ fn Auditor.first_day(self, item: Item) -> Int {
   if not @has_swap() { return 7 }
 
   var day = max(@board.day(), 3)
-  for other, held in @board.reservations {
-    if other != item and @is_odiles(other) and held.trader == :you {
-      day = max(day, held.last_day + 1)
+  for other, reservation in @board.reservations {
+    if other != item and @is_odiles(other) and reservation.trader == :you {
+      day = max(day, reservation.last_day + 1)
     }
   }
 
@@ -322,10 +322,10 @@ fn Auditor.check_holds(self, screen: Str) -> Text {
   for item, owner in @board.shelves {
     name = " {item.title} [{item.worth}]"
     marked = flat.count("{name} (held)")
-    if @board.reservation(item) is some(held) and held.trader != :you {
+    if @board.reservation(item) is some(reservation) and reservation.trader != :you {
       is_subject =
-        flat.starts_with("The{name}:") and flat.contains("It's held for {held.trader.title}")
-      in_rows = flat.count("{name} {owner.title()} held for {held.trader.title}")
+        flat.starts_with("The{name}:") and flat.contains("It's held for {reservation.trader.title}")
+      in_rows = flat.count("{name} {owner.title()} held for {reservation.trader.title}")
       expect flat.count(name) == marked + in_rows + if is_subject { 1 } else { 0 }
     } else {
       expect marked == 0
@@ -359,8 +359,9 @@ fn Auditor.owner_is_offended(self, item: Item) -> Bool {
 
 // Returns the mark for a swap whose verdict isn't `no`.
 fn Auditor.mark(self, gives: Item, gets: Item) -> Text {
-  is_agreed =
-    @board.reservation(gets) is some(held) and held.trader == :you and held.promised == gives
+  is_agreed = @board.reservation(gets) is some(reservation)
+    and reservation.trader == :you
+    and reservation.promised == gives
   if @owner_is_offended(gets) and not is_agreed { " (ask first)" } else { "" }
 }
 
@@ -552,8 +553,10 @@ test "the screens stay true while Odile's stock is promised to a resident" (
   rivals: town.RivalCount,
 ) {
   audit_a_game_where(seed, rivals, board => {
-    board.items()
-      .any(item => board.reservation(item) is some(held) and board.is_on_cart(held.promised))
+    board.items().any(
+      item => board.reservation(item) is some(reservation)
+        and board.is_on_cart(reservation.promised)
+    )
   })
 }
 
@@ -579,13 +582,13 @@ test "an object isn't written off while a rival holds what would buy it" {
 }
 
 // Of Odile's stock, a trinket buys the doorknob and the teapot.
-fn with_cart(hands: [Item] = [:paper_clip, :candy_skull]) -> Market {
+fn village_with_cart(hands: [Item] = [:paper_clip, :candy_skull]) -> Market {
   village(hands, cart: [:doorknob, :teapot, :camp_stove, :cheese_wheel])
 }
 
 // Returns your screens after these moves, of which the first is made on Thursday morning.
 fn from_thursday(moves: [Move]) -> Reporter {
-  Reporter.new(after(wait_until(with_cart(), 6), moves).view(:you))
+  Reporter.new(after(wait_until(village_with_cart(), 6), moves).view(:you))
 }
 
 // Returns what `town` says of each of Odile's objects, from the most worth to the least.
@@ -595,7 +598,7 @@ fn cart_verdicts(screens: Reporter) -> List<Text> {
 }
 
 test "the town says when the peddler would swap" {
-  expect cart_verdicts(Reporter.new(wait_until(with_cart(), each(0, 5)).view(:you)))
+  expect cart_verdicts(Reporter.new(wait_until(village_with_cart(), each(0, 5)).view(:you)))
     == ["no", "no", "Thursday", "Thursday"]
   expect cart_verdicts(from_thursday([:wait, :trade(:teapot)])) == ["no", "no", "YES", "no"]
   expect cart_verdicts(from_thursday([:reserve(:teapot, :paper_clip), :wait]))
@@ -604,7 +607,8 @@ test "the town says when the peddler would swap" {
 }
 
 test "a reservation with the peddler that runs through Sunday leaves no day for her other stock" {
-  market = after(wait_until(with_cart(), each(10, 12)), [:reserve(:teapot, :paper_clip), :wait])
+  market =
+    after(wait_until(village_with_cart(), each(10, 12)), [:reserve(:teapot, :paper_clip), :wait])
   expect cart_verdicts(Reporter.new(market.view(:you))) == ["", "", "held for you", ""]
 }
 
@@ -618,7 +622,7 @@ test "the briefing lists what the peddler would give beneath the same table" {
     .briefing()
     .ends_with("Odile would give you: teapot [3].\n")
   expect not from_thursday([:trade(:doorknob), :wait]).briefing().contains("would give")
-  expect not Reporter.new(with_cart().view(:you)).briefing().contains("would give")
+  expect not Reporter.new(village_with_cart().view(:you)).briefing().contains("would give")
 }
 
 test "the briefing doesn't suggest retiring while the peddler will swap" {
@@ -649,7 +653,7 @@ test "a swap that leads on only to the cart is no dead end, while you have your 
 }
 
 test "a chain counts the peddler's stock until you've had your swap" {
-  monday = after(with_cart(), [:ask(:barnaby), :wait, :ask(:agatha), :wait])
+  monday = after(village_with_cart(), [:ask(:barnaby), :wait, :ask(:agatha), :wait])
   before = Reporter.new(monday.view(:you))
   expect before.item(:beehive).contains("It goes for: fruitcake [3], cheese wheel [5] (cart).")
   expect before.item(:paper_clip)
@@ -660,7 +664,7 @@ test "a chain counts the peddler's stock until you've had your swap" {
   spent = Reporter.new(after(wait_until(monday, 6), [:trade(:doorknob), :wait]).view(:you))
   expect spent.item(:beehive).contains("It goes for: fruitcake [3].")
   expect not spent.item(:teapot).contains("goes for")
-  for item in with_cart().board.items() { expect not spent.item(item).contains("(cart)") }
+  for item in village_with_cart().board.items() { expect not spent.item(item).contains("(cart)") }
 }
 
 test "what the peddler has taken in is no link of a chain" {
@@ -694,7 +698,7 @@ test "after your swap, an object isn't written off while a rival could fetch its
 }
 
 test "the peddler is shown with her terms, her cart and who has had their swap" {
-  expect Reporter.new(with_cart().view(:you)).peddler() == peddler_terms + """
+  expect Reporter.new(village_with_cart().view(:you)).peddler() == peddler_terms + """
       For sale: doorknob [2], teapot [3], camp stove [4], cheese wheel [5].
       Who has had their swap: nobody yet.
 

@@ -153,8 +153,12 @@ fn Mind.opens_in(self, item: Item) -> Int {
 // Returns how many rounds must pass before someone else's reservation frees this object.
 fn Mind.delay(self, item: Item) -> Int {
   board = @view.board
-  held = board.reservation(item) else return 0
-  if held.trader == @view.trader { 0 } else { round_after(held.last_day) - board.round }
+  reservation = board.reservation(item) else return 0
+  if reservation.trader == @view.trader {
+    0
+  } else {
+    round_after(reservation.last_day) - board.round
+  }
 }
 
 fn Mind.must_wait_for(self, item: Item) -> Bool { @opens_in(item) > 0 or @delay(item) > 0 }

@@ -126,12 +126,12 @@ test "Fox doesn't spend its last turn on blocking you, when you have none left" 
 // Returns a race just before its last move, in which everyone is near the house and has lately
 // been calling on the same three residents.
 fn photo_finish(edit rng: Rng, rivals: town.RivalCount) -> Market {
-  var stock = Item.all.filter(item => 8 <= item.worth <= 11)
-  rng.shuffle(edit stock)
+  var objects = Item.all.filter(item => 8 <= item.worth <= 11)
+  rng.shuffle(edit objects)
   var shelves = shelves_of([(:house, :agatha)])
-  for at, item in stock[rivals + 1..] { shelves[item] = :resident(Resident.all[at % 3]) }
+  for at, item in objects[rivals + 1..] { shelves[item] = :resident(Resident.all[at % 3]) }
 
-  var market = Market.new(stock[..rivals + 1], shelves, random_tastes(edit rng))
+  var market = Market.new(objects[..rivals + 1], shelves, random_tastes(edit rng))
   for _ in 1..round_count * (rivals + 1) {
     question = Move.ask(Resident.all[rng.below(3)])
     is_asking = market.board.round >= round_count - 4 and market.board.objection(question) is none
@@ -291,8 +291,8 @@ test "with no turn left for asking, a rival goes to another door" {
 }
 
 test "a rival asks an offended resident while it waits for their object" {
-  held_for_you = after(after_offense(4), [:reserve(:fruitcake, :paper_clip)])
-  expect next_move(held_for_you) == :ask(:agatha)
+  reserved_for_you = after(after_offense(4), [:reserve(:fruitcake, :paper_clip)])
+  expect next_move(reserved_for_you) == :ask(:agatha)
 }
 
 test "a rival doesn't reserve what the turn of asking would keep it from collecting" {

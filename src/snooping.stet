@@ -17,7 +17,7 @@ pub fn guess_chain(board: Board, prospects: [Prospect], trader: Trader) -> List<
     visit = try last_visit(board, trader, deal.keeper)
     if board.objection_at_cart(trader, deal.gets) is not none { return none }
     reservation = board.reservation(deal.gets)
-    if reservation is some(held) and held.trader != trader { return none }
+    if reservation is not none and reservation?.trader != trader { return none }
 
     // A trader who has reserved a deal has as good as announced it.
     is_announced = reservation?.promised == deal.gives

@@ -1,5 +1,5 @@
 // Tells what has just happened, or why it can't.
-import ./board { Appraisal, Deal, Event, Objection, last_day_held }
+import ./board { Appraisal, Deal, Event, Objection, last_day_reserved }
 import ./catalog { Quality, Resident, Trader }
 import ./command { Confusion }
 import ./prose { day_name, does, mention, paragraph, with_worth }
@@ -76,7 +76,7 @@ pub fn tell(event: Event) -> Text {
     }
     :swapped(deal, _) => "{does(trader, "swap")} the {with_worth(deal.gives)} for {owned(deal)}."
     :reserved(deal) => {
-      last_day = day_name(last_day_held(event.round))
+      last_day = day_name(last_day_reserved(event.round))
       payment = with_worth(deal.gives)
       "{does(trader, "reserve")} {owned(deal)} through {last_day}, promising the {payment}."
     }
@@ -120,14 +120,17 @@ pub fn explain_objection(objection: Objection) -> Text {
       "{trader.title} holds the {item.title}, and won't deal with you."
     :trading_down(gives, gets) =>
       "You won't give the {with_worth(gives)} for the {with_worth(gets)}, which is worth less."
-    :is_reserved(item, held) =>
-      "The {item.title} is held for {mention(held.trader)} through {day_name(held.last_day)}."
+    :is_reserved(item, reservation) => {
+      last_day = day_name(reservation.last_day)
+      "The {item.title} is held for {mention(reservation.trader)} through {last_day}."
+    }
     :reserved_before(item) => "You've had the {item.title} held once, and once is the custom."
     :same_owner(item, keeper) => "{keeper.title()} owns the {item.title} already."
     :cart_not_open => "Odile doesn't open her cart until Thursday morning."
     :had_swap => "You've had your swap with Odile, and it's one each."
-    :one_at_a_time(item, held) => {
-      promise = "Odile is holding the {item.title} for you through {day_name(held.last_day)}"
+    :one_at_a_time(item, reservation) => {
+      last_day = day_name(reservation.last_day)
+      promise = "Odile is holding the {item.title} for you through {last_day}"
       "{promise}, and won't deal with you for anything else meanwhile."
     }
     :no_gain(gives, gets) =>

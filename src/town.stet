@@ -63,7 +63,7 @@ pub fn generate(seed: Int, rivals: RivalCount) -> Town {
     layout = draw_layout(edit rng)
     routes = layout.routes(trinkets)
     if layout.is_fair(routes, trinkets) {
-      shelves = with_cart(layout.shelves)
+      shelves = stock_the_cart(layout.shelves)
       prove every start, route in routes { is_chain(shelves, layout.tastes, start, route) }
       return Town {
         market: Market.new(trinkets, shelves, layout.tastes),
@@ -75,7 +75,7 @@ pub fn generate(seed: Int, rivals: RivalCount) -> Town {
 
 // Gives the peddler what the residents have left. That takes no random draw and comes after the
 // routes are found, so she changes neither a town's residents nor its chains.
-fn with_cart(shelves: Map<Item, Keeper>) -> Map<Item, Keeper> {
+fn stock_the_cart(shelves: Map<Item, Keeper>) -> Map<Item, Keeper> {
   claim every item, keeper in shelves { result.get(item) == keeper }
 
   var stocked = shelves
@@ -87,15 +87,17 @@ fn with_cart(shelves: Map<Item, Keeper>) -> Map<Item, Keeper> {
 }
 
 fn draw_layout(edit rng: Rng) -> Layout {
-  var stock = List<Item>()
+  var objects = List<Item>()
   for same_worth in rungs.chunks_by(worth => worth) {
-    stock.append(rng.sample(Item.all.filter(item => item.worth == same_worth[0]), same_worth.size))
+    objects.append(
+      rng.sample(Item.all.filter(item => item.worth == same_worth[0]), same_worth.size)
+    )
   }
 
-  rng.shuffle(edit stock)
+  rng.shuffle(edit objects)
   var layout = Layout { shelves: Map(), tastes: [all_tastes[0]; resident_count] }
   for index, resident in Resident.all {
-    owned = stock[2 * index..2 * index + 2]
+    owned = objects[2 * index..2 * index + 2]
     for item in owned { layout.shelves[item] = :resident(resident) }
     layout.tastes[index] = draw_taste(edit rng, owned)
   }
