@@ -1,5 +1,5 @@
 // How a computer trader chooses a move. It's given only its own view, and never the market.
-import ./board { Board, Deal, Move, View, round_count, rounds_per_day }
+import ./board { Board, Deal, Move, View, last_day_reserved, round_count, rounds_per_day }
 import ./catalog { Item, Trader }
 import ./chains { Link, best_chain }
 import ./ending
@@ -211,7 +211,7 @@ fn Mind.protect(self, chain: [Link]) -> Move? {
   if chain.is_empty() or @is_contested(chain[0].deal.gets) { return none }
 
   board = @view.board
-  turns_to_collect = min(round_after(board.day() + 1), round_count) - board.round - 1
+  turns_to_collect = round_after(last_day_reserved(board.round)) - board.round - 1
   var turns = 0
   for index, link in chain {
     turns += link.turns
