@@ -164,8 +164,17 @@ fn Game.take_turn(edit self, move: Move) -> Text {
 // Spares the player a turn on a move that's forbidden, or that their own notes show would fail.
 // Returns the reasons in the order that they're told. A move that has none is played.
 fn Game.reasons_to_stay_home(self, move: Move) -> List<Text> {
+  proved require @market.board.mover == :you
+  claim if rules.is_allowed(@market.board, move) {
+    result.is_empty() or is_futile(@market, move)
+  } else {
+    not result.is_empty()
+  }
+
   obstacle = @market.board.obstacle(move)
   offense = @market.board.objection_to_haggling(move)
+  prove @market.board.objection(move) == (obstacle else offense)
+  prove rules.is_allowed(@market.board, move) == (obstacle is none and offense is none)
 
   // An obstacle alone is reason enough. But whoever is told to ask first must hear if it's no use.
   refusal = if obstacle is none or offense is not none { @known_refusal(move) } else { none }
@@ -179,6 +188,9 @@ fn Game.reasons_to_stay_home(self, move: Move) -> List<Text> {
 
 // Returns the deal that the move proposes, if the player's own notes show that it would be refused.
 fn Game.known_refusal(self, move: Move) -> Deal? {
+  proved require @market.board.mover == :you
+  claim if result?.keeper is some(:resident(_)) { is_futile(@market, move) }
+
   deal = try @market.board.proposal(move)
   if @reporter().odds(deal.gives, deal.gets).is_hopeless() { deal } else { none }
 }
