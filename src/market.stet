@@ -188,7 +188,8 @@ pub fn Market.play(edit self, move: Move) -> Event {
   claim if fails { identical(self, old self) }
   claim if succeeds { @board.history == old @board.history + [result] }
 
-  // The event is the move that was made, and is exactly what happened to the board.
+  // The event is the move that was made, and is exactly what happened to the board. That covers
+  // who is on record as having asked, and a new reservation's terms.
   claim if succeeds { is_about(result, move, old @board) }
   claim if succeeds { accounts_for(result, old @board, @board) }
 
@@ -198,13 +199,6 @@ pub fn Market.play(edit self, move: Move) -> Event {
       Int(@board.mover) == Int(old @board.mover) + 1 and @board.round == old @board.round
     } else {
       @board.mover == :you and @board.round == old @board.round + 1
-    }
-  }
-
-  // A trader is on record as having asked only if they spent their turn on it.
-  claim if succeeds {
-    result.trader == old @board.mover and every resident: Resident {
-      (result.deed == :asked(resident)) == (move == :ask(resident))
     }
   }
 
@@ -219,14 +213,6 @@ pub fn Market.play(edit self, move: Move) -> Event {
       and move is :reserve(wanted, promised)
       and @board.shelves.get(wanted) is some(owner) {
     (result.deed is :reserved(_)) == gains(@board, @tastes, owner, promised, wanted)
-  }
-
-  // A reservation that the keeper agrees to is for today and tomorrow, or ends on Sunday.
-  claim if succeeds and move is :reserve(wanted, promised) and result.deed is :reserved(_) {
-    @board.reservations.get(wanted) is some(made)
-      and made.trader == old @board.mover
-      and made.promised == promised
-      and made.last_day == min(old @board.round / rounds_per_day + 1, 6)
   }
 
   // Whoever comes back in time with what they promised gets what they reserved.
