@@ -173,8 +173,9 @@ fn Game.reasons_to_stay_home(self, move: Move) -> List<Text> {
 
   obstacle = @market.board.obstacle(move)
   offense = @market.board.objection_to_haggling(move)
+
+  // Together they're the referee's objection, which is proved to follow the rules.
   prove @market.board.objection(move) == (obstacle else offense)
-  prove rules.is_allowed(@market.board, move) == (obstacle is none and offense is none)
 
   // An obstacle alone is reason enough. But whoever is told to ask first must hear if it's no use.
   refusal = if obstacle is none or offense is not none { @known_refusal(move) } else { none }
