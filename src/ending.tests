@@ -1,13 +1,11 @@
 import random { Rng }
 import ./board { Move }
 import ./market { Market }
-import ./samples { after, random_move, village }
+import ./samples { after, random_move, unwrapped, village, wait_out }
 import ./town
 
 fn final_board(moves: [Move]) -> Board {
-  var market = after(village([:paper_clip, :candy_skull, :fish_pen]), moves)
-  while not market.board.is_over() { _ = market.play(:wait) }
-  market.board
+  wait_out(after(village([:paper_clip, :candy_skull, :fish_pen]), moves)).board
 }
 
 test "the ending lists every climb, best first" {
@@ -123,7 +121,7 @@ test "the printed ending has the swaps that were seen, and the right places" (
     heading = "{places[seat]}. {trader.title}: "
     section = sections.first_where(each => each.starts_with(heading)) else ""
     expect section.contains(market.board.held_by(trader).title)
-    expect section.lines()[1..].map(row => row.words().list().join(" ")) == sightings[seat].swaps
+    expect section.lines()[1..].map(row => unwrapped(row)) == sightings[seat].swaps
 
     is_winner = places[seat] == 1 and places.count(each => each == 1) == 1
     expect sections[0].contains("{trader.title} win") == is_winner

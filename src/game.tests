@@ -4,14 +4,13 @@ import ./catalog { Item, Keeper, Resident, Trader, resident_count }
 import ./market { Tastes }
 import ./notebook { Notebook }
 import ./samples {
-  after, cells, cramped_town, random_move, random_tastes, random_town, shelves_of, village,
+  after, cells, cramped_town, game_at, random_move, random_tastes, random_town, shelves_of,
+  unwrapped, village, wait_until,
 }
 import ./taste { Taste, all_tastes }
 import ./town { RivalCount }
 
-fn alone() -> Game {
-  Game.new(Town { market: village([:paper_clip]), shortcut: [] })
-}
+fn alone() -> Game { game_at(village([:paper_clip])) }
 
 test "a line that isn't understood or allowed costs no turn" {
   var game = alone()
@@ -35,10 +34,9 @@ test "a line that isn't understood or allowed costs no turn" {
 
 test "a move that the referee won't allow is explained, and costs no turn" {
   // It's Wednesday morning, and your reservation has just lapsed.
-  waits = List.filled(6, Move.wait)
   monday = after(village(), [:reserve(:honey_jar, :paper_clip)])
-  market = after(after(monday, waits), [:reserve(:beehive, :fruitcake)])
-  var game = Game.new(Town { market: copy market, shortcut: [] })
+  market = after(wait_until(monday, 3), [:wait, :reserve(:beehive, :fruitcake)])
+  var game = game_at(copy market)
   (line, reply) = each(
     ("trade skull", "Magpie holds the candy skull, and won't deal with you."),
     ("trade beehive", "The beehive is held for Magpie through Wednesday."),
@@ -67,7 +65,7 @@ test "a turn is told, with the answer to a question" {
 }
 
 test "any line gets whole lines in reply" (lines: List<Text>) {
-  var game = Game.new(Town { market: village(), shortcut: [] })
+  var game = game_at(village())
   for line in lines {
     if not game.is_finished() { expect game.respond(line).ends_with("\n") }
   }
@@ -82,7 +80,7 @@ test "winning the house ends the game" {
 }
 
 fn history_after(take market: Market, lines: [Text]) -> List<Event> {
-  var game = Game.new(Town { market, shortcut: [] })
+  var game = game_at(market)
   for line in lines {
     if not game.is_finished() { _ = game.respond(line) }
   }
@@ -109,10 +107,10 @@ test "the answers that only you have heard make no difference to your rivals" {
   history = history_after(copy start, lines)
 
   // In the twin town, everyone whom no rival called on has other tastes.
-  var twin_tastes = copy tastes
+  var twin_tastes = random_tastes(edit rng)
   for resident in Resident.all {
-    if not history.any(event => is_visit_by_rival(event, resident)) {
-      twin_tastes[Int(resident)] = all_tastes[rng.below(all_tastes.size)]
+    if history.any(event => is_visit_by_rival(event, resident)) {
+      twin_tastes[Int(resident)] = tastes[Int(resident)]
     }
   }
 
@@ -128,7 +126,7 @@ test "a rival's swap doesn't give away the answer that it was told" {
   would_refuse = Taste { adores: :spooky, likes: :cozy, hates: :speedy }
   replies = [would_sell, would_refuse].map(taste => {
     start = Market.new([:paper_clip, :candy_skull], shelves, [taste; resident_count])
-    var game = Game.new(Town { market: after(start, [:trade(:tuba), :ask(:agatha)]), shortcut: [] })
+    var game = game_at(after(start, [:trade(:tuba), :ask(:agatha)]))
     game.respond("wait")
   })
 
@@ -138,14 +136,14 @@ test "a rival's swap doesn't give away the answer that it was told" {
 
 test "you're warned when a rival takes what your visits point to" {
   (first, is_warned) = each((Move.ask(:agatha), true), (Move.wait, false))
-  var game = Game.new(Town { market: after(village(), [first, :ask(:agatha)]), shortcut: [] })
+  var game = game_at(after(village(), [first, :ask(:agatha)]))
   reply = game.respond("wait")
   expect reply.contains("Magpie swaps the candy skull [1] for Agatha's fruitcake [3].")
   expect reply.contains("Magpie has been watching your visits") == is_warned
 }
 
 fn game_with(start: Board, tastes: Tastes) -> Game {
-  Game.new(Town { market: Market.new(start.hands, start.shelves, tastes), shortcut: [] })
+  game_at(Market.new(start.hands, start.shelves, tastes))
 }
 
 fn as_typed(move: Move) -> Text {
@@ -205,9 +203,8 @@ test "all that you're told comes from what you have asked and seen" (
 }
 
 test "a reservation that's made on Sunday runs through Sunday" {
-  sunday =
-    after(village(), List.filled(24, Move.wait) + [Move.wait, :reserve(:beehive, :fruitcake)])
-  var game = Game.new(Town { market: sunday, shortcut: [] })
+  sunday = after(wait_until(village(), 12), [:wait, :reserve(:beehive, :fruitcake)])
+  var game = game_at(sunday)
   expect game.respond("trade beehive").starts_with("The beehive is held for Magpie through Sunday.")
   expect game.respond("look beehive").contains("held for Magpie through Sun,")
 }
@@ -285,7 +282,7 @@ test "whatever and whoever else `town` lists can be looked at" (seed: Int, rival
   }
 
   if market.board.is_over() { return }
-  var game = Game.new(Town { market, shortcut: [] })
+  var game = game_at(market)
   for row in game.reporter().town().lines()[1..].map(line => cells(line)) {
     [_, object, _, owner, ..] = row else continue
     expect game.free_reply("look {object}").starts_with("The {object} [")
@@ -312,8 +309,6 @@ fn with_the_skate(lines: [Text] = []) -> Game {
   opening: List<Text> = ["trade roller", "wait", "wait", "wait", "wait", "wait"]
   town_42(opening + lines)
 }
-
-fn unwrapped(text: Str) -> Text { text.words().list().join(" ") }
 
 // Returns the reply to a line that has to cost no turn.
 fn Game.free_reply(edit self, line: Str) -> Text {

@@ -1,5 +1,5 @@
 import ./board { Appraisal, Objection, round_count }
-import ./samples { after, shelves_of, village, village_tastes, wait_until }
+import ./samples { after, shelves_of, village, village_tastes, wait_out, wait_until }
 import ./taste { Remark }
 
 test "a swap changes the owners of both objects" {
@@ -39,8 +39,7 @@ test "the game ends when someone has the house" {
 }
 
 test "otherwise everyone has the same number of turns" {
-  var market = village([:paper_clip, :candy_skull, :darned_sock, :spinning_top])
-  while not market.board.is_over() { _ = market.play(:wait) }
+  market = wait_out(village([:paper_clip, :candy_skull, :darned_sock, :spinning_top]))
   for trader in Trader.all {
     expect market.board.history.count(event => event.trader == trader) == round_count
   }
@@ -57,9 +56,8 @@ test "a reservation holds an object while its holder fetches the payment" {
 }
 
 test "a reservation lasts to the end of tomorrow, and no longer" {
-  var market = village()
-  if each(false, true) { market = after(market, [:wait, :wait]) }  // It's then Monday afternoon.
-  market = after(market, [:reserve(:honey_jar, :paper_clip)])
+  monday = wait_until(village(), each(0, 1))
+  var market = after(monday, [:reserve(:honey_jar, :paper_clip)])
   while market.board.round < 4 {
     if market.board.mover == :magpie {
       expect market.play(:trade(:honey_jar)) fails :is_reserved(:honey_jar, _)

@@ -2,7 +2,7 @@ import random
 import ./board { Move }
 import ./catalog { Trader }
 import ./market { Market, Tastes }
-import ./samples { after, random_move, village, village_tastes }
+import ./samples { after, random_move, random_tastes, village }
 import ./town
 
 test "an answer is heard only by the trader who asked" {
@@ -38,8 +38,8 @@ test "one taste that disagrees is enough to leave a quality unknown" {
 }
 
 test "the truth is never ruled out" (seed: Int, rivals: town.RivalCount) {
-  var rng = random.new(seed), tastes = village_tastes()
-  for edit taste in tastes { taste = all_tastes[rng.below(all_tastes.size)] }
+  var rng = random.new(seed)
+  tastes = random_tastes(edit rng)
   start = town.generate(seed, rivals).market.board
   var market = Market.new(start.hands, start.shelves, tastes)
   while not market.board.is_over() { _ = market.play(random_move(market.board, edit rng)) }

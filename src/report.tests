@@ -3,13 +3,13 @@ import ./board { Board, Move }
 import ./catalog { resident_count }
 import ./market { Market, Tastes }
 import ./samples {
-  after, cells, cramped_town, random_move, random_tastes, random_town, shelves_of, village,
-  village_tastes, wait_until,
+  after, cells, cramped_town, random_move, random_tastes, random_town, shelves_of, unwrapped,
+  village, village_tastes, wait_until, your_screens,
 }
 import ./taste { Taste }
 import ./town
 
-fn reporter(moves: [Move]) -> Reporter { Reporter.new(after(village(), moves).view(:you)) }
+fn reporter(moves: [Move]) -> Reporter { your_screens(after(village(), moves)) }
 
 fn on_tuesday() -> Reporter {
   reporter([:ask(:agatha), :reserve(:honey_jar, :candy_skull), :ask(:barnaby), :ask(:esme)])
@@ -28,7 +28,7 @@ test "the briefing shows the next links of a chain" {
 }
 
 fn briefing_alone(held: Item, moves: [Move]) -> Text {
-  Reporter.new(after(village([held]), moves).view(:you)).briefing()
+  your_screens(after(village([held]), moves)).briefing()
 }
 
 test "the briefing says where a chain ends" {
@@ -86,8 +86,8 @@ test "the longest names still fit in 80 columns" {
     [Taste { adores: :antique, likes: :spooky, hates: :shiny }; resident_count],
   )
   market =
-    after(start, List.filled(11, Move.wait) + [Move.reserve(:espresso_machine, :stuffed_raven)])
-  screens = Reporter.new(market.view(:you))
+    after(wait_until(start, 2), [:wait, :wait, :wait, :reserve(:espresso_machine, :stuffed_raven)])
+  screens = your_screens(market)
   text = screens.town() + screens.briefing()
   expect text.count("held for Tortoise") == 2
   for line in text.lines() { expect line.size <= 80 }
@@ -190,7 +190,7 @@ fn table_rows(screen: Str) -> List<List<Text>> { unfolded(screen).lines().map(ro
 fn unmarked(screen: Str) -> Text { unfolded(screen).replace(" (ask first)", "") }
 
 fn sentences(screen: Str) -> List<Text> {
-  screen.words().list().join(" ").split('.').map(sentence => "{sentence.trim()}")
+  unwrapped(screen).split('.').map(sentence => "{sentence.trim()}")
 }
 
 fn Auditor.check_verdict(self, word: Str, gives: Item, gets: Item) {
@@ -318,7 +318,7 @@ fn Auditor.check_item(self, item: Item, screen: Str) {
 // Each mention of an object that's held for a rival has to say so, and no other may. Returns the
 // screen without those marks.
 fn Auditor.check_holds(self, screen: Str) -> Text {
-  flat = screen.words().list().join(" ")
+  flat = unwrapped(screen)
   for item, owner in @board.shelves {
     name = " {item.title} [{item.worth}]"
     marked = flat.count("{name} (held)")
@@ -338,7 +338,7 @@ fn Auditor.check_holds(self, screen: Str) -> Text {
 // In a chain, each mention of stock that you could have has to say so, and no other may. Returns
 // the screen without those marks.
 fn Auditor.check_cart_marks(self, screen: Str) -> Text {
-  flat = screen.words().list().join(" ")
+  flat = unwrapped(screen)
   for item in @board.items() {
     name = " {item.title} [{item.worth}]"
     links = flat.count(name) - if flat.starts_with("The{name}:") { 1 } else { 0 }
@@ -496,7 +496,7 @@ test "the screens stay true for a player who seldom asks" (seed: Int, rivals: to
     if not market.board.is_over() { _ = market.play(random_move(market.board, edit rng)) }
   }
 
-  Auditor { board: market.board, tastes, stock }.check_screens(Reporter.new(market.view(:you)))
+  Auditor { board: market.board, tastes, stock }.check_screens(your_screens(market))
 }
 
 test "whatever a screen calls certain is true" (seed: Int, rivals: town.RivalCount) {
@@ -513,7 +513,7 @@ test "whatever a screen calls certain is true" (seed: Int, rivals: town.RivalCou
     _ = market.play(if is_asking { question } else { random_move(market.board, edit rng) })
   }
 
-  Auditor { board: market.board, tastes, stock }.check_screens(Reporter.new(market.view(:you)))
+  Auditor { board: market.board, tastes, stock }.check_screens(your_screens(market))
 }
 
 // Plays at random in cramped towns until a game reaches such a board, and audits its screens.
@@ -526,7 +526,7 @@ fn audit_a_game_where(seed: Int, rivals: town.RivalCount, is_reached: fn(Board) 
     var market = Market.new(start.hands, start.shelves, tastes)
     while not market.board.is_over() {
       if is_reached(market.board) {
-        screens = Reporter.new(market.view(:you))
+        screens = your_screens(market)
         return Auditor { board: market.board, tastes, stock }.check_screens(screens)
       }
 
@@ -574,7 +574,7 @@ test "an object isn't written off while a rival holds what would buy it" {
   market = after(village([:paper_clip, :roller_skate]), [:ask(:esme)])
   later = after(copy market, [:trade(:fruitcake), :trade(:roller_skate), :wait, :trade(:tuba)])
   expect later.board.held_by(:you) == :tuba
-  screens = Reporter.new(market.view(:you))
+  screens = your_screens(market)
   expect screens.resident(:esme).ends_with("nothing that you can get yet.\n")
 
   // No object in this town would ever do.
@@ -588,7 +588,7 @@ fn village_with_cart(hands: [Item] = [:paper_clip, :candy_skull]) -> Market {
 
 // Returns your screens after these moves, of which the first is made on Thursday morning.
 fn from_thursday(moves: [Move]) -> Reporter {
-  Reporter.new(after(wait_until(village_with_cart(), 6), moves).view(:you))
+  your_screens(after(wait_until(village_with_cart(), 6), moves))
 }
 
 // Returns what `town` says of each of Odile's objects, from the most worth to the least.
@@ -598,7 +598,7 @@ fn cart_verdicts(screens: Reporter) -> List<Text> {
 }
 
 test "the town says when the peddler would swap" {
-  expect cart_verdicts(Reporter.new(wait_until(village_with_cart(), each(0, 5)).view(:you)))
+  expect cart_verdicts(your_screens(wait_until(village_with_cart(), each(0, 5))))
     == ["no", "no", "Thursday", "Thursday"]
   expect cart_verdicts(from_thursday([:wait, :trade(:teapot)])) == ["no", "no", "YES", "no"]
   expect cart_verdicts(from_thursday([:reserve(:teapot, :paper_clip), :wait]))
@@ -609,11 +609,11 @@ test "the town says when the peddler would swap" {
 test "a reservation with the peddler that runs through Sunday leaves no day for her other stock" {
   market =
     after(wait_until(village_with_cart(), each(10, 12)), [:reserve(:teapot, :paper_clip), :wait])
-  expect cart_verdicts(Reporter.new(market.view(:you))) == ["", "", "held for you", ""]
+  expect cart_verdicts(your_screens(market)) == ["", "", "held for you", ""]
 }
 
 test "the briefing lists what the peddler would give beneath the same table" {
-  plain = Reporter.new(wait_until(village(), 6).view(:you)).briefing()
+  plain = your_screens(wait_until(village(), 6)).briefing()
   expect from_thursday([]).briefing() == "{plain}Odile would give you: doorknob [2], teapot [3].\n"
   expect from_thursday([:wait, :reserve(:teapot, :candy_skull)])
     .briefing()
@@ -622,7 +622,7 @@ test "the briefing lists what the peddler would give beneath the same table" {
     .briefing()
     .ends_with("Odile would give you: teapot [3].\n")
   expect not from_thursday([:trade(:doorknob), :wait]).briefing().contains("would give")
-  expect not Reporter.new(village_with_cart().view(:you)).briefing().contains("would give")
+  expect not your_screens(village_with_cart()).briefing().contains("would give")
 }
 
 test "the briefing doesn't suggest retiring while the peddler will swap" {
@@ -639,29 +639,29 @@ test "the briefing doesn't suggest retiring while the peddler will swap" {
     (10, [:reserve(:toboggan, :fish_pen)], "Nobody will swap for it now. You can wait, or retire."),
   )
   market = after(wait_until(after(start, [:ask(:agatha)]), round), moves)
-  expect Reporter.new(market.view(:you)).briefing().words().list().join(" ").ends_with(advice)
+  expect unwrapped(your_screens(market).briefing()).ends_with(advice)
 }
 
 test "a swap that leads on only to the cart is no dead end, while you have your swap" {
   asks: List<Move> = [:ask(:barnaby), :ask(:cordelia), :ask(:dmitri)]
   start = after(village([:toboggan], cart: [:camp_stove, :loom]), asks)
-  expect Reporter.new(start.view(:you)).briefing().contains("Esme  only Odile\n")
+  expect your_screens(start).briefing().contains("Esme  only Odile\n")
 
   other = after(village([:roller_skate], cart: [:toboggan, :loom]), asks)
   spent = after(wait_until(other, 6), [:trade(:toboggan)])
-  expect Reporter.new(spent.view(:you)).briefing().contains("Esme  dead end\n")
+  expect your_screens(spent).briefing().contains("Esme  dead end\n")
 }
 
 test "a chain counts the peddler's stock until you've had your swap" {
   monday = after(village_with_cart(), [:ask(:barnaby), :wait, :ask(:agatha), :wait])
-  before = Reporter.new(monday.view(:you))
+  before = your_screens(monday)
   expect before.item(:beehive).contains("It goes for: fruitcake [3], cheese wheel [5] (cart).")
   expect before.item(:paper_clip)
     .contains("It buys (Thursday): doorknob [2] (cart), teapot [3] (cart).")
   expect before.item(:teapot)
     .contains("It goes for (Thursday): YOUR paper clip, honey jar [2], fruitcake [3].")
 
-  spent = Reporter.new(after(wait_until(monday, 6), [:trade(:doorknob), :wait]).view(:you))
+  spent = your_screens(after(wait_until(monday, 6), [:trade(:doorknob), :wait]))
   expect spent.item(:beehive).contains("It goes for: fruitcake [3].")
   expect not spent.item(:teapot).contains("goes for")
   for item in village_with_cart().board.items() { expect not spent.item(item).contains("(cart)") }
@@ -676,7 +676,7 @@ test "what the peddler has taken in is no link of a chain" {
 
 // Returns your screens once you've asked Barnaby, whose beehive buys Odile's loom.
 fn beehive_screens(take market: Market) -> Reporter {
-  Reporter.new(after(market, [:ask(:barnaby)]).view(:you))
+  your_screens(after(market, [:ask(:barnaby)]))
 }
 
 test "no chain needs two swaps with the peddler" {
@@ -692,13 +692,13 @@ test "no chain needs two swaps with the peddler" {
 test "after your swap, an object isn't written off while a rival could fetch its price" {
   start = wait_until(village(cart: [:doorknob, :teapot, :roller_skate]), 6)
   spent = after(start, [:trade(:doorknob), :wait, :ask(:esme)])
-  expect Reporter.new(spent.view(:you)).resident(:esme).ends_with("that you can get yet.\n")
+  expect your_screens(spent).resident(:esme).ends_with("that you can get yet.\n")
   both_spent = after(spent, [:trade(:teapot)])
-  expect Reporter.new(both_spent.view(:you)).resident(:esme).ends_with("that you can get.\n")
+  expect your_screens(both_spent).resident(:esme).ends_with("that you can get.\n")
 }
 
 test "the peddler is shown with her terms, her cart and who has had their swap" {
-  expect Reporter.new(village_with_cart().view(:you)).peddler() == peddler_terms + """
+  expect your_screens(village_with_cart()).peddler() == peddler_terms + """
       For sale: doorknob [2], teapot [3], camp stove [4], cheese wheel [5].
       Who has had their swap: nobody yet.
 
@@ -726,7 +726,7 @@ test "a row with many marks goes on to a second line" {
   )
   refusals = after(wait_until(after(start, [:trade(:mummy)]), 1), [:trade(:alpaca_herd)])
   market = after(refusals, [:wait, :wait, :reserve(:espresso_machine, :suit_of_armor)])
-  screens = Reporter.new(market.view(:you))
+  screens = your_screens(market)
   expect screens.briefing().ends_with("""
     What it might buy:
       maybe  espresso machine [7]  Cordelia  (ask first)
@@ -743,7 +743,7 @@ test "what's held for you is marked only for a payment that you didn't promise" 
   owners: List<(Item, Resident)> = [(:honey_jar, :agatha), (:tuba, :agatha), (:doorknob, :dmitri)]
   start = Market.new([:paper_clip], shelves_of(owners), village_tastes())
   (promised, mark) = each((Item.paper_clip, ""), (Item.doorknob, " (ask first)"))
-  screens = Reporter.new(after(start, [:reserve(:honey_jar, promised), :trade(:tuba)]).view(:you))
+  screens = your_screens(after(start, [:reserve(:honey_jar, promised), :trade(:tuba)]))
   expect screens.town().contains("held for you{mark}\n")
   expect screens.briefing().contains("(ask first)  held for you") == (mark != "")
   expect not screens.item(promised).contains("honey jar [2] (ask first)")
@@ -753,7 +753,7 @@ test "what's held for you is marked only for a payment that you didn't promise" 
 test "a payment is marked if you would have to ask for it" {
   owners: List<(Item, Resident)> = [(:fruitcake, :agatha), (:tuba, :agatha), (:beehive, :barnaby)]
   start = Market.new([:paper_clip], shelves_of(owners), village_tastes())
-  screens = Reporter.new(after(start, [:trade(:tuba), :ask(:barnaby)]).view(:you))
+  screens = your_screens(after(start, [:trade(:tuba), :ask(:barnaby)]))
   expect screens.resident(:barnaby).contains("goes for: fruitcake [3] (ask first).")
   expect screens.briefing().contains("Agatha  (ask first)  buys beehive [6]\n")
 }

@@ -5,10 +5,13 @@ import ./samples {
   after, cramped_town, random_move, random_tastes, random_town, shelves_of, village, village_tastes,
   wait_until,
 }
-import ./taste { Taste, all_tastes }
+import ./taste { Taste }
 import ./town
 
 fn next_move(market: Market) -> Move { decide(market.view(market.board.mover)) }
+
+// Returns Magpie's next move, after you have waited.
+fn magpie_move(take market: Market) -> Move { next_move(after(market, [:wait])) }
 
 test "a rival follows a chain that it has learned" {
   var market = village()
@@ -36,9 +39,7 @@ test "each rival has its own way" {
 }
 
 test "on the last turn there's no point in asking" {
-  var market = village()
-  while market.board.round < round_count - 1 { _ = market.play(:wait) }
-  expect next_move(market) is :trade(_)
+  expect next_move(wait_until(village(), round_count - 1)) is :trade(_)
 }
 
 // `play` fails, and so does the test, if a rival tries what isn't allowed.
@@ -97,8 +98,9 @@ test "Fox reserves the house when you seem about to win" {
 }
 
 test "a rival's move doesn't depend on tastes that it hasn't asked about" (seed: Int) {
-  var rng = random.new(seed), tastes = village_tastes()
-  for edit taste in tastes[1..] { taste = all_tastes[rng.below(all_tastes.size)] }
+  var rng = random.new(seed)
+  var tastes = random_tastes(edit rng)
+  tastes[Int(Resident.agatha)] = village_tastes()[Int(Resident.agatha)]
   board = village().board
   other_town = Market.new(board.hands, board.shelves, tastes)
   moves: List<Move> = [:ask(:barnaby), :ask(:agatha), :ask(:cordelia)]
@@ -118,8 +120,8 @@ test "Fox doesn't pass up the house to spite you" {
 
 test "Fox doesn't spend its last turn on blocking you, when you have none left" {
   start = village([:ghost_ship, :darned_sock, :candy_skull])
-  var market = after(start, [:wait, :wait, :ask(:dmitri), :wait, :wait, :ask(:agatha)])
-  while market.board.round < round_count - 1 { _ = market.play(:wait) }
+  scouted = after(start, [:wait, :wait, :ask(:dmitri), :wait, :wait, :ask(:agatha)])
+  market = wait_until(scouted, round_count - 1)
   expect next_move(after(market, [:ask(:dmitri), :wait])) == :trade(:fruitcake)
 }
 
@@ -203,9 +205,6 @@ test "a rival gives up its gamble only on the very last move, and only for a win
   expect with_the_mummy(last, yours: :speedboat) == :trade(:house)
   expect with_the_mummy(last, yours: :truffle_pig, later: [:doorknob]) == :trade(:house)
 }
-
-// Returns Magpie's next move, after you have waited.
-fn magpie_move(take market: Market) -> Move { next_move(after(market, [:wait])) }
 
 fn only_a_cart() -> Market {
   cart = shelves_of([], [:doorknob, :teapot, :toboggan])

@@ -1,10 +1,12 @@
-// A small town for the tests of several modules.
+// Towns, moves and helpers for the tests of several modules.
 import random { Rng }
 import ./board { Board, Move }
 import ./catalog { Item, Keeper, Resident, resident_count }
+import ./game { Game }
 import ./market { Market, Tastes }
+import ./report { Reporter }
 import ./taste { Taste, all_tastes }
-import ./town
+import ./town { Town }
 
 pub fn village_tastes() -> Tastes {
   var tastes = [Taste { adores: :noisy, likes: :speedy, hates: :shiny }; resident_count]
@@ -71,6 +73,12 @@ pub fn wait_until(take market: Market, round: Int) -> Market {
   market
 }
 
+// Everyone waits until the race is over.
+pub fn wait_out(take market: Market) -> Market {
+  while not market.board.is_over() { _ = market.play(:wait) }
+  market
+}
+
 // Picks a move that may be tried, favoring objects close enough in worth to be had.
 pub fn random_move(board: Board, edit rng: Rng) -> Move {
   held = board.held_by(board.mover)
@@ -88,6 +96,13 @@ pub fn random_move(board: Board, edit rng: Rng) -> Move {
     if board.objection(move) is none { return move }
   }
 }
+
+pub fn game_at(take market: Market) -> Game { Game.new(Town { market, shortcut: [] }) }
+
+pub fn your_screens(market: Market) -> Reporter { Reporter.new(market.view(:you)) }
+
+// Puts the text on one line, with one space between its words.
+pub fn unwrapped(text: Str) -> Text { text.words().list().join(" ") }
 
 // Splits a row of a printed table.
 pub fn cells(row: Str) -> List<Text> {

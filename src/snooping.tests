@@ -1,10 +1,11 @@
 import ./board { Move, round_count }
+import ./market { Market }
 import ./notebook { Notebook }
 import ./samples { after, village, wait_until }
 
-// Returns the objects that Magpie thinks you're after.
-fn suspected(moves: [Move]) -> List<Item> {
-  view = after(village(), moves).view(:magpie)
+// Returns the objects that Magpie thinks you're after, once these moves are made.
+fn suspected(moves: [Move], take start: Market = village()) -> List<Item> {
+  view = after(start, moves).view(:magpie)
   guess_chain(view.board, Notebook.new(view).prospects(view.board), :you)
     .map(link => link.deal.gets)
 }
@@ -20,8 +21,8 @@ test "the guess follows the visits" {
 test "a guess is no longer than the turns that are left" {
   turns_left = each(0..=2)
   asks: List<Move> = [:ask(:agatha), :ask(:agatha), :ask(:barnaby), :ask(:barnaby)]
-  waits = List.filled(2 * (round_count - turns_left) - 1 - asks.size, Move.wait)
-  expect suspected(asks + waits).size == turns_left
+  start = wait_until(after(village(), asks), round_count - turns_left - 1)
+  expect suspected([:wait], start).size == turns_left
 }
 
 test "a reservation gives a chain away" {
@@ -31,7 +32,5 @@ test "a reservation gives a chain away" {
 test "the guess has the cart only for a trader who may deal there" {
   thursday = wait_until(village(cart: [:doorknob, :teapot]), 6)
   (move, guess) = each((Move.reserve(:doorknob, :paper_clip), 1), (Move.trade(:doorknob), 0))
-  view = after(thursday, [move]).view(:magpie)
-  chain = guess_chain(view.board, Notebook.new(view).prospects(view.board), :you)
-  expect chain.map(link => link.deal.gets) == List.filled(guess, Item.doorknob)
+  expect suspected([move], thursday) == List.filled(guess, Item.doorknob)
 }

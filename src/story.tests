@@ -1,10 +1,8 @@
 import ./board { Move }
 import ./market { Market }
-import ./samples { after, village }
+import ./samples { after, unwrapped, village, wait_until }
 
-fn told(take market: Market, move: Move) -> Text {
-  tell(market.play(move)).words().list().join(" ")
-}
+fn told(take market: Market, move: Move) -> Text { unwrapped(tell(market.play(move))) }
 
 test "a refusal isn't told as a swap" {
   expect told(village(), :trade(:tuba))
@@ -29,7 +27,7 @@ test "a remark names the feeling that the resident has" {
 }
 
 test "a reservation is told with the day that it really ends" {
-  (rounds, day) = each(
+  (round, day) = each(
     (0, "Tuesday"),
     (1, "Tuesday"),
     (2, "Wednesday"),
@@ -37,7 +35,7 @@ test "a reservation is told with the day that it really ends" {
     (12, "Sunday"),
     (13, "Sunday"),
   )
-  market = after(village([:paper_clip]), List.filled(rounds, Move.wait))
+  market = wait_until(village([:paper_clip]), round)
   expect told(market, :reserve(:beehive, :fruitcake))
     == "You reserve Barnaby's beehive [6] through {day}, promising the fruitcake [3]."
 }
