@@ -390,33 +390,22 @@ fn Auditor.check_screens(self, screens: Reporter) {
   }
 }
 
-test "the screens stay true for a player who seldom asks" (seed: Int, rivals: RivalCount) {
-  var rng = random.new(seed)
-  (start, tastes) = random_town(edit rng, rivals)
-  stock = start.board.items().filter(item => start.board.is_on_cart(item))
-  var market = start
-  for _ in 0..rng.below(round_count * (rivals + 1)) {
-    if not market.board.is_over() { _ = market.play(random_move(market.board, edit rng)) }
-  }
-
+// Audits your screens as they are now, in a game that began with that board and those tastes.
+fn audit(market: Market, start: Board, tastes: Tastes) {
+  stock = start.items().filter(item => start.is_on_cart(item))
   Auditor { board: market.board, tastes, stock }.check_screens(your_screens(market))
 }
 
-test "whatever a screen calls certain is true" (seed: Int, rivals: RivalCount) {
+// Plays some number of the chosen moves in a whole town, and audits the screens.
+fn audit_a_game_of(seed: Int, rivals: RivalCount, choose: fn(Board, edit Rng) -> Move) {
   var rng = random.new(seed)
   (start, tastes) = random_town(edit rng, rivals)
-  stock = start.board.items().filter(item => start.board.is_on_cart(item))
-  var market = start
+  var market = copy start
   for _ in 0..rng.below(round_count * (rivals + 1)) {
-    if market.board.is_over() { break }
-
-    // Most certainties come from questions, so you ask far more often than the others.
-    question = Move.ask(Resident.all[rng.below(resident_count)])
-    is_asking = market.board.mover == :you and market.board.objection(question) is none
-    _ = market.play(if is_asking { question } else { random_move(market.board, edit rng) })
+    if not market.board.is_over() { _ = market.play(choose(market.board, edit rng)) }
   }
 
-  Auditor { board: market.board, tastes, stock }.check_screens(your_screens(market))
+  audit(market, start.board, tastes)
 }
 
 // Plays at random in cramped towns until a game reaches such a board, and audits its screens.
@@ -425,17 +414,27 @@ fn audit_a_game_where(seed: Int, rivals: RivalCount, is_reached: fn(Board) -> Bo
   loop {
     start = cramped_town(edit rng, rivals)
     tastes = random_tastes(edit rng)
-    stock = start.items().filter(item => start.is_on_cart(item))
     var market = Market.new(start.hands, start.shelves, tastes)
     while not market.board.is_over() {
-      if is_reached(market.board) {
-        screens = your_screens(market)
-        return Auditor { board: market.board, tastes, stock }.check_screens(screens)
-      }
-
+      if is_reached(market.board) { return audit(market, start, tastes) }
       _ = market.play(random_move(market.board, edit rng))
     }
   }
+}
+
+// Most certainties come from questions, so you ask far more often than the others.
+fn inquisitive_move(board: Board, edit rng: Rng) -> Move {
+  question = Move.ask(Resident.all[rng.below(resident_count)])
+  is_asking = board.mover == :you and board.objection(question) is none
+  if is_asking { question } else { random_move(board, edit rng) }
+}
+
+test "the screens stay true for a player who seldom asks" (seed: Int, rivals: RivalCount) {
+  audit_a_game_of(seed, rivals, random_move)
+}
+
+test "whatever a screen calls certain is true" (seed: Int, rivals: RivalCount) {
+  audit_a_game_of(seed, rivals, inquisitive_move)
 }
 
 test "the screens stay true while an offended resident holds something for you" (
