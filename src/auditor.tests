@@ -3,16 +3,20 @@ import random { Rng }
 import ./board { Board, Move, round_count }
 import ./catalog { Item, Keeper, Resident, Trader, resident_count }
 import ./market { Market, Tastes }
-import ./prose { day_name, with_worth }
-import ./report { Reporter }
-import ./samples {
-  cells, cramped_town, random_move, random_tastes, random_town, unwrapped, your_screens,
+import ./prose { day_name }
+import ./reading {
+  Briefing, BriefingRow, Entry, Label, ResidentNotes, TownRow, read_briefing, read_entry,
+  read_resident, read_town,
 }
+import ./report { Reporter }
+import ./samples { cramped_town, random_move, random_tastes, random_town, your_screens }
 import ./town { RivalCount }
 
-// Reads the screens as a player would, and holds what they say against the real tastes.
+// Holds what the screens say against the real tastes and the record of the game.
 // `stock` is what was on the cart on Monday.
 type Auditor { board: Board, tastes: Tastes, stock: List<Item> }
+
+fn Auditor.held(self) -> Item { @board.held_by(:you) }
 
 fn Auditor.is_odiles(self, item: Item) -> Bool { @board.shelves.get(item)?.title() == "Odile" }
 
@@ -65,35 +69,56 @@ fn Auditor.is_dead_end(self, gives: Item) -> Bool {
   not @tempts_a_resident(gives) and @cart_offers(gives).is_empty()
 }
 
-// Reads "tuba", "tuba [5]" or "YOUR tuba".
-fn Auditor.item_named(self, name: Str) -> Item {
-  held = @board.held_by(:you)
-  if name == "YOUR {held.title}" { return held }
-  Item.all.first_where(item => name == item.title or name == "{item.title} [{item.worth}]")
-    else panic("no object is called {name}")
+fn Auditor.buys_only_stock(self, gives: Item) -> Bool {
+  not @tempts_a_resident(gives) and not @is_dead_end(gives)
 }
 
-fn Auditor.items_named(self, names: Str) -> List<Item> {
-  names.split(',').map(name => @item_named(name.trim()))
-}
-
-// Puts back on its row any part of a table that was moved to the next line.
-fn unfolded(screen: Str) -> Text {
-  var text = ""
-  for line in screen.lines() {
-    expect line.size <= 80
-    text += if text.is_empty() or line.starts_with(" ".repeat(10)) { line } else { "\n{line}" }
+// Returns what you hold, and all that a chain of swaps could bring you.
+fn Auditor.within_reach(self) -> List<Item> {
+  var reached: List<Item> = [@held()]
+  while Item.all.first_where(gets => {
+    not reached.has(gets)
+      and @first_day(gets) < 7
+      and reached.any(gives => @would_swap(gives, gets))
+  }) is some(next) {
+    reached.push(next)
   }
 
-  text
+  reached
 }
 
-fn table_rows(screen: Str) -> List<List<Text>> { unfolded(screen).lines().map(row => cells(row)) }
+// Returns all that could ever come your way. The rivals could bring any object, and only a loss of
+// worth rules one out, unless it's Odile's for good. She takes in one object from each trader, and
+// then she's done.
+fn Auditor.within_reach_someday(self) -> List<Item> {
+  taken_in = @board.items().filter(each => @is_odiles(each) and not @stock.has(each))
+  is_done = taken_in.size == @board.hands.size
+  @board.items().filter(item => {
+    item.worth >= @held().worth and not taken_in.has(item) and not (is_done and @is_odiles(item))
+  })
+}
 
-fn unmarked(screen: Str) -> Text { unfolded(screen).replace(" (ask first)", "") }
+// Returns whether the object's owner has refused you, and you've never asked them.
+fn Auditor.owner_is_offended(self, item: Item) -> Bool {
+  some(:resident(owner)) = @board.shelves.get(item) else return false
+  yours = @board.history.filter(event => event.trader == :you).map(event => event.deed)
+  not yours.has(:asked(owner)) and yours.any(deed => {
+    deed is :declined(deal) | :declined_to_hold(deal) and deal.keeper == :resident(owner)
+  })
+}
 
-fn sentences(screen: Str) -> List<Text> {
-  unwrapped(screen).split('.').map(sentence => "{sentence.trim()}")
+// Returns whether you'd have to ask the owner before you could offer this swap.
+fn Auditor.must_ask(self, gives: Item, gets: Item) -> Bool {
+  is_agreed = @board.reservation(gets) is some(reservation)
+    and reservation.trader == :you
+    and reservation.promised == gives
+  @owner_is_offended(gets) and not is_agreed
+}
+
+// Returns the name of the rival who has this object reserved, if one does.
+fn Auditor.rival_with_reservation(self, item: Item) -> Text? {
+  trader = try @board.reservation(item)?.trader
+  if trader == :you { none } else { trader.title }
 }
 
 fn Auditor.check_verdict(self, word: Str, gives: Item, gets: Item) {
@@ -107,287 +132,163 @@ fn Auditor.check_verdict(self, word: Str, gives: Item, gets: Item) {
   expect word == if @would_swap(gives, gets) { yes } else { "no" }
 }
 
-fn Auditor.check_town(self, screen: Str) {
-  rows = screen.lines()[1..].map(row => cells(row))
+// Checks all the marks but (ask first), whose meaning depends on where the object is named.
+fn Auditor.check_label(self, label: Label) {
+  expect label.says_held == (@rival_with_reservation(label.item) is not none)
+  expect label.says_cart == @is_for_sale(label.item)
+  expect not label.says_yours or label.item == @held()
+}
+
+// Checks an object that's named as what `gives` buys.
+fn Auditor.check_purchase(self, gives: Item, label: Label) {
+  @check_label(label)
+  expect label.says_ask == @must_ask(gives, label.item)
+}
+
+fn Auditor.check_town(self, rows: [TownRow], screens: Reporter) {
   expect rows.size == @board.hands.size + @board.shelves.size
   for row in rows {
-    item = @item_named(row[1])
-    holder = @board.traders().first_where(trader => @board.held_by(trader) == item)
-    expect row[3] == (@board.shelves.get(item)?.title() else holder?.title else "nobody")
-    if row.get(4) is some(word) { @check_verdict(word, @board.held_by(:you), item) }
+    holder = @board.traders().first_where(trader => @board.held_by(trader) == row.item)
+    expect row.owner == (@board.shelves.get(row.item)?.title() else holder?.title else "nobody")
+    if row.answer != "" { @check_verdict(row.answer, @held(), row.item) }
+
+    might_get = @board.shelves.has(row.item)
+      and row.item.worth >= @held().worth
+      and not screens.odds(@held(), row.item).is_hopeless()
+    expect row.says_ask == (might_get and @must_ask(@held(), row.item))
+    expect not (row.says_ask and row.answer == "no")
   }
 }
 
-fn Auditor.check_briefing(self, screen: Str) {
-  held = @board.held_by(:you)
-  if screen.contains("Nobody will swap") { expect @is_dead_end(held) }
-  if screen.contains("No resident will swap") {
-    expect not @tempts_a_resident(held) and not @is_dead_end(held)
+fn Auditor.check_briefing(self, briefing: Briefing) {
+  if briefing.opening.contains("Nobody will swap") { expect @is_dead_end(@held()) }
+  if briefing.opening.contains("No resident will swap") { expect @buys_only_stock(@held()) }
+
+  // It names only what the traders hold, so it has nothing to mark.
+  for item, _ in @board.shelves { expect not briefing.opening.contains(" {item.title} [") }
+
+  for row in briefing.rows { @check_briefing_row(row) }
+
+  expect briefing.offers.map(label => label.item)
+    == @cart_offers(@held()).filter(gets => @first_day(gets) == @board.day())
+  for label in briefing.offers {
+    expect label.says_held == (@rival_with_reservation(label.item) is not none)
+    expect not label.says_cart and not label.says_ask
   }
+}
 
-  (above, beneath) = screen.cut_text("Odile would give you: ")
-  listed = if beneath is some(names) { @items_named(sentences(names)[0]) } else { [] }
-  expect listed == @cart_offers(held).filter(gets => @first_day(gets) == @board.day())
+fn Auditor.check_briefing_row(self, row: BriefingRow) {
+  @check_verdict(row.verdict, @held(), row.item)
+  expect not @is_odiles(row.item) and row.owner == @board.keeper(row.item).title()
+  expect row.says_ask == @must_ask(@held(), row.item)
+  if @rival_with_reservation(row.item) is some(rival) { expect row.note == :held_for(rival) }
 
-  (_, options) = above.cut_text("What it might buy:\n")
-  for row in (options else "").lines().map(line => cells(line)) {
-    item = @item_named(row[1])
-    @check_verdict(row[0], held, item)
-    expect not @is_odiles(item) and row[2] == @board.keeper(item).title()
-    note = row.get(3) else continue
-    if note == "dead end" { expect @is_dead_end(item) }
-    if note == "only Odile" {
-      expect not @tempts_a_resident(item) and not @is_dead_end(item)
+  match row.note {
+    :dead_end => expect @is_dead_end(row.item)
+    :only_odile => expect @buys_only_stock(row.item)
+    :buys(label) => {
+      @check_purchase(row.item, label)
+      expect @would_swap(row.item, label.item) and not @is_odiles(label.item)
     }
-
-    if note.strip_prefix("buys ") is some(name) {
-      expect @would_swap(item, @item_named(name)) and not @is_odiles(@item_named(name))
-    }
+    :blank | :wins | :held_for(_) => {}
   }
 }
 
-// `price` is what's said of the object, as in "goes for: tuba [5]".
-fn Auditor.check_price(self, item: Item, price: Str) {
-  if price.starts_with("goes for") and price.cut_text(": ").1 is some(names) {
-    for gives in @items_named(names) {
-      expect @would_swap(gives, item)
-      if @is_odiles(gives) { expect @is_for_sale(gives) and not @is_odiles(item) }
-    }
-  } else if price == "goes for nothing that you can get" {
-    // The rivals could bring any object your way, and only a loss of worth rules one out,
-    // unless it's Odile's for good. She takes in one object from each trader, and then she's done.
-    taken_in = @board.items().filter(each => @is_odiles(each) and not @stock.has(each))
-    is_done = taken_in.size == @board.hands.size
-    someday = @board.items().filter(gives => {
-      gives.worth >= @board.held_by(:you).worth
-        and not taken_in.has(gives)
-        and not (is_done and @is_odiles(gives))
-    })
-
-    expect not someday.any(gives => @would_swap(gives, item))
-  } else if price == "goes for nothing that you can get yet" {
-    expect not @within_reach().any(gives => @would_swap(gives, item))
-  } else {
-    expect price == "has no price that you're sure of"
-  }
-}
-
-// Returns what you hold, and all that a chain of swaps could bring you.
-fn Auditor.within_reach(self) -> List<Item> {
-  var reached: List<Item> = [@board.held_by(:you)]
-  while Item.all.first_where(gets => {
-    not reached.has(gets)
-      and @first_day(gets) < 7
-      and reached.any(gives => @would_swap(gives, gets))
-  }) is some(next) {
-    reached.push(next)
-  }
-
-  reached
-}
-
-fn Auditor.check_resident(self, resident: Resident, screen: Str) {
-  said = sentences(screen)
+fn Auditor.check_resident(self, resident: Resident, notes: ResidentNotes) {
+  expect notes.name == resident.title
   taste = @tastes[Int(resident)]
-  [name, "adores", adores, "likes", likes, "hates", hates] =
-    said[0].replace(",", "").words().list() else panic("the first sentence gives the tastes")
-  expect name == resident.title
-  for (word, truth) in [(adores, taste.adores), (likes, taste.likes), (hates, taste.hates)] {
+  for at, truth in [taste.adores, taste.likes, taste.hates] {
+    word = notes.qualities[at]
     expect word == truth.name or (word == "?" and not @board.has_asked(:you, resident))
   }
 
-  for sentence in said {
-    (subject, some(price)) = sentence.cut_text("] ") else continue
-    item = @item_named("{subject.trim_prefix("The ")}]")
-    expect @board.shelves.get(item) == Keeper.resident(resident)
-    @check_price(item, price)
+  for entry in notes.entries {
+    expect @board.shelves.get(entry.subject.item) == Keeper.resident(resident)
+    @check_label(entry.subject)
+    @check_price(entry)
   }
 }
 
-fn Auditor.check_item(self, item: Item, screen: Str) {
-  for sentence in sentences(screen) {
-    if sentence.strip_prefix("It buys (") is some(rest)
-        and rest.cut_text("): ") is (word, some(names)) {
-      for gets in @items_named(names) {
-        @check_verdict(word, item, gets)
-        expect not (@is_odiles(item) and @is_odiles(gets))
+fn Auditor.check_item(self, item: Item, entry: Entry) {
+  // The heading has no (held) or (cart), since the screen names the owner and any reservation.
+  expect entry.subject.item == item and not entry.subject.says_held and not entry.subject.says_cart
+  if @rival_with_reservation(item) is some(rival) { expect entry.promise?.trader == rival }
+  if entry.promise?.payment is some(payment) {
+    @check_label(payment)
+    expect not payment.says_ask or @owner_is_offended(payment.item)
+  }
+
+  @check_price(entry)
+  for purchase in entry.purchases {
+    @check_purchase(item, purchase.label)
+    @check_verdict(purchase.verdict, item, purchase.label.item)
+    expect not (@is_odiles(item) and @is_odiles(purchase.label.item))
+  }
+
+  @check_one_swap(entry)
+}
+
+// Checks what an object goes for, and the (ask first) on the object itself.
+fn Auditor.check_price(self, entry: Entry) {
+  item = entry.subject.item
+  expect not entry.subject.says_ask or @owner_is_offended(item)
+
+  match entry.price {
+    :unstated | :unsure => {}
+    :nothing => expect not @within_reach_someday().any(gives => @would_swap(gives, item))
+    :nothing_yet => expect not @within_reach().any(gives => @would_swap(gives, item))
+    :payments(day, payments) => {
+      first_day = @first_day(item)
+      expect day == if first_day == @board.day() { none } else { some(day_name(first_day)) }
+      if @owner_is_offended(item) and @board.reservation(item)?.trader != Trader.you {
+        expect entry.subject.says_ask
       }
-    } else if sentence.starts_with("It goes") {
-      @check_price(item, sentence.trim_prefix("It "))
+
+      for payment in payments { @check_payment(entry, payment, must_wait: day is not none) }
     }
   }
 }
 
-// Each mention of an object that's held for a rival has to say so, and no other may. Returns the
-// screen without those marks.
-fn Auditor.check_holds(self, screen: Str) -> Text {
-  flat = unwrapped(screen)
-  for item, owner in @board.shelves {
-    name = " {item.title} [{item.worth}]"
-    marked = flat.count("{name} (held)")
-    if @board.reservation(item) is some(reservation) and reservation.trader != :you {
-      is_subject =
-        flat.starts_with("The{name}:") and flat.contains("It's held for {reservation.trader.title}")
-      in_rows = flat.count("{name} {owner.title()} held for {reservation.trader.title}")
-      expect flat.count(name) == marked + in_rows + if is_subject { 1 } else { 0 }
-    } else {
-      expect marked == 0
-    }
-  }
+// The payment has to buy the object. The entry has to show whatever stands between the two, and
+// nothing that doesn't.
+fn Auditor.check_payment(self, entry: Entry, payment: Label, must_wait: Bool) {
+  (gives, gets) = (payment.item, entry.subject.item)
+  @check_label(payment)
+  expect @would_swap(gives, gets)
+  if @is_odiles(gives) { expect @is_for_sale(gives) and not @is_odiles(gets) }
 
-  screen.replace(" (held)", "")
-}
+  // A payment may also be marked because its own resident has to be asked.
+  says_ask = entry.subject.says_ask or payment.says_ask
+  expect says_ask == @must_ask(gives, gets) or (says_ask and @owner_is_offended(gives))
 
-// In a chain, each mention of stock that you could have has to say so, and no other may. Returns
-// the screen without those marks.
-fn Auditor.check_cart_marks(self, screen: Str) -> Text {
-  flat = unwrapped(screen)
-  for item in @board.items() {
-    name = " {item.title} [{item.worth}]"
-    links = flat.count(name) - if flat.starts_with("The{name}:") { 1 } else { 0 }
-    expect flat.count("{name} (cart)") == if @is_for_sale(item) { links } else { 0 }
-  }
-
-  flat.replace(" (cart)", "")
-}
-
-// Returns whether the object's owner has refused you, and you've never asked them.
-fn Auditor.owner_is_offended(self, item: Item) -> Bool {
-  some(:resident(owner)) = @board.shelves.get(item) else return false
-  yours = @board.history.filter(event => event.trader == :you).map(event => event.deed)
-  not yours.has(:asked(owner)) and yours.any(deed => {
-    deed is :declined(deal) | :declined_to_hold(deal) and deal.keeper == :resident(owner)
-  })
-}
-
-// Returns the mark for a swap whose verdict isn't `no`.
-fn Auditor.mark(self, gives: Item, gets: Item) -> Text {
-  is_agreed = @board.reservation(gets) is some(reservation)
-    and reservation.trader == :you
-    and reservation.promised == gives
-  if @owner_is_offended(gets) and not is_agreed { " (ask first)" } else { "" }
-}
-
-fn Auditor.check_town_marks(self, screens: Reporter) {
-  held = @board.held_by(:you)
-  for row in table_rows(screens.town())[1..] {
-    item = @item_named(row[1])
-    last = row.get(4) else ""
-    might_get = @board.shelves.has(item)
-      and item.worth >= held.worth
-      and not screens.odds(held, item).is_hopeless()
-    expect last.ends_with(" (ask first)") == (might_get and @mark(held, item) != "")
-    expect last != "no (ask first)"
-  }
-}
-
-fn Auditor.check_briefing_marks(self, screen: Str) {
-  (_, options) = screen.cut_text("Odile would give you: ").0.cut_text("What it might buy:\n")
-  for row in table_rows(options else "") {
-    item = @item_named(row[1])
-    expect row.has("(ask first)") == (@mark(@board.held_by(:you), item) != "")
-    if row[row.size - 1].strip_prefix("buys ") is some(name) { @check_link_mark(item, name) }
-  }
-}
-
-// `name` is as in "tuba [5] (held) (ask first)".
-fn Auditor.check_link_mark(self, gives: Item, name: Str) {
-  gets = @item_named(name.cut_text(" (").0)
-  expect name.ends_with(" (ask first)") == (@mark(gives, gets) != "")
-}
-
-// What an object buys is marked exactly. Elsewhere a mark has to be true, and can't be left off an
-// object that's said to go for something, unless it's held for you. The marks on payments are left
-// to `check_obstacles`.
-fn Auditor.check_look_marks(self, subject: Item?, screen: Str) {
-  unpriced: List<Text> = sentences(screen).map(sentence => {
-    if sentence.cut_text("goes for:") is (start, some(_)) { "{start}goes for:" } else { sentence }
-  })
-
-  flat = unpriced.join(". ").replace(" (held)", "")
-  for item in @board.items() {
-    name = "{item.title} [{item.worth}]"
-    if not @owner_is_offended(item) {
-      expect not flat.contains(" {name} (ask first)")
-    } else if @board.reservation(item)?.trader != Trader.you {
-      expect not flat.contains("The {name} goes for:")
-      if subject == item and flat.contains("It goes for:") {
-        expect flat.starts_with("The {name} (ask first):")
-      }
-    }
-  }
-
-  for sentence in sentences(screen) {
-    if subject is some(gives) and sentence.cut_text("): ") is (start, some(names)) {
-      if start.starts_with("It buys") {
-        for name in names.split(',') { @check_link_mark(gives, name.trim()) }
-      }
-    }
-  }
-}
-
-// `said` is what a screen says of one object, apart from what it buys. It has to show whatever
-// stands between that object and each payment that it lists, and nothing that doesn't.
-fn Auditor.check_obstacles(self, said: Str) {
-  (subject, some(price)) = said.cut_text(" goes for") else return
-  (when, some(names)) = price.cut_text(": ") else return
-  item = @item_named(subject.trim_prefix("The ").cut_text(" [").0)
-  day = @first_day(item)
-  expect when == if day == @board.day() { "" } else { " ({day_name(day)})" }
-
-  is_held = subject.contains("(held)")
-    or (price.contains("It's held for") and not price.contains("It's held for you"))
-  for name in names.cut('.').0.split(',') {
-    gives = @item_named(name.cut_text(" (").0.trim())
-    is_marked = subject.contains("(ask first)") or name.ends_with("(ask first)")
-    expect name.count("(ask first)") <= 1
-
-    // A payment may also be marked because its own resident has to be asked.
-    expect is_marked == (@mark(gives, item) != "") or (is_marked and @owner_is_offended(gives))
-
-    // The referee has the last word, in case a new rule can stop a swap.
-    if gives == @board.held_by(:you) and not @board.is_over() {
-      is_allowed = Board { ..@board, mover: :you }.objection(:trade(item)) is none
-      expect is_allowed == (when == "" and not is_marked and not is_held)
-    }
+  // The referee has the last word, in case a new rule can stop a swap.
+  if gives == @held() and not @board.is_over() {
+    says_held = entry.subject.says_held or (entry.promise?.trader is some(name) and name != "you")
+    is_allowed = Board { ..@board, mover: :you }.objection(:trade(gets)) is none
+    expect is_allowed == not (must_wait or says_ask or says_held)
   }
 }
 
 // Wherever `look` names her stock ahead of what an object buys, it's a way to get that object. If
 // it names more as what the object buys, it has to warn, and to list some other way.
-fn Auditor.check_one_swap(self, screen: Str) {
-  flat = sentences(screen).join(". ")
-  (before, after) = flat.cut_text("It buys")
-  is_on_both_sides = [before, after else ""].all(side => {
-    @stock.any(item => @is_odiles(item) and side.contains(" {with_worth(item)}"))
+fn Auditor.check_one_swap(self, entry: Entry) {
+  payments: List<Label> = if entry.price is :payments(_, labels) { labels } else { [] }
+  var ahead = [entry.subject] + payments
+  if entry.promise is some(promise) { ahead.push(promise.payment) }
+
+  is_on_both_sides = [ahead, entry.purchases.map(purchase => purchase.label)].all(side => {
+    side.any(label => @is_odiles(label.item) and @stock.has(label.item))
   })
 
-  expect flat.contains("You have one swap with Odile") == is_on_both_sides
-  if is_on_both_sides {
-    payments = before.cut_text("goes for: ").1 else ""
-    expect payments.cut('.').0.split(',').any(name => name != "" and not name.contains("(cart)"))
-  }
+  expect entry.warns_of_one_swap == is_on_both_sides
+  if is_on_both_sides { expect payments.any(payment => not payment.says_cart) }
 }
 
 fn Auditor.check_screens(self, screens: Reporter) {
-  @check_town_marks(screens)
-  @check_town(unmarked(screens.town()))
-  @check_briefing_marks(screens.briefing())
-  @check_briefing(@check_holds(unmarked(screens.briefing())))
-  for resident in Resident.all {
-    screen = screens.resident(resident)
-    @check_look_marks(none, screen)
-    for sentence in sentences(screen) { @check_obstacles(sentence) }
-    @check_resident(resident, @check_cart_marks(@check_holds(unmarked(screen))))
-  }
-
-  for item in @board.items() {
-    screen = screens.item(item)
-    @check_look_marks(item, screen)
-    @check_one_swap(screen)
-    @check_obstacles(sentences(screen).join(". ").cut_text("It buys").0)
-    @check_item(item, @check_cart_marks(@check_holds(unmarked(screen))))
-  }
+  @check_town(read_town(screens.town()), screens)
+  @check_briefing(read_briefing(screens.briefing()))
+  for each in Resident.all { @check_resident(each, read_resident(screens.resident(each))) }
+  for item in @board.items() { @check_item(item, read_entry(screens.item(item))) }
 }
 
 // Audits your screens as they are now, in a game that began with that board and those tastes.
