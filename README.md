@@ -1,80 +1,121 @@
 # From Paper Clip to House
 
-A barter race through a town of peculiar wants, played a line at a time in the terminal. You have a paper clip and a week of fourteen turns. Swap your way up to the house before the computer traders do. If nobody has it by Sunday night, the best possession wins.
+This is a barter race through a town of peculiar wants, which you play a line at a time in the terminal. You start with a paper clip, and you have a week to swap your way up to the house before your rivals, the computer traders, do. Each day has two turns. The race ends as soon as someone has the house, and if nobody has it by Sunday night, the best possession wins.
+
+## Building and starting it
+
+With Stet installed, build the game in this folder, and then start it in either of these ways.
 
     stet build
     tmp/main                        # a random town, and two rivals
     tmp/main --town 42 --rivals 1   # a town by its number, and 1 to 3 rivals
 
-## Playing
+## A first game
 
-| This takes a turn | and |
-|-|-|
-| `ask NAME` | tells you a resident's tastes, in private |
-| `trade OBJECT` | offers what you hold for it. A refusal uses the turn too |
-| `reserve OBJECT with PAYMENT` | has it held through tomorrow, if its owner would take that payment. You needn't have the payment yet |
-| `wait` | lets the turn go |
+Start `tmp/main --town 42`. It prints the rules and a table of who owns what, and then your first turn.
 
-`town`, `notes`, `look OBJECT`, `look NAME` and `help` are free, and `look` at a rival says what they hold. `retire` waits out the week and shows the ending, and `quit` just leaves. The start of a name is enough. In `tmp/main --town 42`, try `ask cordelia` and then `trade roller`:
+    == Monday morning, turn 1 of 14 ==
+    Magpie holds the darned sock [1]. Fox holds the spinning top [1].
+    You hold the paper clip [1]: shiny, handy. What it might buy:
+      maybe      rubber bat [2]    Jasper
+      maybe      fish pen [2]      Hugo
+      maybe      doorknob [2]      Fitz
+      maybe      roller skate [3]  Cordelia
+      long shot  cuckoo clock [4]  Dmitri
+      long shot  teapot [3]        Dmitri
+    Your move?
+
+Cordelia might give you her roller skate. To find out, type `ask cordelia`.
+
+    You find Cordelia alphabetizing her soup.
+    Cordelia adores shiny, likes spooky, hates noisy.
+      The camp stove [4] goes for: doorknob [2], teapot [3], lantern [3], crystal
+        ball [4].
+      The roller skate [3] goes for: YOUR paper clip, fish pen [2], honey jar [2]
+        (cart), doorknob [2], rubber bat [2], teapot [3], fruitcake [3] (cart),
+        lantern [3].
+    Magpie calls on Cordelia for a private word.
+    Fox calls on Cordelia for a private word.
+
+    == Monday afternoon, turn 2 of 14 ==
+    Magpie holds the darned sock [1]. Fox holds the spinning top [1].
+    You hold the paper clip [1]: shiny, handy. What it might buy:
+      YES        roller skate [3]  Cordelia
+      maybe      rubber bat [2]    Jasper    buys roller skate [3]
+      maybe      fish pen [2]      Hugo      buys roller skate [3]
+      maybe      doorknob [2]      Fitz      buys camp stove [4]
+      long shot  cuckoo clock [4]  Dmitri
+      long shot  teapot [3]        Dmitri    buys camp stove [4]
+    Your move?
+
+The skate now says `YES`, so the swap is certain. Type `trade roller`.
 
     You swap the paper clip [1] for Cordelia's roller skate [3].
       Cordelia: "I adore shiny things. I can see my face in it!"
+    Magpie offers the darned sock [1] for Fitz's doorknob [2], and is shown the
+      door.
+    Fox calls on Fitz for a private word.
 
-Each object has a [worth] and two qualities. A resident values it at its worth, +3 for the quality they adore, +2 for the one they like and -2 for the one they hate, and swaps only for a gain. You can never swap down in worth, so ask ahead to avoid a dead end. The game does the sums, and marks each swap from `YES` to `no` by what you've asked and seen. An object marked `(held)` is reserved for a rival.
+    == Tuesday morning, turn 3 of 14 ==
+    Magpie holds the darned sock [1]. Fox holds the spinning top [1].
+    You hold the roller skate [3]: noisy, speedy. What it might buy:
+      maybe      teapot [3]         Dmitri    buys camp stove [4]
+      maybe      lantern [3]        Jasper    buys camp stove [4]
+      maybe      crystal ball [4]   Gertrude  buys camp stove [4]
+      maybe      cuckoo clock [4]   Dmitri
+      maybe      hammock [5]        Ingrid
+      long shot  velvet coffin [6]  Esme
+    Your move?
 
-**A wrong guess gives offense.** A resident who refuses your offer or your request for a reservation won't haggle with you again until you spend a turn on `ask` with them, and time doesn't mend it. Until then your offers and requests there are turned back for free, with a warning if your notes show that they'd fail anyway, and what you might get there is marked `(ask first)`. You can still collect a reservation with the payment that you promised, though any other is marked, and promise their objects to someone else. Nobody whom you've asked takes offense, and nor does Odile. Your rivals are bound by the same rule.
+Play on from there, or type `quit` to leave.
 
-**Odile the peddler** is your second chance. Her cart has the ten objects worth 2 to 9 that no resident starts with, and opens on Thursday morning. She values that stock at its worth less 3 and anything else at its worth, so a town object buys stock of the same worth or up to 2 more. Each trader may swap with her once. `trade` and `reserve` work as usual, though while she's holding one object for you, you can't deal for another. An offer that she would refuse costs no turn, and nor does `ask Odile` or `look Odile`. The notes mark her stock `(cart)`, name the day if you have to wait for it, and say `only Odile` where a swap leads nowhere else.
+## How to play
 
-Your rivals plan with the cart too. They see whom you visit, and guess your chain from it. **Magpie** makes offers on a hunch. **Fox** goes out of its way to take what you want, and reserves the house if another trader seems about to win. **Tortoise** checks where a swap leads before making it.
+These four commands each take a turn. The start of a name is enough.
+
+| Command | What it does |
+|-|-|
+| `ask NAME` | It tells you a resident's tastes, in private. |
+| `trade OBJECT` | It offers what you hold for that object. A refusal uses the turn too. |
+| `reserve OBJECT with PAYMENT` | It has the object held for you through tomorrow, if its owner would take that payment. You needn't have the payment yet. |
+| `wait` | It lets the turn go. |
+
+The other commands are free. `town` lists every object and its owner, `notes` lists the tastes that you know, and `help` repeats the rules. `look OBJECT` and `look NAME` tell you about one object or person, and for a rival that's what they hold. `retire` waits out the week and shows the ending, and `quit` just leaves.
+
+**Swaps.** Each object has a worth, which is shown in brackets, and two qualities. A resident values it at its worth, plus 3 for the quality that they adore, plus 2 for the one that they like, and less 2 for the one that they hate. They swap only for a gain. You can never swap down in worth, so ask ahead to avoid a dead end. The game does the sums, and rates each swap from `YES` to `no` by what you've asked and seen. If you try a swap that's `no`, it's turned back for free.
+
+**Reservations.** Nobody else can take or reserve an object while it's held for you, but a rival may still snatch the payment that you promised. A reservation that's made on Sunday ends that night. An object marked `(held)` is reserved for a rival.
+
+**Offense.** A resident who refuses your offer or your request for a reservation takes offense, unless you've already asked them. They won't haggle with you again until you spend a turn on asking them, however long you wait. Until then your offers and requests there are turned back for free, and what you might get there is marked `(ask first)`. You can still collect a reservation with the payment that you promised, and you can still promise their objects to someone else. Your rivals are bound by the same rule.
+
+**Odile the peddler** is your second chance. Her cart opens on Thursday morning. Her stock, which is marked `(cart)`, is the ten objects worth 2 to 9 that no resident starts with. She values it at its worth less 3, and anything else at its worth. So a town object buys stock of the same worth or up to 2 more, and what she takes in stays with her. Each trader may swap with her once. `trade` and `reserve` work as usual, but while she's holding one object for you, you can't deal with her for another. She never takes offense, and it costs no turn to ask her or to make an offer that she would refuse.
+
+**Your rivals** see whom you visit, and guess your plans from it. Magpie makes offers on a hunch. Fox goes out of its way to take what you want, and reserves the house if another trader seems about to win. Tortoise checks where a swap leads before making it.
 
 ## What's proved
 
-These hold for every town and every move, but they don't rule out a crash or a hang. They're about what the game does and knows. That it reads your line rightly, and prints what it knows rightly, is only tested. src/rules.stet states the rules apart from the code, and src/guarantees.stet has the lemmas that span modules.
+`stet prove` shows that these hold for every town and every move. They're about what the game does and knows, and not about how it reads your lines or words its replies. They don't rule out a crash or a hang. The proofs go by src/rules.stet, which states the rules apart from the code.
 
-**The referee** (src/market.stet, src/board.stet, src/guarantees.stet)
-- Every object has exactly one owner, and none appears or vanishes.
-- Tastes never change, and that includes Odile's.
-- No trader ever gets something of less worth. A resident or Odile parts with an object only for one that they value more, and agrees to any allowed offer or reservation that they gain by.
-- Nobody swaps with Odile before Thursday, or more than once. What she takes in stays with her.
-- A reservation, with a resident or with Odile, runs to the end of the next day, or through Sunday if it's made then. Until then nobody else can take or reserve the object. While the race is on, its holder gets it by offering what they promised, even from a resident whom they have offended. The payment isn't held, so a rival may take that first.
-- A resident who refuses a trader takes offense at that trader alone, unless the trader has already asked them. Nothing else gives offense, not even a move that's turned back for free.
-- An offense lasts until the trader asks that resident, which they may do on any of their turns. Until then they can make that resident no offer or request, except to collect a reservation with the promised payment.
-- The referee allows exactly the moves that the rules do. That includes Odile's rules on dealing, reserving and promising, and that she's never made an offer that she would refuse.
-- A move that isn't allowed changes nothing. The referee's reason is a true fact, but that it's the one that stopped the move is only tested.
-- Traders move in order, for fourteen rounds or until someone has the house.
-- Each turn is recorded once, with the move that was made and all that it did. A swap moves its two objects and no other. Asking, waiting, reserving and a refusal move none.
-
-**Who knows what** (src/main.stet, src/guarantees.stet)
-- Each trader has a view of the town. It shows what's public, including Odile's taste, and the tastes of just those residents whom that trader has spent a turn asking.
-- Every rival chooses its move from its own view at that moment, and that view is used for nothing else. Your turn's table, `town`, `notes` and `look` are made from your view.
-- The public record of a turn shows nothing of anyone's tastes beyond one yes or no, and one remark at a swap. This doesn't cover what can be guessed from the moves that others choose, or from how towns are drawn.
-
-**The rivals** (src/rival.stet)
-- If a rival may offer for the house, and knows from what it has asked and seen that the offer will be taken, it makes that offer.
-- If a rival has the week's very last move, isn't in the lead, and knows that it can have an object that's worth more than any other trader's, it makes a sure offer for such an object. Working out who is in the lead is only tested.
-
-**The notes and the ending** (src/notebook.stet, src/ending.stet)
-- Your notes keep exactly the tastes that fit what you have asked and seen, and the true one is always among them.
-- When they name a quality that a resident adores, likes or hates, they're right. An offer that they call certain suits the resident, and one that they call hopeless doesn't. They're never in doubt about a resident whom you have asked, and are always sure and right about Odile.
-- A trader's climb has each of their recorded swaps, once and in order, and nothing else. More worth always gets a better place. Ties are only tested.
-
-**The town and your turns** (src/town.stet, src/game.stet)
-- Every trinket starts with a chain of five swaps with residents to the house, if no rival interferes. The ending's way to the top is such a chain.
-- Only `retire` or an allowed move costs you a turn, and such a move costs just one.
-- An allowed move is always played, unless it's an offer or request that your notes show would be refused. That those are always turned back for free is only tested.
-- Only `quit` gives up a race that's still on. After `retire` you end the race with what you held.
-- If you trade in time for what you reserved, holding what you promised, you get it.
+- **Objects and tastes.** Every object has exactly one owner, and tastes never change. No trader ever gets something of less worth. A resident or Odile agrees to an allowed offer or request exactly when they gain by it.
+- **Moves.** The referee allows exactly the moves that the rules do, including the rules above on reservations, offense and Odile. Traders move in order, and each turn is recorded once, with all that it did.
+- **Reservations.** A reserved object stays put until its time is up, unless its holder collects it. While the race is on, they get it by offering what they promised.
+- **Offense.** Only a refusal gives offense, and only between that resident and that trader. Asking always ends it, and nothing else does.
+- **Your turns.** Only `retire` or an allowed move costs you a turn, and such a move costs just one. It's always played, unless your notes show that it would be refused.
+- **Secrets.** Your rivals' moves and your screens are made from what's public and what that trader has asked. The record of a turn gives away at most one yes or no, and one remark at a swap. What can be guessed from the moves that others choose, or from how towns are drawn, isn't covered.
+- **Your notes.** They keep exactly the tastes that fit what you have asked and seen. A taste that they name is right, and so is an offer that they call certain or hopeless.
+- **Rivals.** A rival that's sure of the house takes it. One that has the week's very last move and isn't in the lead takes a sure win, if it has one. Working out who is in the lead is only tested.
+- **The town and the ending.** Every trinket starts with a chain of five swaps with residents to the house, and the ending's way to the top is such a chain. A trader's climb has exactly their swaps, in order, and more worth always gets a better place.
 
 ## What's only tested
 
-- The screens. In generated games, a test holds each `YES`, `no`, `buys`, `goes for`, `dead end`, `only Odile` and named taste against the real tastes, each `(held)` against the reservations, each `(ask first)` beside a swap against the refusals and questions, and each `(cart)`, `Thursday` and offer of Odile's against her rules. Where an object goes for what you hold, the referee has to allow that swap exactly when the screen shows nothing in its way. And `look` may not have her stock on both sides of an object without a warning. `look Odile` and the advice when no resident will swap have examples. `likely` and `maybe` have examples, and so does `(ask first)` on a payment whose own resident is offended. Generated games also test that you're told of an offense when you give it, and by `look` while it lasts, and that being told to ask first never hides a hopeless offer.
-- That all you're told comes from what you have asked and seen, apart from the chain in the ending. Pairs of generated games that differ in a hidden taste have to read the same, for as long as the same moves get the same answers.
-- The printed ending, with its places, ties and winner, against the swaps seen in generated games.
-- That a town is always found, that no chain is shorter than five swaps, that each trinket has three first steps, that nobody starts with what they adore, and that Odile starts with the right ten objects.
-- The rest of the rivals' plans and guesses, including the turn that they allow for asking an offended resident, that none spends the week's last move on asking or reserving, or sits idle with only the cart to turn to, and that the move which a rival chooses is allowed.
-- The reading of commands, including that every object, resident and rival in `town` can be looked at, and all the wording. test/player.py plays 480 games through the built program, and audits what it prints.
+`stet test --scripts` tests the rest, with examples and generated games. That includes 480 games played through the built program.
 
-## What's checked at run time
+- **The screens tell the truth.** The tests read them as a player would, and compare the certain answers, the prices and the marks with the real tastes and rules. `likely`, `maybe` and `look Odile` have only examples.
+- **The wording keeps secrets.** Two games that differ in one hidden taste have to read the same, for as long as you have asked and seen the same in each.
+- **A move is turned back for the right reasons.** Each of the referee's objections is proved to be a true fact, but the tests check which reasons you're given, and that a hopeless offer is always free.
+- **The printed ending is right.** The tests check its swaps, places, ties and winner.
+- **Towns are fair.** A town is always found, no chain is shorter than five swaps, and each trinket has three first steps. Nobody starts with what they adore, and Odile has the right stock.
+- **The rivals play sensibly.** The tests check the rest of their plans and guesses, and that the moves they choose are allowed.
+- **Commands are read rightly.** Every object, resident and rival in town can be looked at by name.
 
-The game stops with a panic if a new town's objects don't have one owner each, if a resident has a taste that the notebook doesn't allow for, or if a rival chooses a move that isn't allowed.
+Three things are also checked as the game runs. It stops if a new town's objects don't have one owner each, if a resident has a taste that the notes don't allow for, or if a rival chooses a move that isn't allowed.
