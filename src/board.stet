@@ -27,8 +27,9 @@ pub data Event { round: Int, trader: Trader, deed: Deed }
 
 // Returns the resident who refused this trader's offer or request, if that's what happened.
 pub fn Event.refuser_of(self, trader: Trader) -> Resident? {
+  if @trader != trader { return none }
   :declined(deal) | :declined_to_hold(deal) = @deed else return none
-  if @trader == trader and deal.keeper is :resident(resident) { resident } else { none }
+  if deal.keeper is :resident(resident) { resident } else { none }
 }
 
 // A deal that a keeper has agreed to, and keeps open until `last_day` has ended.
@@ -131,7 +132,7 @@ pub fn Board.has_asked(self, trader: Trader, resident: Resident) -> Bool {
 pub fn Board.has_offended(self, trader: Trader, resident: Resident) -> Bool {
   claim result == rules.is_offended(self, resident, trader)
 
-  not @has_asked(trader, resident) and @history.any(event => event.refuser_of(trader) == resident)
+  @history.any(event => event.refuser_of(trader) == resident) and not @has_asked(trader, resident)
 }
 
 // Returns whether the trader has to ask this object's owner before offering that payment for it.

@@ -38,12 +38,18 @@ pub fn paragraph(text: Str, indent: Size = 0) -> Text {
 // Puts a ~ for each space where a line mustn't break. A worth stays on the line of its object, and
 // what's in parentheses stays whole.
 fn glued(text: Str) -> Text {
-  pieces: List<Text> = text.replace(" [", "~[").split('(').map(piece => {
-    (inside, some(rest)) = piece.cut(')') else return piece
-    "{inside.replace(" ", "~")}){rest}"
-  })
+  var done = "", rest = text
+  while rest.find('(') is some(open) and rest[open..].find(')') is some(length) {
+    done.add(rest[..open])
+    for c in rest[open..open + length].chars {
+      done.push_char(if c == ' ' { '~' } else { c })
+    }
 
-  pieces.join("(")
+    rest = rest[open + length..]
+  }
+
+  done.add(rest)
+  done.replace(" [", "~[")
 }
 
 // The columns of a table are at least this far apart, and `fit_rows` breaks a row only at a gap.

@@ -79,9 +79,9 @@ fn Reporter.is_stuck_on_cart(self, item: Item) -> Bool {
 fn Reporter.payments(self, gets: Item) -> List<Item> {
   shelves = @view.board.shelves
   ([@held()] + @targets(@held())).filter(gives => {
-    shelves.get(gives) != shelves.get(gets)
+    gives.worth <= gets.worth
+      and shelves.get(gives) != shelves.get(gets)
       and not @is_stuck_on_cart(gives)
-      and gives.worth <= gets.worth
       and @odds(gives, gets).is_certain()
   })
 }
