@@ -7,7 +7,7 @@ const ask_first = "(ask first)"
 type Role =
   | alone              // It's named apart from any one swap.
   | bought_with(Item)  // It might be had for that payment.
-  | payment_for(Item)  // It's one of the payments that that object goes for.
+  | payment_for(Item)  // It's listed as a payment for that object.
 
 // Returns whether the object is marked (ask first) in this role.
 fn Reporter.needs_asking(self, item: Item, role: Role) -> Bool {
@@ -16,12 +16,14 @@ fn Reporter.needs_asking(self, item: Item, role: Role) -> Bool {
     // A swap that's `no` would be refused even after asking.
     :bought_with(gives) => board.must_ask(@view.trader, gives, item) and @might_buy(gives, item)
 
-    // What's reserved for the player can be had without asking, for what they promised.
+    // It has to be within reach, for what the player holds or for a sure price. What's reserved for
+    // them can be had without asking, for what they promised.
     :alone => board.must_ask(@view.trader, @held(), item)
       and not @is_reserved_for_player(item)
       and (@might_buy(@held(), item) or not @payments(item).is_empty())
 
-    // So a reserved object has no mark of its own, and each payment that wasn't promised has it.
+    // A payment keeps any mark of its own. And since what's reserved for the player isn't marked,
+    // each payment that wasn't promised for it is.
     :payment_for(gets) => @needs_asking(item, :alone)
       or (@is_reserved_for_player(gets) and board.must_ask(@view.trader, item, gets))
   }
