@@ -82,7 +82,7 @@ These four commands each take a turn. The start of a name is enough.
 
 The other commands are free. `town` lists every object and its owner, `notes` lists the tastes that you know, and `help` repeats the rules. `look OBJECT` and `look NAME` tell you about one object or person, and for a rival that's what they hold. `retire` waits out the week and shows the ending, and `quit` just leaves.
 
-**Swaps.** Each object has a worth, which is shown in brackets, and two qualities. A resident values it at its worth, plus 3 for the quality that they adore, plus 2 for the one that they like, and less 2 for the one that they hate. They swap only for a gain. You can never swap down in worth, so ask ahead to avoid a dead end. The game does the sums, and rates each swap from `YES` to `no` by what you've asked and seen. If you try a swap that's `no`, it's turned back for free.
+**Swaps.** Each object has a worth, which is shown in brackets, and two qualities. A resident values it at its worth, plus 3 for the quality that they adore, plus 2 for the one that they like, and less 2 for the one that they hate. They swap only for a gain. You can never swap down in worth, so ask ahead to avoid a dead end. The game does the sums, and rates each swap from `YES` to `no` by what you've asked and seen. An offer or a request that your notes show would fail is turned back for free.
 
 **Reservations.** Nobody else can take or reserve an object while it's held for you, but a rival may still snatch the payment that you promised. A reservation that's made on Sunday ends that night. An object marked `(held)` is reserved for a rival.
 
@@ -101,17 +101,17 @@ The other commands are free. `town` lists every object and its owner, `notes` li
 - **Reservations.** A reserved object stays put until its time is up, unless its holder collects it. While the race is on, they get it by offering what they promised.
 - **Offense.** Only a refusal gives offense, and only between that resident and that trader. Asking always ends it, and nothing else does.
 - **Your turns.** Only `retire` or an allowed move costs you a turn, and such a move costs just one. It's always played, unless your notes show that it would be refused.
-- **Secrets.** Your rivals' moves and your screens are made from what's public and what that trader has asked. The record of a turn gives away at most one yes or no, and one remark at a swap. What can be guessed from the moves that others choose, or from how towns are drawn, isn't covered.
+- **Secrets.** Each rival chooses its move from what's public and what it has asked. Your turn's table, `town`, `notes` and `look` are made from what's public and what you have asked. The record of a turn gives away at most one yes or no, and one remark at a swap. What can be guessed from the moves that others choose, or from how towns are drawn, isn't covered.
 - **Your notes.** They keep exactly the tastes that fit what you have asked and seen. A taste that they name is right, and so is an offer that they call certain or hopeless.
-- **Rivals.** A rival that's sure of the house takes it. One that has the week's very last move and isn't in the lead takes a sure win, if it has one. Working out who is in the lead is only tested.
+- **Rivals.** A rival that may offer for the house, and is sure to get it, makes that offer. One that has the week's very last move and isn't in the lead takes a sure win, if it has one. Working out who is in the lead is only tested.
 - **The town and the ending.** Every trinket starts with a chain of five swaps with residents to the house, and the ending's way to the top is such a chain. A trader's climb has exactly their swaps, in order, and more worth always gets a better place.
 
 ## What's only tested
 
 `stet test --scripts` tests the rest, with examples and generated games. That includes 480 games played through the built program.
 
-- **The screens tell the truth.** The tests read them as a player would, and compare the certain answers, the prices and the marks with the real tastes and rules. `likely`, `maybe` and `look Odile` have only examples.
-- **The wording keeps secrets.** Two games that differ in one hidden taste have to read the same, for as long as you have asked and seen the same in each.
+- **The screens tell the truth.** The tests read them as a player would, and compare the certain answers, the prices and the marks with the real tastes and rules. There are only examples for `likely`, `maybe`, `look Odile` and the mark on a payment whose own resident is offended.
+- **The wording keeps secrets.** Two games that differ in one hidden taste have to read the same, for as long as you have asked and seen the same in each. Only the ending's way to the top may give more away.
 - **A move is turned back for the right reasons.** Each of the referee's objections is proved to be a true fact, but the tests check which reasons you're given, and that a hopeless offer is always free.
 - **The printed ending is right.** The tests check its swaps, places, ties and winner.
 - **Towns are fair.** A town is always found, no chain is shorter than five swaps, and each trinket has three first steps. Nobody starts with what they adore, and Odile has the right stock.
